@@ -1,0 +1,19 @@
+# Notes
+
+## Open questions about the spec
+- **What is a number?** Taken generously: digits, with the ASCII letters and all the punctuation and
+  symbols that touch them, as in `($1,234.50)`, `-3.5e-10`, `2027-01-06` and `1.5M`. An ordinary
+  space ends a number, so `1 234 567` only stays whole with no-break or thin spaces.
+- **May a word be cut?** The spec protects only numbers, so a word may be cut if that saves a line.
+- **What does the old module do with a spanning cell?** It has never heard of them, so they don't
+  count towards its shares. They're still wrapped and counted in its height.
+- **When is an old layout valid?** When it fills the page exactly, gives every column some width,
+  and has room for every number and character.
+
+## Rules that must always hold
+1. The columns and borders add up to exactly my page's width, on every line.
+2. No number is split across lines.
+3. All my text is printed, in order, in its own cell.
+4. The table is never taller than the old module's, if that one was valid.
+5. A table is refused for its width only if no layout fits, and I'm told why.
+6. The heights that I'm shown are the lines that really get printed.
