@@ -1,0 +1,92 @@
+// A cell's text, divided into the pieces that a line break may come between. This is the one place
+// that says what a number is and how wide text prints.
+import unicode
+
+// A whole number, one character as a reader sees it, a space or a line break.
+pub data Piece { text: Text, width: Size }
+
+fn Piece.of(text: Str) -> Piece { Piece { text, width: unicode.display_width(text) } }
+
+pub fn Piece.is_gap(self) -> Bool { @text == " " or @text == "\n" }
+
+pub type Content {
+  // There's one space between words, and no gap at either end.
+  pub readonly pieces: List<Piece>,
+  // The least width that splits no piece.
+  pub readonly narrowest: Size,
+  // The least width that cuts no word.
+  pub readonly longest_word: Size,
+}
+  claim every piece in @pieces { piece.width <= @narrowest }
+
+pub data Unprintable { character: Char }
+
+const blanks = ascii_set(" \t")
+
+pub fn Content.new(text: Str) -> Content {
+  var pieces = List<Piece>(), longest_word: Size = 0
+  for line_number, line in text.trim().lines() {
+    if line_number > 0 { pieces.push(Piece { text: "\n", width: 0 }) }
+
+    for position, word in line.split_in(blanks).filter(word => not word.is_empty()) {
+      if position > 0 { pieces.push(Piece { text: " ", width: 1 }) }
+      parts = divide_word(word)
+      longest_word = max(longest_word, parts.sum(part => part.width))
+      pieces.append(parts)
+    }
+  }
+
+  narrowest = pieces.map(piece => piece.width).max() else 0
+  Content { pieces, narrowest, longest_word }
+}
+
+pub fn Content.text(self) -> Text { @pieces.map(piece => piece.text[..]).join("") }
+
+// Reports whether the cell holds one number and nothing else.
+pub fn Content.is_number(self) -> Bool {
+  @pieces.size == 1 and @pieces[0].text.char_list().any(c => kind_of(c) is :digit)
+}
+
+type Kind = digit | ascii_letter | other_letter | sign
+
+fn kind_of(c: Char) -> Kind {
+  if c is 'a'..='z' | 'A'..='Z' { return :ascii_letter }
+  if unicode.category(c) is :decimal_number | :letter_number | :other_number { return :digit }
+  if unicode.is_letter(c) { :other_letter } else { :sign }
+}
+
+data Character { text: Str, kind: Kind }
+
+fn characters(word: Str) -> List<Character> {
+  for c in word.chars {
+    if c.is_unsafe_to_print() { fail Unprintable { character: c } }
+  }
+
+  unicode.graphemes(word).map(text => Character { text, kind: kind_of(text.char_list()[0]) })
+}
+
+fn has_digit(run: [Character]) -> Bool { run.any(character => character.kind is :digit) }
+
+// A number is digits, with the ASCII letters that touch them, and the signs around and between
+// those. Other letters are left out, since a sentence in Chinese or Thai is all one word.
+fn divide_word(word: Str) -> List<Piece> {
+  // Letters that touch a digit count as digits, as in 1.5M, 3e10 and 0xFF.
+  var marked = List<Character>()
+  for run in characters(word).chunks_by(character => character.kind is :digit | :ascii_letter) {
+    is_numeric = has_digit(run)
+    for character in run {
+      marked.push(if is_numeric { Character { ..character, kind: :digit } } else { character })
+    }
+  }
+
+  var pieces = List<Piece>()
+  for run in marked.chunks_by(character => character.kind is :digit | :sign) {
+    if has_digit(run) {
+      pieces.push(Piece.of(run.map(character => character.text).join("")))
+    } else {
+      for character in run { pieces.push(Piece.of(character.text)) }
+    }
+  }
+
+  pieces
+}

@@ -1,0 +1,57 @@
+fn divided(text: Str) -> Text { Content(text).pieces.map(piece => piece.text[..]).join("|") }
+
+test "a number is one piece, however it's written" {
+  number = each(
+    "7",
+    "1,234.50",
+    "($1,234.50)",
+    "-3.5e-10",
+    "1.5E+3",
+    "12%",
+    "2027-01-06",
+    "10:30",
+    "1.5M",
+    "0xFF",
+    "−4,5\u{a0}€",
+    "1\u{202f}234",
+    "1'000",
+    "1½",
+    "١٢٫٥",
+    "１２３",
+    ".5",
+  )
+
+  expect divided(number) == number
+  expect Content(number).is_number()
+}
+
+test "a number stays whole inside a longer word" {
+  expect divided("net:1,250.00/kg") == "n|e|t|:1,250.00/|k|g"
+  expect divided("合計1,250円です") == "合|計|1,250|円|で|す"
+  expect not Content("net:1").is_number() and not Content("-").is_number()
+}
+
+test "other words are divided into the characters that a reader sees" {
+  expect divided("e\u{301}-👍🏽") == "e\u{301}|-|👍🏽"
+}
+
+test "blanks are tidied, and line breaks inside the text are kept" {
+  expect divided(" a \t b \r\n\n c\n") == "a| |b|\n|\n|c"
+  expect divided(" \n") == ""
+}
+
+test "widths are those on the page" {
+  content = Content("Warehouse 1,250 日本")
+  expect content.narrowest == 5 and content.longest_word == 9
+  expect Content("日本").narrowest == 2 and Content("日本").longest_word == 4
+}
+
+test "a character that would upset the printer is refused" {
+  expect Content("a\u{1b}[2J") fails Unprintable { character: '\u{1b}' }
+  expect Content("a\rb") fails Unprintable { character: '\r' }
+}
+
+test "only blanks are ever dropped" (text: Text) {
+  content = Content(text) catch _ { return }
+  expect content.text().words().list() == text.words().list()
+}
