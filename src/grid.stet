@@ -1,0 +1,82 @@
+// The table to print, and how it's read from JSON.
+import json
+import ./content { Content }
+
+// A cell covers the columns from `first` up to `end`, counting from 0.
+pub data Cell { row: Size, first: Size, end: Size, content: Content } where first < end
+
+pub fn Cell.place(self) -> Text { place(@row, @first) }
+
+fn place(row: Int, column: Int) -> Text { "row {row + 1}, column {column + 1}" }
+
+// The cells are in reading order, and those of each row cover every column once.
+pub type Grid {
+  pub readonly rows: Size,
+  pub readonly columns: Size,
+  pub readonly cells: List<Cell>,
+}
+  claim @columns >= 1
+  claim every cell in @cells { cell.end <= @columns }
+
+pub data BadTable { message: Text }
+
+// A table is a list of rows, each of which is a list of cells.
+pub fn Grid.read(source: [u8]) -> Grid {
+  read_rows(json.parse(source).root()) catch json.Error(e) { fail BadTable { message: "{e}" } }
+}
+
+fn read_rows(root: json.Node) -> Grid {
+  var cells = List<Cell>(), rows: Size = 0, columns: Size = 0
+  for entries in root.items() {
+    invariant if rows == 0 { columns == 0 }
+    invariant every cell in cells { cell.end <= columns }
+
+    var covered: Size = 0
+    for entry in entries.items() {
+      invariant every cell in cells { cell.end <= max(columns, covered) }
+
+      cell = read_cell(entry, rows, covered)
+      covered = cell.end
+      cells.push(cell)
+    }
+
+    if rows == 0 { columns = covered }
+    if covered != columns {
+      fail BadTable {
+        message: "row {rows + 1} covers {covered.with_noun("column", "columns")}, but row 1 covers {columns}",
+      }
+    }
+
+    rows += 1
+  }
+
+  if columns == 0 { fail BadTable { message: "the table has no cells" } }
+  Grid { rows, columns, cells }
+}
+
+// A cell is a value, or {"text": VALUE, "span": COLUMNS}.
+fn read_cell(entry: json.Node, row: Size, first: Size) -> Cell {
+  claim if succeeds { result.end > first }
+
+  is_object = entry.value() is :object(_)
+  if is_object { entry.deny_unknown_names(["text", "span"]) }
+  span = if is_object { entry.at("span").opt_int(1, u32.max_value()) else 1 } else { 1 }
+  end = Size.of(first + span) else fail BadTable { message: "row {row + 1} has too many columns" }
+
+  value = if is_object { entry.at("text") } else { entry }
+  text = match value.value() {
+    // A number is kept as it's written, so that 1.50 doesn't become 1.5.
+    :text(written) | :number(written) => written
+    :null => ""
+    :missing | :bool(_) | :list(_) | :object(_) | :raw => {
+      fail BadTable { message: "{place(row, first)}: expected text, a number or null" }
+    }
+  }
+
+  content = Content(text) catch e {
+    code = Int(e.character).hex(4).upper_ascii()
+    fail BadTable { message: "{place(row, first)}: U+{code} can't be printed" }
+  }
+
+  Cell { row, first, end, content }
+}
