@@ -18,6 +18,7 @@ pub type Content {
   pub readonly longest_word: Size,
 }
   claim every piece in @pieces { piece.width <= @narrowest }
+  claim @narrowest == 0 or any piece in @pieces { piece.width == @narrowest }
 
 pub data Unprintable { character: Char }
 

@@ -5,7 +5,11 @@ import ./content { Content }
 // A cell covers the columns from `first` up to `end`, counting from 0.
 pub data Cell { row: Size, first: Size, end: Size, content: Content } where first < end
 
-pub fn Cell.place(self) -> Text { place(@row, @first) }
+// Names the piece that needs the most width, in a cell that isn't empty.
+pub fn Cell.describe_widest(self) -> Text {
+  widest = @content.pieces.max_by(piece => piece.width) else panic("the cell isn't empty")
+  "\"{widest.text}\" ({place(@row, @first)})"
+}
 
 fn place(row: Int, column: Int) -> Text { "row {row + 1}, column {column + 1}" }
 

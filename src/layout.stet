@@ -1,0 +1,167 @@
+// Which column widths are allowed, and whether a table can fit a page at all.
+//
+// Widths are worked on as *edges*, the positions of the vertical borders, so that a cell's room is
+// one subtraction however many columns it spans. "| ab | c |" has the edges 0, 5 and 9.
+import ./grid { Cell, Grid }
+
+pub type PageWidth = Int where 1 <= it <= u32.max_value(), "must be 1 to 4294967295"
+
+// A border, and the space on each side of it.
+pub const gutter = 3
+
+// The least distance between two edges, which leaves their column a width of 1.
+pub const least_step = gutter + 1
+
+// The width that a cell's text may take. A spanning cell gets the gutters that it covers.
+pub fn room(edges: [Int], cell: Cell) -> Int { edges[cell.end] - edges[cell.first] - gutter }
+
+// Every column has some width, and every number and character fits on a line of its cell.
+pub spec fn splits_nothing(grid: Grid, edges: [Int]) -> Bool {
+  edges.size == grid.columns + 1
+    and edges[0] == 0
+    and every column in 0..grid.columns { edges[column + 1] - edges[column] - 3 >= 1 }
+    and every cell in grid.cells {
+      edges[cell.end] - edges[cell.first] - 3 >= cell.content.narrowest
+    }
+}
+
+// That holds, and the last border is the page's last character.
+pub spec fn is_valid(grid: Grid, page: Int, edges: [Int]) -> Bool {
+  splits_nothing(grid, edges) and edges[grid.columns] == page - 1
+}
+
+// Columns that fill a page exactly.
+pub type Layout { pub readonly page: PageWidth, pub readonly edges: List<Int> }
+  claim @edges.size >= 2 and @edges[0] == 0 and @edges[@edges.size - 1] == @page - 1
+
+// Returns none unless the edges are valid for this table and page.
+pub fn Layout.checked(grid: Grid, page: PageWidth, edges: [Int]) -> Layout? {
+  claim (result is not none) == is_valid(grid, page, edges)
+  claim if result is some(layout) { layout.page == page and layout.edges == edges }
+
+  if edges.size != grid.columns + 1 or edges[0] != 0 or edges[grid.columns] != page - 1 {
+    return none
+  }
+
+  for column in 0..grid.columns {
+    if edges[column + 1] < edges[column] + least_step { return none }
+  }
+
+  if grid.cells.any(cell => room(edges, cell) < cell.content.narrowest) { return none }
+  Layout { page, edges }
+}
+
+pub fn Layout.widths(self) -> List<Int> {
+  // With "| " before each column, " " after it and a last "|", the widths add up to the page.
+  claim result.sum() + 3 * result.size + 1 == @page
+  claim result.size == @edges.size - 1
+
+  var widths = List<Int>()
+  for column in 0..@edges.size - 1 {
+    invariant widths.size == column and widths.sum() + gutter * column == @edges[column]
+
+    widths.push(@edges[column + 1] - @edges[column] - gutter)
+  }
+
+  widths
+}
+
+// Puts each edge as far left as the cells that end there allow.
+fn leftmost_edges(grid: Grid) -> List<Int> {
+  claim splits_nothing(grid, result)
+  claim every other: List<Int> {
+    if splits_nothing(grid, other) { result[grid.columns] <= other[grid.columns] }
+  }
+
+  var edges: List<Int> = [0]
+  for column in 0..grid.columns {
+    invariant edges.size == column + 1 and edges[0] == 0
+    invariant every done in 0..column { edges[done + 1] - edges[done] >= least_step }
+    invariant every cell in grid.cells {
+      if cell.end <= column {
+        edges[cell.end] - edges[cell.first] - gutter >= cell.content.narrowest
+      }
+    }
+
+    invariant every other: List<Int> {
+      if splits_nothing(grid, other) {
+        every done in 0..=column { edges[done] <= other[done] }
+      }
+    }
+
+    edges.push(next_edge(grid, edges))
+  }
+
+  edges
+}
+
+fn next_edge(grid: Grid, edges: [Int]) -> Int {
+  require edges.size >= 1
+  claim result >= edges[edges.size - 1] + least_step
+  claim every cell in grid.cells {
+    if cell.end == edges.size {
+      result >= edges[cell.first] + gutter + cell.content.narrowest
+    }
+  }
+
+  claim result == edges[edges.size - 1] + least_step or any cell in grid.cells {
+    cell.end == edges.size and result == edges[cell.first] + gutter + cell.content.narrowest
+  }
+
+  var edge = edges[edges.size - 1] + least_step
+  for cell in grid.cells {
+    if cell.end == edges.size {
+      edge = max(edge, edges[cell.first] + gutter + cell.content.narrowest)
+    }
+  }
+
+  edge
+}
+
+pub data TooWide { reason: Text }
+
+// Returns the valid layout whose edges are furthest left, which has all spare width in its last
+// column.
+pub fn Layout.leftmost(grid: Grid, page: PageWidth) -> Layout {
+  claim if succeeds { result.page == page and is_valid(grid, page, result.edges) }
+
+  // A table is refused only if no widths at all would do.
+  claim if fails {
+    every edges: List<Int> { not is_valid(grid, page, edges) }
+  }
+
+  // This comes first, since a span can ask for more columns than there's memory for.
+  bare = grid.columns * least_step + 1
+  if bare > page {
+    fail TooWide {
+      reason: "it needs a width of at least {bare}, for its borders and 1 in each column",
+    }
+  }
+
+  var edges = leftmost_edges(grid)
+  if edges[grid.columns] >= page { fail TooWide { reason: explain_width(grid, edges) } }
+
+  edges[grid.columns] = page - 1
+  Layout { page, edges }
+}
+
+// Walks back from the last of the leftmost edges, and names what holds each one where it is.
+fn explain_width(grid: Grid, edges: [Int]) -> Text {
+  var causes = List<Text>(), end = grid.columns, rest = edges[grid.columns] + 1
+  while end > 0 {
+    tight = grid.cells.first_where(cell => {
+      cell.end == end and cell.content.narrowest > 1 and room(edges, cell) == cell.content.narrowest
+    })
+
+    if tight is some(cell) {
+      causes.push("{cell.content.narrowest} for {cell.describe_widest()}")
+      rest -= cell.content.narrowest
+      end = cell.first
+    } else {
+      end -= 1
+    }
+  }
+
+  needed = edges[grid.columns] + 1
+  "it needs a width of {needed}: {causes.reversed().join(", ")}, and {rest} for the borders and any other columns"
+}

@@ -1,0 +1,54 @@
+import ./samples { Sample }
+
+fn refusal(source: Str, page: PageWidth) -> Text {
+  _ = Layout.leftmost(Grid.read(source), page) catch TooWide(e) { return e.reason }
+  "it fits"
+}
+
+test "each column starts with just the width of its numbers" {
+  grid = Grid.read(`[["Rent", "1,250.00", "due soon"]]`)
+  expect Layout.leftmost(grid, 30).widths() == [1, 8, 11]
+  expect Layout.leftmost(grid, 20).widths() == [1, 8, 1]
+}
+
+test "numbers in overlapping spans share the column between them" {
+  grid = Grid.read(`[[{"text": 12345678, "span": 2}, ""], ["", {"text": 12345678, "span": 2}]]`)
+  expect Layout.leftmost(grid, 16).widths() == [1, 4, 1]
+}
+
+test "a refusal says what takes the width" {
+  source = `[["Rent", "1,250.00", 7, 8], ["Total", "", {"text": "about 1234567", "span": 2}]]`
+  expect refusal(source, 26) == "it fits"
+  expect refusal(source, 25)
+    == `it needs a width of 26: 8 for "1,250.00" (row 1, column 2), 7 for "1234567" (row 2, column 3), and 11 for the borders and any other columns`
+  expect refusal(source, 16)
+    == "it needs a width of at least 17, for its borders and 1 in each column"
+}
+
+test "a huge span is refused at once" {
+  expect refusal(`[[{"text": "", "span": 4294967295}]]`, 80)
+    == "it needs a width of at least 17179869181, for its borders and 1 in each column"
+}
+
+test "edges that break any rule are rejected" {
+  grid = Grid.read(`[["a", 123]]`)
+  expect Layout.checked(grid, 12, [0, 5, 11]) is not none
+
+  edges: List<Int> = each([0, 6, 11], [0, 3, 11], [0, 4, 10], [0, 5, 12], [1, 5, 11], [0, 11], [])
+  expect Layout.checked(grid, 12, edges) is none
+}
+
+type SmallPage = Int where 1 <= it <= 40
+
+test "a table is refused exactly when trying all widths finds none" (
+  sample: Sample,
+  page: SmallPage,
+) {
+  valid = sample.valid_widths(page)
+  layout = Layout.leftmost(sample.grid(), page) catch _ {
+    expect valid.is_empty()
+    return
+  }
+
+  expect valid.has(layout.widths())
+}
