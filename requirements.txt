@@ -1,0 +1,1 @@
+# files: legacy/report_table.py

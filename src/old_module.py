@@ -1,0 +1,17 @@
+"""Answers the port in old_module.stet by calling the old module."""
+import report_table
+
+
+class Wrappers:
+    def __init__(self, wrappers):
+        self._wrappers = wrappers
+
+    @staticmethod
+    def open(cells):
+        return Wrappers([
+            report_table.Wrapper(cell.pieces, dict(zip(cell.pieces, cell.widths)).__getitem__)
+            for cell in cells
+        ])
+
+    def lines(self, widths):
+        return [wrapper.lines(width) for wrapper, width in zip(self._wrappers, widths, strict=True)]

@@ -1,0 +1,14 @@
+// The calls to the old Python module, legacy/report_table.py. old_module.py answers the port.
+
+// A cell's text as the pieces that mustn't be cut, and the printed width of each.
+pub data Divided { pieces: List<Text>, widths: List<Int> }
+
+// The old wrapper, loaded with the text of a table's cells, so that the text is sent only once.
+pub foreign type Wrappers
+
+pub port OldModule {
+  Wrappers.open(cells: [Divided]) -> Wrappers
+
+  // Returns the lines of every cell, given a width for each.
+  Wrappers.lines(self, widths: [Int]) readonly -> List<List<Text>>
+}
