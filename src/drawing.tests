@@ -1,0 +1,61 @@
+import json
+import unicode
+import ./samples { Sample }
+
+fn drawn(grid: Grid, layout: Layout) -> List<Text> {
+  draw(grid, layout, wrapping.wrap_cells(wrapping.load(grid), grid, layout))
+}
+
+test "cells are padded, numbers go right, and rules meet the borders" {
+  grid = Grid.read(
+    `[[{"text": "Rent for May", "span": 3}], ["Flat 2", 950, "日本"], [{"text": 1950, "span": 2}, ""]]`
+  )
+  layout = Layout.checked(grid, 21, [0, 7, 14, 20]) else panic("these edges are valid")
+  expect drawn(grid, layout).join("\n") == """
+    +-------------------+
+    | Rent for May      |
+    +------+------+-----+
+    | Flat |  950 | 日  |
+    | 2    |      | 本  |
+    +------+------+-----+
+    |        1950 |     |
+    +-------------+-----+
+    """
+}
+
+type SmallPage = Int where 5 <= it <= 60
+
+test "every line is as wide as the page" (sample: Sample, page: SmallPage) {
+  grid = sample.grid()
+  layout = Layout.leftmost(grid, page) catch _ { return }
+  expect drawn(grid, layout).all(line => unicode.display_width(line) == page)
+}
+
+// Characters that join their neighbors, or whose width depends on them.
+table Odd        | text: Str {
+  letter         | "a"
+  digit          | "1"
+  space          | " "
+  line_break     | "\n"
+  accent         | "\u{301}"
+  joiner         | "\u{200d}"
+  as_emoji       | "\u{fe0f}"
+  keycap         | "\u{20e3}"
+  heart          | "❤"
+  thumb          | "👍"
+  skin_tone      | "🏽"
+  flag_letter    | "\u{1f1ef}"
+  number_sign    | "\u{600}"
+  no_break_space | "\u{a0}"
+}
+
+test "odd characters don't push a border out of line" (
+  odd: List<Odd>,
+  any_text: Text,
+  page: SmallPage,
+) {
+  text = odd.map(character => character.text).join("") + each("", any_text)
+  grid = Grid.read("[[{json.quote(text)}]]") catch _ { return }
+  layout = Layout.leftmost(grid, page) catch _ { return }
+  expect drawn(grid, layout).all(line => unicode.display_width(line) == page)
+}

@@ -1,0 +1,40 @@
+// These tests run the real main, and the real Python, on a simulated machine.
+import server/scenarios { CommandResult, run_command }
+
+const rent = `[[950, "Rent for the flat"]]`
+
+fn with_tool(scene: fn()) {
+  scenarios.run(main, autostart: false, files: [("rent", rent)], scene)
+}
+
+test "a table is read from a file or from standard input" with scenarios {
+  expected = CommandResult {
+    stdout: "+-----+----------+\n| 950 | Rent for |\n|     | the flat |\n+-----+----------+\n",
+  }
+
+  with_tool(() => {
+    expect run_command("rent --width 18") == expected
+    expect run_command("-w 18", input: rent) == expected
+    expect run_command("- -w 18", input: rent) == expected
+    expect run_command("rent").stdout.lines()[0].size == 80
+  })
+}
+
+test "a table that can't fit is refused with the reason" with scenarios {
+  with_tool(() => {
+    expect run_command("rent -w 10") == CommandResult {
+      exit_code: 1,
+      stderr: "fit: the table can't fit a page 10 wide: it needs a width of 11: 3 for \"950\" (row 1, column 1), and 8 for the borders and any other columns\n",
+    }
+  })
+}
+
+test "bad input exits with 2" with scenarios {
+  with_tool(() => {
+    expect run_command("x")
+      == CommandResult { exit_code: 2, stderr: "fit: \"x\": no such file or folder\n" }
+    expect run_command("", input: "[]")
+      == CommandResult { exit_code: 2, stderr: "fit: bad table: the table has no cells\n" }
+    expect run_command("rent -w 0").exit_code == 2
+  })
+}
