@@ -26,7 +26,7 @@ const blanks = ascii_set(" \t")
 
 pub fn Content.new(text: Str) -> Content {
   var pieces = List<Piece>(), longest_word: Size = 0
-  for line_number, line in text.trim().lines() {
+  for line_number, line in text.trim().replace("\r\n", "\n").split('\n').list() {
     if line_number > 0 { pieces.push(Piece { text: "\n", width: 0 }) }
 
     for position, word in line.split_in(blanks).filter(word => not word.is_empty()) {

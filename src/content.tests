@@ -40,6 +40,8 @@ test "blanks are tidied, and line breaks inside the text are kept" {
   expect divided(" \n") == ""
 }
 
+test "a leading U+FEFF is text like any other" { expect divided("\u{feff}a") == "\u{feff}|a" }
+
 test "widths are those on the page" {
   content = Content("Warehouse 1,250 日本")
   expect content.narrowest == 5 and content.longest_word == 9
