@@ -24,6 +24,16 @@ pub fn draw(grid: Grid, layout: Layout, wrapped: [List<Line>]) -> List<Text> {
   lines
 }
 
+// Counts the lines that would be drawn, rules and all, if each cell had this many.
+pub fn height(grid: Grid, line_counts: [Size]) -> Int {
+  var row_heights = List.filled(grid.rows, 0)
+  for at, cell in grid.cells {
+    row_heights[cell.row] = max(row_heights[cell.row], line_counts[at])
+  }
+
+  row_heights.sum() + grid.rows + 1
+}
+
 // A number goes on the right, and other text on the left.
 fn padded(layout: Layout, cell: Cell, lines: [Line], depth: Int) -> Text {
   width = room(layout.edges, cell)

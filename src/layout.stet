@@ -66,6 +66,15 @@ pub fn Layout.widths(self) -> List<Int> {
   widths
 }
 
+pub fn edges_of(widths: [Int]) -> List<Int> {
+  claim result.size == widths.size + 1 and result[0] == 0
+  claim every column, width in widths { result[column + 1] - result[column] - 3 == width }
+
+  var edges: List<Int> = [0]
+  for column, width in widths { edges.push(edges[column] + width + gutter) }
+  edges
+}
+
 // Puts each edge as far left as the cells that end there allow.
 fn leftmost_edges(grid: Grid) -> List<Int> {
   claim splits_nothing(grid, result)

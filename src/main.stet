@@ -1,12 +1,13 @@
 // fit [FILE] [--width N]
 //
-// Prints a table with column widths that make it short.
+// Prints a table with column widths that make it short. Its height and the old module's go to
+// standard error.
 import cli
 import io
 import system
-import ./drawing
 import ./grid { BadTable, Grid }
-import ./layout { Layout, PageWidth, TooWide }
+import ./layout { PageWidth, TooWide }
+import ./report { Report }
 import ./wrapping { BadWrapping }
 
 // Prints a JSON table at the page's width, in as few lines as it can.
@@ -28,14 +29,9 @@ fn read_grid(file: cli.FileOrDash?) -> Grid {
   }
 }
 
-fn table_lines(grid: Grid, page: PageWidth) -> List<Text> {
-  layout = Layout.leftmost(grid, page)
-  drawing.draw(grid, layout, wrapping.wrap_cells(wrapping.load(grid), grid, layout))
-}
-
 fn run(options: Options) {
   grid = read_grid(options.file)
-  lines = table_lines(grid, options.width) catch e {
+  report = Report.make(grid, options.width) catch e {
     fail match e {
       TooWide(refusal) => Stop {
         exit_code: 1,
@@ -46,10 +42,12 @@ fn run(options: Options) {
   }
 
   io.with_stdout(add => {
-    for line in lines { add("{line}\n") }
+    for line in report.chosen.lines { add("{line}\n") }
   }) catch e {
     fail Stop { exit_code: 3, message: "the output is incomplete: {e}" }
   }
+
+  io.print_error(report.summary())
 }
 
 fn main() -> u8 {

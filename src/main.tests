@@ -10,6 +10,7 @@ fn with_tool(scene: fn()) {
 test "a table is read from a file or from standard input" with scenarios {
   expected = CommandResult {
     stdout: "+-----+----------+\n| 950 | Rent for |\n|     | the flat |\n+-----+----------+\n",
+    stderr: "old: 5 lines, widths 1 10, but not valid: it splits \"950\" (row 1, column 1)\nnew: 4 lines, widths 3 8\n",
   }
 
   with_tool(() => {

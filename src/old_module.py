@@ -2,6 +2,14 @@
 import report_table
 
 
+def share_widths(rows, page):
+    return report_table.share_widths(rows, page)
+
+
+def count_plain_lines(texts, widths):
+    return [len(report_table.wrap(text, width)) for text, width in zip(texts, widths, strict=True)]
+
+
 class Wrappers:
     def __init__(self, wrappers):
         self._wrappers = wrappers

@@ -1,0 +1,70 @@
+// Chooses between the old layout and a new one, by the lines that each really prints.
+import ./drawing
+import ./grid { Grid }
+import ./layout { Layout, PageWidth, TooWide, edges_of, is_valid }
+import ./old_layout
+import ./old_module { Wrappers }
+import ./wrapping
+
+pub data Drawn { layout: Layout, lines: List<Text> }
+pub type Baseline = valid(Drawn) | invalid(old_layout.Invalid)
+
+pub type Report { pub readonly chosen: Drawn, pub readonly baseline: Baseline }
+  // The chosen table is never taller than a valid old one.
+  claim if @baseline is :valid(drawn) { @chosen.lines.size <= drawn.lines.size }
+
+pub fn Report.make(grid: Grid, page: PageWidth) -> Report {
+  claim if succeeds {
+    result.chosen.layout.page == page and is_valid(grid, page, result.chosen.layout.edges)
+  }
+
+  claim if fails TooWide(_) {
+    every edges: List<Int> { not is_valid(grid, page, edges) }
+  }
+
+  leftmost = Layout.leftmost(grid, page)
+  wrappers = wrapping.load(grid)
+  baseline = judge(wrappers, grid, page, old_layout.shared_widths(grid, page))
+  proposed = draw(wrappers, grid, leftmost)
+
+  if baseline is :valid(drawn) and drawn.lines.size < proposed.lines.size {
+    return Report { chosen: drawn, baseline }
+  }
+
+  Report { chosen: proposed, baseline }
+}
+
+fn judge(wrappers: Wrappers, grid: Grid, page: PageWidth, widths: [Int]) -> Baseline {
+  // A valid old layout is never passed off as an invalid one.
+  claim if succeeds {
+    (result is :valid(_)) == is_valid(grid, page, edges_of(widths))
+  }
+
+  claim if succeeds and result is :valid(drawn) {
+    drawn.layout.page == page and drawn.layout.edges == edges_of(widths)
+  }
+
+  layout = Layout.checked(grid, page, edges_of(widths))
+    else return :invalid(old_layout.explain_invalid(grid, page, widths))
+
+  :valid(draw(wrappers, grid, layout))
+}
+
+fn draw(wrappers: Wrappers, grid: Grid, layout: Layout) -> Drawn {
+  Drawn { layout, lines: drawing.draw(grid, layout, wrapping.wrap_cells(wrappers, grid, layout)) }
+}
+
+// Gives both heights, on a line each.
+pub fn Report.summary(self) -> Text {
+  before = match @baseline {
+    :valid(drawn) => describe(drawn.lines.size, drawn.layout.widths())
+    :invalid(fault) => "{describe(fault.height, fault.widths)}, but not valid: {fault.reason}"
+  }
+
+  "old: {before}\nnew: {describe(@chosen.lines.size, @chosen.layout.widths())}"
+}
+
+fn describe(height: Int?, widths: [Int]) -> Text {
+  lines = if height is some(count) { "{count} lines" } else { "no height" }
+  "{lines}, widths {widths.map(width => "{width}").join(" ")}"
+}
