@@ -21,5 +21,8 @@ class Wrappers:
             for cell in cells
         ])
 
+    def count_lines(self, cell, width):
+        return len(self._wrappers[cell].lines(width))
+
     def lines(self, widths):
         return [wrapper.lines(width) for wrapper, width in zip(self._wrappers, widths, strict=True)]

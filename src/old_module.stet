@@ -15,6 +15,8 @@ pub port OldModule {
 
   Wrappers.open(cells: [Divided]) -> Wrappers
 
+  Wrappers.count_lines(self, cell: Size, width: Int) readonly -> Size
+
   // Returns the lines of every cell, given a width for each.
   Wrappers.lines(self, widths: [Int]) readonly -> List<List<Text>>
 }

@@ -1,0 +1,30 @@
+import ./samples { Sample }
+import ./wrapping
+
+test "a cell's steps are the widths at which it loses a line" {
+  grid = Grid.read(`[["owes 1,250 in rent", "", "a\nb"]]`)
+  shapes = Model.learn(wrapping.load(grid), grid, 80).shapes
+  expect shapes.map(shape => shape.steps.map(step => (step.width, step.lines)))
+    == [[(5, 4), (7, 3), (10, 2), (18, 1)], [(1, 1)], [(1, 2)]]
+}
+
+test "few widths are tried where there are few steps" {
+  var calls = 0
+  steps = find_steps(1, 1_000_000, width => {
+    calls += 1
+    if width < 777 { 2 } else { 1 }
+  })
+
+  expect steps == [Step { width: 1, lines: 2 }, Step { width: 777, lines: 1 }]
+  expect calls <= 22
+}
+
+test "the steps agree with the wrapper at every width" (sample: Sample) {
+  grid = sample.grid()
+  wrappers = wrapping.load(grid)
+  for at, shape in Model.learn(wrappers, grid, 30).shapes {
+    for width in shape.narrowest()..=30 {
+      expect shape.lines_at(width) == wrappers.count_lines(at, width)
+    }
+  }
+}
