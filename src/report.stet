@@ -2,8 +2,10 @@
 import ./drawing
 import ./grid { Grid }
 import ./layout { Layout, PageWidth, TooWide, edges_of, is_valid }
+import ./model { Model }
 import ./old_layout
 import ./old_module { Wrappers }
+import ./trading
 import ./wrapping
 
 pub data Drawn { layout: Layout, lines: List<Text> }
@@ -25,13 +27,25 @@ pub fn Report.make(grid: Grid, page: PageWidth) -> Report {
   leftmost = Layout.leftmost(grid, page)
   wrappers = wrapping.load(grid)
   baseline = judge(wrappers, grid, page, old_layout.shared_widths(grid, page))
-  proposed = draw(wrappers, grid, leftmost)
+  model = Model.learn(wrappers, grid, page)
 
+  var starts: List<List<Int>> = [trading.spread(model, leftmost.edges)]
+  if baseline is :valid(drawn) { starts.push(drawn.layout.edges) }
+  layout = Layout.checked(grid, page, propose(model, starts))
+    else panic("a search only visits valid layouts")
+
+  // The model only guides the search. What decides is the number of lines that were drawn.
+  proposed = draw(wrappers, grid, layout)
   if baseline is :valid(drawn) and drawn.lines.size < proposed.lines.size {
     return Report { chosen: drawn, baseline }
   }
 
   Report { chosen: proposed, baseline }
+}
+
+fn propose(model: Model, starts: [List<Int>]) -> List<Int> {
+  traded = starts.map(start => trading.trade(model, start))
+  traded.min_by(edges => trading.cost_of(model, edges)) else panic("there's a start")
 }
 
 fn judge(wrappers: Wrappers, grid: Grid, page: PageWidth, widths: [Int]) -> Baseline {

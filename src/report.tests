@@ -14,7 +14,7 @@ test "a spanning cell doesn't count towards the old shares" {
 test "an old layout that splits a number is shown, but isn't used even if it's shorter" {
   expect summary(`[[1250, "aa bb cc dd ee ff"]]`, 17).lines() == [
     `old: 6 lines, widths 1 9, but not valid: it splits "1250" (row 1, column 1)`,
-    "new: 5 lines, widths 4 6",
+    "new: 5 lines, widths 5 5",
   ]
 
   expect summary(`[[1250, "aaa bbb ccc d"]]`, 16).lines() == [

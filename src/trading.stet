@@ -1,0 +1,129 @@
+// Shortens a table by moving width from one column to another, for as long as any trade helps.
+import ./layout { least_step }
+import ./model { Model, Shape }
+
+// Height comes first. The others break ties, and lead a search across the layouts in which a row
+// stays tall until several of its cells have been widened.
+pub data Cost { height: Int = 0, cells_with_cut_words: Int = 0, cell_lines: Int = 0 }
+pub Cost is Ordered
+
+// Adds up a cost, a cell at a time.
+type Tally { row_heights: List<Int>, cost: Cost = Cost {} }
+
+fn Tally.new(model: Model) -> Tally { Tally { row_heights: List.filled(model.rows, 0) } }
+
+fn Tally.add(edit self, shape: Shape, room: Int) {
+  lines = shape.lines_at(room)
+  if lines > @row_heights[shape.row] {
+    @cost.height += lines - @row_heights[shape.row]
+    @row_heights[shape.row] = lines
+  }
+
+  if room < shape.longest_word { @cost.cells_with_cut_words += 1 }
+  @cost.cell_lines += lines
+}
+
+pub fn cost_of(model: Model, edges: [Int]) -> Cost {
+  var tally = Tally(model)
+  for shape in model.shapes { tally.add(shape, shape.room(edges)) }
+  tally.cost
+}
+
+// Shares the spare width of the leftmost layout evenly, as a place to start trading from.
+pub fn spread(model: Model, leftmost: [Int]) -> List<Int> {
+  last = model.columns
+  var spare = leftmost[last] - leftmost[last - 1] - least_step
+  for shape in model.shapes {
+    if shape.end == last { spare = min(spare, shape.room(leftmost) - shape.narrowest()) }
+  }
+
+  var edges = copy leftmost
+  for edge in 1..last { edges[edge] += spare * edge / last }
+  edges
+}
+
+// Given valid edges, returns valid ones that cost no more, and that no single trade improves.
+pub fn trade(model: Model, take edges: List<Int>) -> List<Int> {
+  var covering = List.filled(model.columns, List<Size>())
+  for at, shape in model.shapes {
+    for column in shape.first..shape.end { covering[column].push(at) }
+  }
+
+  loop {
+    var has_traded = false
+    for from in 0..model.columns {
+      for to in 0..model.columns {
+        if from == to { continue }
+        amounts = useful_amounts(model, edges, Pair { from, to }, covering)
+        amount = best_amount(model, edges, Pair { from, to }, amounts) else continue
+
+        for edge in from + 1..=to { edges[edge] -= amount }
+        for edge in to + 1..=from { edges[edge] += amount }
+        has_traded = true
+      }
+    }
+
+    if not has_traded { return edges }
+  }
+}
+
+// The column that gives width, and the one that gets it.
+data Pair { from: Size, to: Size }
+
+// Returns 1 if the cell gains what's traded, -1 if it loses it, and 0 if it covers both columns or
+// neither.
+fn Pair.effect(self, shape: Shape) -> Int {
+  gain = if shape.first <= @to < shape.end { 1 } else { 0 }
+  loss = if shape.first <= @from < shape.end { 1 } else { 0 }
+  gain - loss
+}
+
+// Lists the amounts that can be spared, and that just save some cell a line or a cut word. Any
+// other amount takes more from one column and does no more for the other.
+fn useful_amounts(model: Model, edges: [Int], pair: Pair, covering: [List<Size>]) -> List<Int> {
+  var spare = edges[pair.from + 1] - edges[pair.from] - least_step
+  for at in covering[pair.from] {
+    shape = model.shapes[at]
+    if pair.effect(shape) < 0 { spare = min(spare, shape.room(edges) - shape.narrowest()) }
+  }
+
+  var amounts = Set<Int>()
+  for at in covering[pair.to] {
+    shape = model.shapes[at]
+    if pair.effect(shape) == 0 { continue }
+
+    room = shape.room(edges)
+    if room < shape.longest_word <= room + spare { amounts.add(shape.longest_word - room) }
+    for step in shape.steps {
+      if room < step.width <= room + spare { amounts.add(step.width - room) }
+    }
+  }
+
+  amounts.keys().sorted()
+}
+
+// Returns none if no amount is better than leaving the columns alone.
+fn best_amount(model: Model, edges: [Int], pair: Pair, amounts: [Int]) -> Int? {
+  if amounts.is_empty() { return none }
+
+  var unaffected = Tally(model), affected = List<Size>()
+  for at, shape in model.shapes {
+    if pair.effect(shape) == 0 {
+      unaffected.add(shape, shape.room(edges))
+    } else {
+      affected.push(at)
+    }
+  }
+
+  best = try ([0] + amounts).min_by(amount => {
+    var tally = copy unaffected
+    for at in affected {
+      shape = model.shapes[at]
+      tally.add(shape, shape.room(edges) + pair.effect(shape) * amount)
+    }
+
+    tally.cost
+  })
+
+  if best > 0 { best } else { none }
+}

@@ -1,0 +1,53 @@
+import ./grid { Grid }
+import ./layout { Layout, PageWidth, edges_of }
+import ./samples { Sample }
+import ./wrapping
+
+fn model_of(grid: Grid, page: PageWidth) -> Model { Model.learn(wrapping.load(grid), grid, page) }
+
+test "a wordy column takes width that its neighbor doesn't use" {
+  model = model_of(Grid.read(`[["Ann", "paid the rent in full"]]`), 31)
+  expect trade(model, edges_of([12, 12])) == edges_of([3, 21])
+}
+
+test "a spanning cell takes width from outside its span" {
+  model = model_of(Grid.read(`[[1, 2, 3], [4, {"text": "paid in full", "span": 2}]]`), 20)
+  expect trade(model, edges_of([8, 1, 1])) == edges_of([1, 8, 1])
+}
+
+test "of two layouts of one height, the one that cuts no word wins" {
+  model = model_of(Grid.read(`[["Annabel", "a\nb\nc"]]`), 19)
+  expect trade(model, edges_of([3, 9])) == edges_of([7, 5])
+}
+
+test "spare width is spread evenly" {
+  grid = Grid.read(`[["a", 1250, 75]]`)
+  expect spread(model_of(grid, 29), Layout.leftmost(grid, 29).edges) == edges_of([5, 8, 6])
+}
+
+type SmallPage = Int where 5 <= it <= 36
+
+test "trading ends at valid widths that no trade between two columns beats" (
+  sample: Sample,
+  page: SmallPage,
+) {
+  grid = sample.grid()
+  leftmost = Layout.leftmost(grid, page) catch _ { return }
+  model = model_of(grid, page)
+  start = spread(model, leftmost.edges)
+  expect Layout.checked(grid, page, start) is not none
+
+  edges = trade(model, start)
+  cost = cost_of(model, edges)
+  expect cost <= cost_of(model, start)
+
+  widths = (Layout.checked(grid, page, edges) else panic("trading broke a rule")).widths()
+  for other in sample.valid_widths(page) {
+    var changed = 0
+    for column, width in other {
+      if width != widths[column] { changed += 1 }
+    }
+
+    if changed == 2 { expect cost <= cost_of(model, edges_of(other)) }
+  }
+}
