@@ -14,6 +14,9 @@ pub data Shape { row: Size, first: Size, end: Size, steps: List<Step>, longest_w
 pub fn Shape.narrowest(self) -> Int { @steps[0].width }
 pub fn Shape.room(self, edges: [Int]) -> Int { edges[@end] - edges[@first] - gutter }
 
+// Where the cell's right edge has to be to give it this width.
+pub fn Shape.end_at(self, edges: [Int], width: Int) -> Int { edges[@first] + gutter + width }
+
 pub fn Shape.lines_at(self, width: Int) -> Int {
   @steps[@steps.partition_point(step => step.width <= width) - 1].lines
 }

@@ -5,13 +5,14 @@ import ./layout { Layout, PageWidth, TooWide, edges_of, is_valid }
 import ./model { Model }
 import ./old_layout
 import ./old_module { Wrappers }
+import ./search { Found }
 import ./trading
 import ./wrapping
 
 pub data Drawn { layout: Layout, lines: List<Text> }
 pub type Baseline = valid(Drawn) | invalid(old_layout.Invalid)
 
-pub type Report { pub readonly chosen: Drawn, pub readonly baseline: Baseline }
+pub type Report { pub readonly chosen: Drawn, pub readonly baseline: Baseline, is_shortest: Bool }
   // The chosen table is never taller than a valid old one.
   claim if @baseline is :valid(drawn) { @chosen.lines.size <= drawn.lines.size }
 
@@ -21,7 +22,7 @@ pub fn Report.make(grid: Grid, page: PageWidth) -> Report {
   }
 
   claim if fails TooWide(_) {
-    every edges: List<Int> { not is_valid(grid, page, edges) }
+    every other: List<Int> { not is_valid(grid, page, other) }
   }
 
   leftmost = Layout.leftmost(grid, page)
@@ -31,21 +32,25 @@ pub fn Report.make(grid: Grid, page: PageWidth) -> Report {
 
   var starts: List<List<Int>> = [trading.spread(model, leftmost.edges)]
   if baseline is :valid(drawn) { starts.push(drawn.layout.edges) }
-  layout = Layout.checked(grid, page, propose(model, starts))
-    else panic("a search only visits valid layouts")
+  Found { edges, is_shortest } = propose(model, starts)
+  layout = Layout.checked(grid, page, edges) else panic("a search only visits valid layouts")
 
   // The model only guides the search. What decides is the number of lines that were drawn.
   proposed = draw(wrappers, grid, layout)
   if baseline is :valid(drawn) and drawn.lines.size < proposed.lines.size {
-    return Report { chosen: drawn, baseline }
+    return Report { chosen: drawn, baseline, is_shortest }
   }
 
-  Report { chosen: proposed, baseline }
+  Report { chosen: proposed, baseline, is_shortest }
 }
 
-fn propose(model: Model, starts: [List<Int>]) -> List<Int> {
+fn propose(model: Model, starts: [List<Int>]) -> Found {
   traded = starts.map(start => trading.trade(model, start))
-  traded.min_by(edges => trading.cost_of(model, edges)) else panic("there's a start")
+  best = traded.min_by(edges => trading.cost_of(model, edges)) else panic("there's a start")
+  found = search.shorten(model, best)
+
+  // The search only looks at height, so more trades put the width that it left over to use.
+  Found { ..found, edges: trading.trade(model, found.edges) }
 }
 
 fn judge(wrappers: Wrappers, grid: Grid, page: PageWidth, widths: [Int]) -> Baseline {
@@ -75,7 +80,8 @@ pub fn Report.summary(self) -> Text {
     :invalid(fault) => "{describe(fault.height, fault.widths)}, but not valid: {fault.reason}"
   }
 
-  "old: {before}\nnew: {describe(@chosen.lines.size, @chosen.layout.widths())}"
+  doubt = if @is_shortest { "" } else { " (the best found, as there were too many to try)" }
+  "old: {before}\nnew: {describe(@chosen.lines.size, @chosen.layout.widths())}{doubt}"
 }
 
 fn describe(height: Int?, widths: [Int]) -> Text {

@@ -1,0 +1,97 @@
+// Looks for a layout that's shorter than trading found. A trade involves two columns, so it misses
+// a saving that needs width from several at once. This is a branch-and-bound search, which places
+// the edges from left to right.
+import ./layout { gutter, least_step }
+import ./model { Model, Shape }
+
+// The number of layouts grows exponentially with the columns, so a search gives up after looking at
+// this many cells, which takes about a second. It's a count so that every machine prints the same.
+pub const usual_effort = 100_000_000
+
+// `is_shortest` is false if the search gave up.
+pub data Found { edges: List<Int>, is_shortest: Bool }
+
+// Given valid edges, returns them or shorter valid ones.
+pub fn shorten(model: Model, take best: List<Int>, effort: Int = usual_effort) -> Found {
+  ending = shapes_by_end(model)
+  rightmost = rightmost_edges(model, ending, best[model.columns])
+  var best_height = least_height(model, best, best), effort_left = effort
+
+  // An edge that has been placed is the same in both lists. For the rest they give its range.
+  var lows = copy best, highs = copy best
+  var to_try: List<(Int, Int)> = [(0, 0)]
+  while to_try.pop() is some((placed, position)) {
+    effort_left -= model.shapes.size + model.columns
+    if effort_left < 0 { return Found { edges: best, is_shortest: false } }
+
+    lows[placed] = position
+    highs[placed] = position
+    for edge in placed + 1..=model.columns {
+      lows[edge] = lows[edge - 1] + least_step
+      for shape in ending[edge] {
+        lows[edge] = max(lows[edge], shape.end_at(lows, shape.narrowest()))
+      }
+
+      highs[edge] = rightmost[edge]
+    }
+
+    height = least_height(model, lows, highs)
+    if height >= best_height { continue }
+
+    next = placed + 1
+    if next == model.columns {
+      best = highs
+      best_height = height
+    } else {
+      for option in positions(ending[next], lows, lows[next], highs[next]) {
+        to_try.push((next, option))
+      }
+    }
+  }
+
+  Found { edges: best, is_shortest: true }
+}
+
+fn shapes_by_end(model: Model) -> List<List<Shape>> {
+  var ending = List.filled(model.columns + 1, List<Shape>())
+  for shape in model.shapes { ending[shape.end].push(shape) }
+  ending
+}
+
+// Puts each edge as far right as the cells after it allow.
+fn rightmost_edges(model: Model, ending: [List<Shape>], last: Int) -> List<Int> {
+  var edges = List.filled(model.columns + 1, last)
+  for end in reverse 1..model.columns + 1 {
+    edges[end - 1] = min(edges[end - 1], edges[end] - least_step)
+    for shape in ending[end] {
+      edges[shape.first] = min(edges[shape.first], edges[end] - gutter - shape.narrowest())
+    }
+  }
+
+  edges
+}
+
+// No layout within these ranges is shorter, since this gives every cell the most room it could get.
+fn least_height(model: Model, lows: [Int], highs: [Int]) -> Int {
+  var row_heights = List.filled(model.rows, 0)
+  for shape in model.shapes {
+    lines = shape.lines_at(highs[shape.end] - lows[shape.first] - gutter)
+    row_heights[shape.row] = max(row_heights[shape.row], lines)
+  }
+
+  row_heights.sum()
+}
+
+// An edge need only be tried at `low`, and where a cell that ends at it loses a line. From anywhere
+// else it can move left, which costs those cells nothing and only widens the cells after it.
+fn positions(ending: [Shape], edges: [Int], low: Int, high: Int) -> List<Int> {
+  var found = Set.of([low])
+  for shape in ending {
+    for step in shape.steps {
+      position = shape.end_at(edges, step.width)
+      if low < position <= high { found.add(position) }
+    }
+  }
+
+  found.keys().sorted()
+}
