@@ -49,22 +49,34 @@ pub fn trade(model: Model, take edges: List<Int>) -> List<Int> {
     for column in shape.first..shape.end { covering[column].push(at) }
   }
 
+  var tallest = tallest_cells(model, edges)
   loop {
     var has_traded = false
     for from in 0..model.columns {
       for to in 0..model.columns {
         if from == to { continue }
-        amounts = useful_amounts(model, edges, Pair { from, to }, covering)
-        amount = best_amount(model, edges, Pair { from, to }, amounts) else continue
+        amount = best_amount(model, edges, Pair { from, to }, covering, tallest) else continue
 
         for edge in from + 1..=to { edges[edge] -= amount }
         for edge in to + 1..=from { edges[edge] += amount }
+        tallest = tallest_cells(model, edges)
         has_traded = true
       }
     }
 
     if not has_traded { return edges }
   }
+}
+
+// Lists the three tallest cells of each row. A trade affects at most two cells of a row, so the
+// tallest of those that it leaves alone is always among these.
+fn tallest_cells(model: Model, edges: [Int]) -> List<Size> {
+  var rows = List.filled(model.rows, List<(Int, Size)>())
+  for at, shape in model.shapes {
+    rows[shape.row].push((shape.lines_at(shape.room(edges)), at))
+  }
+
+  rows.flat_map(row => row.sorted().last_items(3).map(((_, at)) => at))
 }
 
 // The column that gives width, and the one that gets it.
@@ -103,18 +115,25 @@ fn useful_amounts(model: Model, edges: [Int], pair: Pair, covering: [List<Size>]
 }
 
 // Returns none if no amount is better than leaving the columns alone.
-fn best_amount(model: Model, edges: [Int], pair: Pair, amounts: [Int]) -> Int? {
+fn best_amount(
+  model: Model,
+  edges: [Int],
+  pair: Pair,
+  covering: [List<Size>],
+  tallest: [Size],
+) -> Int? {
+  amounts = useful_amounts(model, edges, pair, covering)
   if amounts.is_empty() { return none }
 
-  var unaffected = Tally(model), affected = List<Size>()
-  for at, shape in model.shapes {
-    if pair.effect(shape) == 0 {
-      unaffected.add(shape, shape.room(edges))
-    } else {
-      affected.push(at)
-    }
+  // The cells that this leaves out would add the same to every amount's cost.
+  var unaffected = Tally(model)
+  for at in tallest {
+    shape = model.shapes[at]
+    if pair.effect(shape) == 0 { unaffected.add(shape, shape.room(edges)) }
   }
 
+  affected =
+    (covering[pair.from] + covering[pair.to]).filter(at => pair.effect(model.shapes[at]) != 0)
   best = try ([0] + amounts).min_by(amount => {
     var tally = copy unaffected
     for at in affected {
