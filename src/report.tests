@@ -1,4 +1,6 @@
+import unicode
 import ./old_module { OldModule }
+import ./samples { Placed, Sample }
 
 fn summary(source: Str, page: PageWidth) -> Text { Report.make(Grid.read(source), page).summary() }
 
@@ -32,4 +34,112 @@ test "old widths that miss the page aren't used" {
   OldModule.share_widths.answer_next(each([5, 6], [10], []))
   expect summary(`[["a", "b"]]`, 17)
     .contains("but not valid: it doesn't add up to the page\nnew: 3")
+}
+
+test "if the model is wrong, a valid old layout that's shorter still wins" {
+  // The first cell is said to take one line at any width, so its column is traded away.
+  OldModule.count_lines.answer_next(1)
+  OldModule.count_lines.answer_next(1)
+  expect summary(`[["aaa bbb ccc ddd eee fff", "g h i j k l m n o p"]]`, 29)
+    == "old: 4 lines, widths 13 9\nnew: 4 lines, widths 13 9"
+}
+
+// The rest checks whole reports against a slow model, which shares no code with the command.
+
+// The parts of a sample's word that a cut may come between.
+fn uncuttable_parts(word: Str) -> List<Text> {
+  match word {
+    "42" | "$1,250.75" => [word]
+    "ref:0042" => ["r", "e", "f", ":0042"]
+    else => word.char_list().map(character => "{character}")
+  }
+}
+
+fn plain_wrap(text: Str, room: Int) -> List<Text> {
+  var lines = List<Text>()
+  for paragraph in text.trim().split('\n') {
+    var line = ""
+    for word in paragraph.words() {
+      if line != "" and unicode.display_width("{line} {word}") <= room {
+        line += " {word}"
+        continue
+      }
+
+      if line != "" { lines.push(replace(edit line, "")) }
+      for part in uncuttable_parts(word) {
+        if unicode.display_width(line + part) > room { lines.push(replace(edit line, "")) }
+        line += part
+      }
+    }
+
+    lines.push(line)
+  }
+
+  lines
+}
+
+fn plain_height(rows: [List<Placed>], widths: [Int]) -> Int {
+  1 + rows.sum(
+    row => 1 + (row.map(cell => plain_wrap(cell.text(), cell.room(widths)).size).max() else 0)
+  )
+}
+
+fn plain_old_widths(sample: Sample, page: Int) -> List<Int> {
+  var longest = List.filled(sample.columns, 1)
+  for cell in sample.rows().flat_map(row => row.filter(cell => cell.end == cell.first + 1)) {
+    for line in cell.text().split('\n') {
+      longest[cell.first] = max(longest[cell.first], line.trim().char_count())
+    }
+  }
+
+  shared = page - 3 * sample.columns - 1
+  var widths = longest.map(length => max(1, shared * length / longest.sum()))
+  widest = longest.find_where(length => length == longest.max()) else panic("there's a column")
+  widths[widest] += shared - widths.sum()
+  widths
+}
+
+// Reads the printed table back, and expects each cell's lines between its own borders.
+fn expect_cells(lines: [Text], rows: [List<Placed>], widths: [Int]) {
+  printed = lines.split_where(line => line.starts_with("+")).filter(row => not row.is_empty())
+  expect printed.size == rows.size
+
+  for at, row in rows {
+    for position, cell in row {
+      expected = plain_wrap(cell.text(), cell.room(widths))
+      expect printed[at].size >= expected.size
+      for depth, line in printed[at] {
+        boxed = line.split('|').list()[position + 1]
+        expect boxed.trim() == (expected.get(depth) else "")
+        expect unicode.display_width(boxed) == cell.room(widths) + 2
+      }
+    }
+  }
+}
+
+type SmallPage = Int where 5 <= it <= 36
+
+test "a report keeps every rule, and is as short as any valid layout" (
+  sample: Sample,
+  page: SmallPage,
+) {
+  valid = sample.valid_widths(page)
+  rows = sample.rows()
+  report = Report.make(sample.grid(), page) catch TooWide(_) {
+    expect valid.is_empty()
+    return
+  }
+
+  lines = report.chosen.lines
+  widths = report.chosen.layout.widths()
+  expect valid.has(widths) and lines.all(line => unicode.display_width(line) == page)
+  expect_cells(lines, rows, widths)
+  expect valid.map(other => plain_height(rows, other)).min() == lines.size
+  expect report.summary().contains("new: {lines.size} lines")
+
+  old_widths = plain_old_widths(sample, page)
+  expect report.summary().contains("not valid") == not valid.has(old_widths)
+  if valid.has(old_widths) {
+    expect report.summary().starts_with("old: {plain_height(rows, old_widths)} lines")
+  }
 }
