@@ -1,6 +1,6 @@
 import unicode
 import ./old_module { OldModule }
-import ./samples { Placed, Sample }
+import ./samples { Placed, Sample, crowded }
 
 fn summary(source: Str, page: PageWidth) -> Text { Report.make(Grid.read(source), page).summary() }
 
@@ -117,12 +117,7 @@ fn expect_cells(lines: [Text], rows: [List<Placed>], widths: [Int]) {
   }
 }
 
-type SmallPage = Int where 5 <= it <= 36
-
-test "a report keeps every rule, and is as short as any valid layout" (
-  sample: Sample,
-  page: SmallPage,
-) {
+fn expect_right_report(sample: Sample, page: PageWidth) {
   valid = sample.valid_widths(page)
   rows = sample.rows()
   report = Report.make(sample.grid(), page) catch TooWide(_) {
@@ -142,4 +137,18 @@ test "a report keeps every rule, and is as short as any valid layout" (
   if valid.has(old_widths) {
     expect report.summary().starts_with("old: {plain_height(rows, old_widths)} lines")
   }
+}
+
+type SmallPage = Int where 5 <= it <= 36
+
+test "a report keeps every rule, and is as short as any valid layout" (
+  sample: Sample,
+  page: SmallPage,
+) {
+  expect_right_report(sample, page)
+}
+
+test "the same holds where the columns compete" {
+  (sample, page) = crowded(each(0..300))
+  expect_right_report(sample, page)
 }

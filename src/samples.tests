@@ -1,6 +1,8 @@
 // Small generated tables, and a slow way to list their layouts, for the other modules' tests.
 import json
+import random
 import ./grid { Grid }
+import ./layout { PageWidth }
 
 pub table Word | text: Str   | unsplit_width: Int {
   short        | "to"        | 1
@@ -19,6 +21,20 @@ type Columns = Int where 1 <= it <= 4
 type Entries = List<Entry> where 1 <= it.size <= 16
 pub data Sample { columns: Columns, entries: Entries }
 pub data Placed { first: Int, end: Int, words: List<Word> }
+
+// Returns a wordy table and a page that it barely fits. Generated samples are mostly too sparse for
+// their columns to compete.
+pub fn crowded(seed: Int) -> (Sample, PageWidth) {
+  var rng = random.new(seed), entries = List<Entry>()
+  columns = 3 + rng.below(2)
+  for _ in 0..columns * (1 + rng.below(4)) {
+    var words = List<Word>()
+    for _ in 0..rng.below(5) { words.push(Word.all[rng.below(Word.all.size)]) }
+    entries.push(Entry { words, is_joined_to_next: rng.below(4) == 0 })
+  }
+
+  (Sample { columns, entries }, 8 * columns + rng.below(14))
+}
 
 pub fn Placed.text(self) -> Text { @words.map(word => word.text).join(" ") }
 

@@ -1,6 +1,6 @@
 import ./grid { Grid }
-import ./layout { Layout, edges_of }
-import ./samples { Sample }
+import ./layout { Layout, PageWidth, edges_of }
+import ./samples { Sample, crowded }
 import ./trading { cost_of, trade }
 import ./wrapping
 
@@ -23,9 +23,7 @@ test "a search that gives up says so, and keeps the best that it has" {
     == Found { edges: stuck, is_shortest: false }
 }
 
-type SmallPage = Int where 5 <= it <= 40
-
-test "even from a bad start, no valid widths are shorter" (sample: Sample, page: SmallPage) {
+fn expect_shortest(sample: Sample, page: PageWidth) {
   grid = sample.grid()
   leftmost = Layout.leftmost(grid, page) catch _ { return }
   model = Model.learn(wrapping.load(grid), grid, page)
@@ -34,4 +32,15 @@ test "even from a bad start, no valid widths are shorter" (sample: Sample, page:
   expect found.is_shortest and Layout.checked(grid, page, found.edges) is not none
   expect sample.valid_widths(page).map(widths => cost_of(model, edges_of(widths)).height).min()
     == cost_of(model, found.edges).height
+}
+
+type SmallPage = Int where 5 <= it <= 40
+
+test "even from a bad start, no valid widths are shorter" (sample: Sample, page: SmallPage) {
+  expect_shortest(sample, page)
+}
+
+test "the same holds where the columns compete" {
+  (sample, page) = crowded(each(0..300))
+  expect_shortest(sample, page)
 }

@@ -1,6 +1,6 @@
 import ./grid { Grid }
 import ./layout { Layout, PageWidth, edges_of }
-import ./samples { Sample }
+import ./samples { Sample, crowded }
 import ./wrapping
 
 fn model_of(grid: Grid, page: PageWidth) -> Model { Model.learn(wrapping.load(grid), grid, page) }
@@ -25,12 +25,7 @@ test "spare width is spread evenly" {
   expect spread(model_of(grid, 29), Layout.leftmost(grid, 29).edges) == edges_of([5, 8, 6])
 }
 
-type SmallPage = Int where 5 <= it <= 36
-
-test "trading ends at valid widths that no trade between two columns beats" (
-  sample: Sample,
-  page: SmallPage,
-) {
+fn expect_no_better_trade(sample: Sample, page: PageWidth) {
   grid = sample.grid()
   leftmost = Layout.leftmost(grid, page) catch _ { return }
   model = model_of(grid, page)
@@ -50,4 +45,18 @@ test "trading ends at valid widths that no trade between two columns beats" (
 
     if changed == 2 { expect cost <= cost_of(model, edges_of(other)) }
   }
+}
+
+type SmallPage = Int where 5 <= it <= 36
+
+test "trading ends at valid widths that no trade between two columns beats" (
+  sample: Sample,
+  page: SmallPage,
+) {
+  expect_no_better_trade(sample, page)
+}
+
+test "the same holds where the columns compete" {
+  (sample, page) = crowded(each(0..300))
+  expect_no_better_trade(sample, page)
 }
