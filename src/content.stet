@@ -2,7 +2,8 @@
 // that says what a number is and how wide text prints.
 import unicode
 
-// A whole number, one character as a reader sees it, a space or a line break.
+// A whole number, one character as a reader sees it, a word that's kept whole, a space or a line
+// break.
 pub data Piece { text: Text, width: Size }
 
 fn Piece.of(text: Str) -> Piece { Piece { text, width: unicode.display_width(text) } }
@@ -16,6 +17,8 @@ pub type Content {
   pub readonly narrowest: Size,
   // The least width that cuts no word.
   pub readonly longest_word: Size,
+  // The cell holds one number and nothing else.
+  pub readonly is_number: Bool,
 }
   claim every piece in @pieces { piece.width <= @narrowest }
   claim @narrowest == 0 or any piece in @pieces { piece.width == @narrowest }
@@ -24,8 +27,8 @@ pub data Unprintable { character: Char }
 
 const blanks = ascii_set(" \t")
 
-pub fn Content.new(text: Str) -> Content {
-  var pieces = List<Piece>(), longest_word: Size = 0
+pub fn Content.new(text: Str, whole_words: Bool = false) -> Content {
+  var pieces = List<Piece>(), longest_word: Size = 0, is_number = false
   for line_number, line in text.trim().replace("\r\n", "\n").split('\n').list() {
     if line_number > 0 { pieces.push(Piece { text: "\n", width: 0 }) }
 
@@ -33,20 +36,16 @@ pub fn Content.new(text: Str) -> Content {
       if position > 0 { pieces.push(Piece { text: " ", width: 1 }) }
       parts = divide_word(word)
       longest_word = max(longest_word, parts.sum(part => part.width))
-      pieces.append(parts)
+      is_number = pieces.is_empty() and parts.size == 1 and has_digit(characters(word))
+      if whole_words { pieces.push(Piece.of(word)) } else { pieces.append(parts) }
     }
   }
 
   narrowest = pieces.map(piece => piece.width).max() else 0
-  Content { pieces, narrowest, longest_word }
+  Content { pieces, narrowest, longest_word, is_number }
 }
 
 pub fn Content.text(self) -> Text { @pieces.map(piece => piece.text[..]).join("") }
-
-// Reports whether the cell holds one number and nothing else.
-pub fn Content.is_number(self) -> Bool {
-  @pieces.size == 1 and @pieces[0].text.char_list().any(c => kind_of(c) is :digit)
-}
 
 type Kind = digit | ascii_letter | other_letter | sign
 

@@ -22,17 +22,24 @@ test "a number is one piece, however it's written" {
   )
 
   expect divided(number) == number
-  expect Content(number).is_number()
+  expect Content(number).is_number
 }
 
 test "a number stays whole inside a longer word" {
   expect divided("net:1,250.00/kg") == "n|e|t|:1,250.00/|k|g"
   expect divided("合計1,250円です") == "合|計|1,250|円|で|す"
-  expect not Content("net:1").is_number() and not Content("-").is_number()
+  expect not Content("net:1").is_number and not Content("-").is_number
 }
 
 test "other words are divided into the characters that a reader sees" {
   expect divided("e\u{301}-👍🏽") == "e\u{301}|-|👍🏽"
+}
+
+test "words can be kept whole, which doesn't make them numbers" {
+  content = Content("net:1 warehouse", whole_words: true)
+  expect content.pieces.map(piece => piece.text) == ["net:1", " ", "warehouse"]
+  expect content.narrowest == 9
+  expect not Content(each("net:1", "net 1", "1 net", ""), whole_words: true).is_number
 }
 
 test "blanks are tidied, and line breaks inside the text are kept" {

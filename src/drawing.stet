@@ -39,7 +39,7 @@ fn padded(layout: Layout, cell: Cell, lines: [Line], depth: Int) -> Text {
   width = room(layout.edges, cell)
   line = lines.get(depth) else return " ".repeat(width)
   padding = " ".repeat(width - line.width)
-  if cell.content.is_number() { padding + line.text } else { line.text + padding }
+  if cell.content.is_number { padding + line.text } else { line.text + padding }
 }
 
 // A rule has a + wherever a border meets it, from above or below.

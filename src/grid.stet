@@ -25,11 +25,13 @@ pub type Grid {
 pub data BadTable { message: Text }
 
 // A table is a list of rows, each of which is a list of cells.
-pub fn Grid.read(source: [u8]) -> Grid {
-  read_rows(json.parse(source).root()) catch json.Error(e) { fail BadTable { message: "{e}" } }
+pub fn Grid.read(source: [u8], whole_words: Bool = false) -> Grid {
+  read_rows(json.parse(source).root(), whole_words) catch json.Error(e) {
+    fail BadTable { message: "{e}" }
+  }
 }
 
-fn read_rows(root: json.Node) -> Grid {
+fn read_rows(root: json.Node, whole_words: Bool) -> Grid {
   var cells = List<Cell>(), rows: Size = 0, columns: Size = 0
   for entries in root.items() {
     invariant if rows == 0 { columns == 0 }
@@ -39,7 +41,7 @@ fn read_rows(root: json.Node) -> Grid {
     for entry in entries.items() {
       invariant every cell in cells { cell.end <= max(columns, covered) }
 
-      cell = read_cell(entry, rows, covered)
+      cell = read_cell(entry, rows, covered, whole_words)
       covered = cell.end
       cells.push(cell)
     }
@@ -59,7 +61,7 @@ fn read_rows(root: json.Node) -> Grid {
 }
 
 // A cell is a value, or {"text": VALUE, "span": COLUMNS}.
-fn read_cell(entry: json.Node, row: Size, first: Size) -> Cell {
+fn read_cell(entry: json.Node, row: Size, first: Size, whole_words: Bool) -> Cell {
   claim if succeeds { result.end > first }
 
   is_object = entry.value() is :object(_)
@@ -77,7 +79,7 @@ fn read_cell(entry: json.Node, row: Size, first: Size) -> Cell {
     }
   }
 
-  content = Content(text) catch e {
+  content = Content(text, whole_words) catch e {
     code = Int(e.character).hex(4).upper_ascii()
     fail BadTable { message: "{place(row, first)}: U+{code} can't be printed" }
   }

@@ -1,4 +1,4 @@
-// fit [FILE] [--width N]
+// fit [FILE] [--width N] [--whole-words]
 //
 // Prints a table with column widths that make it short. Its height and the old module's go to
 // standard error.
@@ -14,14 +14,15 @@ import ./wrapping { BadWrapping }
 data Options {
   file: cli.FileOrDash?,
   width: PageWidth = 80,  // the page's width, in characters
+  whole_words: Bool,      // never cut a word, even to save a line
 }
 
 Options is cli.Cli { file as "FILE", width as "-w --width N" }
 
 data Stop { exit_code: u8, message: Text }
 
-fn read_grid(file: cli.FileOrDash?) -> Grid {
-  Grid.read(io.reader_or_stdin(file?.path()).read_all()) catch e {
+fn read_grid(file: cli.FileOrDash?, whole_words: Bool) -> Grid {
+  Grid.read(io.reader_or_stdin(file?.path()).read_all(), whole_words) catch e {
     fail match e {
       io.Error(reason) => Stop { exit_code: 2, message: "{reason}" }
       BadTable(bad) => Stop { exit_code: 2, message: "bad table: {bad.message}" }
@@ -30,7 +31,7 @@ fn read_grid(file: cli.FileOrDash?) -> Grid {
 }
 
 fn run(options: Options) {
-  grid = read_grid(options.file)
+  grid = read_grid(options.file, options.whole_words)
   report = Report.make(grid, options.width) catch e {
     fail match e {
       TooWide(refusal) => Stop {

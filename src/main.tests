@@ -30,6 +30,16 @@ test "a table that can't fit is refused with the reason" with scenarios {
   })
 }
 
+test "--whole-words gives up a line, or the table, before it cuts a word" with scenarios {
+  input = `[["Boiler", "aa bb cc dd ee ff"]]`
+  with_tool(() => {
+    expect run_command("-w 18", input: input).stderr.ends_with("new: 4 lines, widths 3 8\n")
+    expect run_command("-w 18 --whole-words", input: input).stderr
+      .ends_with("new: 5 lines, widths 6 5\n")
+    expect run_command("-w 14 --whole-words", input: input).stderr.contains(`6 for "Boiler"`)
+  })
+}
+
 test "bad input exits with 2" with scenarios {
   with_tool(() => {
     expect run_command("x")
