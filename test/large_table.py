@@ -1,0 +1,55 @@
+#!/usr/bin/env python3
+"""Runs the built program, $PROGRAM, on a long report, and checks the rules on what it prints."""
+import json
+import os
+import random
+import re
+import subprocess
+
+PAGE = 132
+WORDS = "the pump was replaced before winter and a quarterly inspection is still unpaid".split()
+rng = random.Random(1)
+
+
+def prose(most_words):
+    return " ".join(rng.choices(WORDS, k=rng.randint(1, most_words)))
+
+
+def make_row(number):
+    amount = f"${rng.uniform(0, 99_999):,.2f}"
+    if number % 20 == 19:
+        return [{"text": f"{prose(20)} {amount}", "span": 4}, amount]
+    return [number, prose(2), prose(30), prose(8), amount]
+
+
+def fit(page):
+    command = [os.environ["PROGRAM"], "table.json", "--width", str(page)]
+    return subprocess.run(command, capture_output=True, text=True)
+
+
+rows = [make_row(number) for number in range(3000)]
+with open("table.json", "w") as file:
+    json.dump(rows, file)
+
+run = fit(PAGE)
+assert run.returncode == 0, run.stderr
+lines = run.stdout.splitlines()
+assert all(len(line) == PAGE for line in lines)
+
+old_height, new_height = map(int, re.findall(r"(\d+) lines", run.stderr))
+assert new_height == len(lines) < old_height, run.stderr
+
+printed_rows = re.split(r"^\+.*\n", run.stdout, flags=re.MULTILINE)[1:-1]
+for row, printed in zip(rows, printed_rows, strict=True):
+    boxes = zip(*(line.split("|")[1:-1] for line in printed.splitlines()), strict=True)
+    for cell, box in zip(row, boxes, strict=True):
+        text = str(cell["text"] if isinstance(cell, dict) else cell)
+        words = " ".join(box).split()
+        assert "".join(words) == text.replace(" ", ""), (text, box)
+        assert all(word in words for word in text.split() if word[-1].isdigit()), (text, box)
+
+# The width that a refusal asks for is the least that works.
+refusal = fit(30)
+assert refusal.returncode == 1 and refusal.stdout == "", refusal
+needed = int(re.search(r"needs a width of (\d+)", refusal.stderr)[1])
+assert fit(needed - 1).returncode == 1 and fit(needed).returncode == 0
