@@ -5,10 +5,12 @@
   symbols that touch them, as in `($1,234.50)`, `-3.5e-10`, `2027-01-06` and `1.5M`. An ordinary
   space ends a number, so `1 234 567` only stays whole with no-break or thin spaces.
 - **May a word be cut?** The spec protects only numbers, so a word may be cut if that saves a line.
+  With `--whole-words` every word is treated as a number is, in the rules below too.
 - **What does the old module do with a spanning cell?** It has never heard of them, so they don't
   count towards its shares. They're still wrapped and counted in its height.
 - **When is an old layout valid?** When it fills the page exactly, gives every column some width,
-  and has room for every number and character.
+  and has room for every number and character. It's then wrapped just as the new one is. An invalid
+  one is shown with the height that the old module would print, which may be less than the new one.
 
 ## Rules that must always hold
 1. The columns and borders add up to exactly my page's width, on every line.
@@ -17,3 +19,16 @@
 4. The table is never taller than the old module's, if that one was valid.
 5. A table is refused for its width only if no layout fits, and I'm told why.
 6. The heights that I'm shown are the lines that really get printed.
+
+## Other rules
+- Width is counted as a terminal shows it, so a Chinese character takes 2. The old module's shares
+  still count characters.
+- Every column is at least 1 wide, even if it's empty or only ever spanned.
+- Between layouts of one height, trades prefer fewer cells with a cut word, and then fewer lines of
+  text. That tie isn't always broken in the best way.
+- A cell that's just one number is aligned right, and a JSON number is printed as it's written.
+- Line breaks inside a cell are kept. Runs of spaces and tabs become one space, and blanks at a
+  cell's ends are dropped.
+- Any other control character, or a mark that changes the text's direction, is refused with its
+  place. A table with no cells is refused too.
+- A page's width and a span must each fit in 32 bits.
