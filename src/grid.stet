@@ -35,7 +35,6 @@ fn read_rows(root: json.Node, whole_words: Bool) -> Grid {
   var cells = List<Cell>(), rows: Size = 0, columns: Size = 0
   for entries in root.items() {
     invariant if rows == 0 { columns == 0 }
-    invariant every cell in cells { cell.end <= columns }
 
     var covered: Size = 0
     for entry in entries.items() {

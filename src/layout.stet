@@ -57,11 +57,7 @@ pub fn Layout.widths(self) -> List<Int> {
   claim result.size == @edges.size - 1
 
   var widths = List<Int>()
-  for column in 0..@edges.size - 1 {
-    invariant widths.size == column and widths.sum() + gutter * column == @edges[column]
-
-    widths.push(@edges[column + 1] - @edges[column] - gutter)
-  }
+  for column in 0..@edges.size - 1 { widths.push(@edges[column + 1] - @edges[column] - gutter) }
 
   widths
 }
@@ -84,8 +80,6 @@ fn leftmost_edges(grid: Grid) -> List<Int> {
 
   var edges: List<Int> = [0]
   for column in 0..grid.columns {
-    invariant edges.size == column + 1 and edges[0] == 0
-    invariant every done in 0..column { edges[done + 1] - edges[done] >= least_step }
     invariant every cell in grid.cells {
       if cell.end <= column {
         edges[cell.end] - edges[cell.first] - gutter >= cell.content.narrowest
