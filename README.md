@@ -58,7 +58,8 @@ very many rows, the last search gives up after a fixed amount of work, and the `
 
 ## How sure it is
 **Proved,** for every table and whatever Python returns:
-- A table is refused for its width only if no column widths could fit its numbers and characters.
+- A table is refused for its width only if no column widths, each at least 1, could fit its numbers
+  and characters.
 - The chosen table has no more lines than the one drawn from the old widths, if those are valid.
   Valid old widths are never called invalid.
 
@@ -69,6 +70,6 @@ very many rows, the last search gives up after a fixed amount of work, and the `
   is only tested.
 
 **Only tested:** reading the JSON, finding the numbers in a text and measuring it, the old module
-and what it's given, drawing the lines, the wording of reasons and heights, and that the search
-finds a valid layout, and the shortest one. On small tables, whole reports are compared with a slow
-model that tries every layout.
+and the fetching of its widths, drawing the lines from the widths, the wording of reasons and
+heights, and that the search finds a valid layout, and the shortest one. On small tables, whole
+reports are compared with a slow model that tries every layout.
