@@ -55,6 +55,12 @@ fn kind_of(c: Char) -> Kind {
   if unicode.is_letter(c) { :other_letter } else { :sign }
 }
 
+// A few letters join the character after them, so a digit needn't come first in its grapheme.
+fn kind_of_grapheme(text: Str) -> Kind {
+  chars = text.char_list()
+  if chars.any(c => kind_of(c) is :digit) { :digit } else { kind_of(chars[0]) }
+}
+
 data Character { text: Str, kind: Kind }
 
 fn characters(word: Str) -> List<Character> {
@@ -62,7 +68,7 @@ fn characters(word: Str) -> List<Character> {
     if c.is_unsafe_to_print() { fail Unprintable { character: c } }
   }
 
-  unicode.graphemes(word).map(text => Character { text, kind: kind_of(text.char_list()[0]) })
+  unicode.graphemes(word).map(text => Character { text, kind: kind_of_grapheme(text) })
 }
 
 fn has_digit(run: [Character]) -> Bool { run.any(character => character.kind is :digit) }

@@ -1,3 +1,5 @@
+import unicode
+
 fn divided(text: Str) -> Text { Content(text).pieces.map(piece => piece.text[..]).join("|") }
 
 test "a number is one piece, however it's written" {
@@ -29,6 +31,18 @@ test "a number stays whole inside a longer word" {
   expect divided("net:1,250.00/kg") == "n|e|t|:1,250.00/|k|g"
   expect divided("合計1,250円です") == "合|計|1,250|円|で|す"
   expect not Content("net:1").is_number and not Content("-").is_number
+}
+
+test "a letter that joins the digit after it doesn't take that digit out of its number" {
+  expect divided("\u{d4e}123") == "\u{d4e}123"
+}
+
+test "no character before or after two digits parts them" {
+  for code in 0xa0..0x2_0000 {
+    other = Char.of(u32(code)) else continue
+    if other.is_unsafe_to_print() or unicode.category(other) is :unassigned { continue }
+    expect divided("{other}12{other}").contains("12")
+  }
 }
 
 test "other words are divided into the characters that a reader sees" {
