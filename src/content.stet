@@ -73,13 +73,27 @@ fn characters(word: Str) -> List<Character> {
 
 fn has_digit(run: [Character]) -> Bool { run.any(character => character.kind is :digit) }
 
+// The e in 1.e-05, which is how NumPy writes 0.00001, touches no digit.
+fn is_bare_exponent(runs: [[Character]], at: Int) -> Bool {
+  [whole, [point], [letter], [sign], power] =
+    runs[max(at - 2, 0)..min(at + 3, runs.size)] else return false
+
+  has_digit(whole)
+    and point.text == "."
+    and letter.text is "e" | "E"
+    and sign.text is "+" | "-"
+    and has_digit(power)
+}
+
 // A number is digits, with the ASCII letters that touch them, and the signs around and between
 // those. Other letters are left out, since a sentence in Chinese or Thai is all one word.
 fn divide_word(word: Str) -> List<Piece> {
   // Letters that touch a digit count as digits, as in 1.5M, 3e10 and 0xFF.
   var marked = List<Character>()
-  for run in characters(word).chunks_by(character => character.kind is :digit | :ascii_letter) {
-    is_numeric = has_digit(run)
+  all = characters(word)
+  runs = all.chunks_by(character => character.kind is :digit | :ascii_letter)
+  for at, run in runs {
+    is_numeric = has_digit(run) or is_bare_exponent(runs, at)
     for character in run {
       marked.push(if is_numeric { Character { ..character, kind: :digit } } else { character })
     }

@@ -9,6 +9,8 @@ test "a number is one piece, however it's written" {
     "($1,234.50)",
     "-3.5e-10",
     "1.5E+3",
+    "1.e-05",
+    "-2.E+10",
     "12%",
     "2027-01-06",
     "10:30",
@@ -31,6 +33,14 @@ test "a number stays whole inside a longer word" {
   expect divided("net:1,250.00/kg") == "n|e|t|:1,250.00/|k|g"
   expect divided("合計1,250円です") == "合|計|1,250|円|で|す"
   expect not Content("net:1").is_number and not Content("-").is_number
+}
+
+test "an e is only an exponent between a number's point and a signed number" {
+  expect divided("i.e-5") == "i|.|e|-5"
+  expect divided("1.e-mail") == "1.|e|-|m|a|i|l"
+  expect divided("1.a-5") == "1.|a|-5"
+  expect divided("1-e-5") == "1-|e|-5"
+  expect divided("1.e.5") == "1.|e|.5"
 }
 
 test "a letter that joins the digit after it doesn't take that digit out of its number" {
