@@ -1,6 +1,6 @@
 import unicode
 import ./old_module { OldModule }
-import ./samples { Placed, Sample, crowded }
+import ./samples { Placed, Sample, crowded, crowded_with_numbers, unmarked }
 
 fn summary(source: Str, page: PageWidth) -> Text { Report.make(Grid.read(source), page).summary() }
 
@@ -46,27 +46,18 @@ test "if the model is wrong, a valid old layout that's shorter still wins" {
 
 // The rest checks whole reports against a slow model, which shares no code with the command.
 
-// The parts of a sample's word that a cut may come between.
-fn uncuttable_parts(word: Str) -> List<Text> {
-  match word {
-    "42" | "$1,250.75" => [word]
-    "ref:0042" => ["r", "e", "f", ":0042"]
-    else => word.char_list().map(character => "{character}")
-  }
-}
-
-fn plain_wrap(text: Str, room: Int) -> List<Text> {
+fn plain_wrap(marked: Str, room: Int) -> List<Text> {
   var lines = List<Text>()
-  for paragraph in text.trim().split('\n') {
+  for paragraph in marked.trim().split('\n') {
     var line = ""
     for word in paragraph.words() {
-      if line != "" and unicode.display_width("{line} {word}") <= room {
-        line += " {word}"
+      if line != "" and unicode.display_width("{line} {unmarked(word)}") <= room {
+        line += " {unmarked(word)}"
         continue
       }
 
       if line != "" { lines.push(replace(edit line, "")) }
-      for part in uncuttable_parts(word) {
+      for part in word.split('~') {
         if unicode.display_width(line + part) > room { lines.push(replace(edit line, "")) }
         line += part
       }
@@ -80,7 +71,7 @@ fn plain_wrap(text: Str, room: Int) -> List<Text> {
 
 fn plain_height(rows: [List<Placed>], widths: [Int]) -> Int {
   1 + rows.sum(
-    row => 1 + (row.map(cell => plain_wrap(cell.text(), cell.room(widths)).size).max() else 0)
+    row => 1 + (row.map(cell => plain_wrap(cell.marked, cell.room(widths)).size).max() else 0)
   )
 }
 
@@ -106,7 +97,7 @@ fn expect_cells(lines: [Text], rows: [List<Placed>], widths: [Int]) {
 
   for at, row in rows {
     for position, cell in row {
-      expected = plain_wrap(cell.text(), cell.room(widths))
+      expected = plain_wrap(cell.marked, cell.room(widths))
       expect printed[at].size >= expected.size
       for depth, line in printed[at] {
         boxed = line.split('|').list()[position + 1]
@@ -151,4 +142,22 @@ test "a report keeps every rule, and is as short as any valid layout" (
 test "the same holds where the columns compete" {
   (sample, page) = crowded(each(0..300))
   expect_right_report(sample, page)
+}
+
+test "the same holds with numbers of many forms, and with words kept whole" {
+  (sample, page) = crowded_with_numbers(each(0..150), whole_words: each(false, true))
+  expect_right_report(sample, page)
+}
+
+// A test of tables that were nearly all refused would show little.
+test "most crowded tables fit their pages, but not all" {
+  whole_words = each(false, true)
+  var fitting = 0
+  for seed in 0..150 {
+    (sample, page) = crowded_with_numbers(seed, whole_words)
+    _ = Layout.leftmost(sample.grid(), page) catch _ { continue }
+    fitting += 1
+  }
+
+  expect 75 < fitting < 150
 }

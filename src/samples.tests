@@ -1,26 +1,70 @@
 // Small generated tables, and a slow way to list their layouts, for the other modules' tests.
 import json
 import random
+import unicode
 import ./grid { Grid }
 import ./layout { PageWidth }
 
-pub table Word | text: Str   | unsplit_width: Int {
-  short        | "to"        | 1
-  medium       | "paper"     | 1
-  long         | "warehouse" | 1
-  phrase       | "a b cd e"  | 1
-  count        | "42"        | 2
-  money        | "$1,250.75" | 9
-  code         | "ref:0042"  | 5
-  chinese      | "仓库"      | 2
-  line_break   | "\n"        | 0
+// Text is *marked* by hand, with a ~ wherever a word may be cut.
+pub table Phrase | marked: Str {
+  short          | "t~o"
+  medium         | "p~a~p~e~r"
+  long           | "w~a~r~e~h~o~u~s~e"
+  phrase         | "a b c~d e"
+  count          | "42"
+  money          | "$1,250.75"
+  code           | "r~e~f~:0042"
+  chinese        | "仓~库"
+  line_break     | "\n"
+}
+
+// Any lead, digits and tail together make one number, which may be inside a longer word.
+pub table Lead  | marked: Str {
+  no_lead       | ""
+  minus         | "-"
+  point         | "."
+  bracket       | "(€"
+  hex           | "0x"
+  label         | "n~o~#"
+  chinese_label | "计~"
+}
+
+pub table Digits | marked: Str {
+  one            | "7"
+  two            | "60"
+  grouped        | "1,024"
+  thinly_grouped | "1\u{202f}024"
+  arabic         | "١٢"
+  wide           | "１２"
+}
+
+pub table Tail  | marked: Str {
+  no_tail       | ""
+  fraction      | ".5"
+  percent       | "%"
+  half          | "½"
+  unit          | "kg"
+  rate          | "/~k~g"
+  time          | ":30"
+  exponent      | "e-3"
+  bare_exponent | ".e+3"
+  yen           | "~円"
+}
+
+pub type Word = phrase(Phrase) | number(Lead, Digits, Tail)
+
+fn Word.marked(self) -> Text {
+  match self {
+    :phrase(listed) => listed.marked
+    :number(lead, digits, tail) => "{lead.marked}{digits.marked}{tail.marked}"
+  }
 }
 
 pub data Entry { words: List<Word>, is_joined_to_next: Bool }
 type Columns = Int where 1 <= it <= 4
 type Entries = List<Entry> where 1 <= it.size <= 16
-pub data Sample { columns: Columns, entries: Entries }
-pub data Placed { first: Int, end: Int, words: List<Word> }
+pub data Sample { columns: Columns, entries: Entries, whole_words: Bool }
+pub data Placed { first: Int, end: Int, marked: Text }
 
 // Returns a wordy table and a page that it barely fits. Generated samples are mostly too sparse for
 // their columns to compete.
@@ -29,14 +73,39 @@ pub fn crowded(seed: Int) -> (Sample, PageWidth) {
   columns = 3 + rng.below(2)
   for _ in 0..columns * (1 + rng.below(4)) {
     var words = List<Word>()
-    for _ in 0..rng.below(5) { words.push(Word.all[rng.below(Word.all.size)]) }
+    for _ in 0..rng.below(5) { words.push(:phrase(Phrase.all[rng.below(Phrase.all.size)])) }
     entries.push(Entry { words, is_joined_to_next: rng.below(4) == 0 })
   }
 
-  (Sample { columns, entries }, 8 * columns + rng.below(14))
+  (Sample { columns, entries, whole_words: false }, 8 * columns + rng.below(14))
 }
 
-pub fn Placed.text(self) -> Text { @words.map(word => word.text).join(" ") }
+// Returns a crowded table with a number added to about half of its cells, and a page to suit it.
+pub fn crowded_with_numbers(seed: Int, whole_words: Bool) -> (Sample, PageWidth) {
+  (wordy, page) = crowded(seed)
+  var sample = Sample { ..wordy, whole_words }, rng = random.new(-1 - seed)
+  sample.entries = sample.entries.map(entry => {
+    number = Word.number(
+      Lead.all[rng.below(Lead.all.size)],
+      Digits.all[rng.below(Digits.all.size)],
+      Tail.all[rng.below(Tail.all.size)],
+    )
+
+    var words = copy entry.words
+    if rng.below(2) == 0 { words.insert(rng.below(words.size + 1), number) }
+    Entry { ..entry, words }
+  })
+
+  (sample, page + if whole_words { 10 } else { 4 })
+}
+
+pub fn unmarked(marked: Str) -> Text { marked.replace("~", "") }
+pub fn Placed.text(self) -> Text { unmarked(@marked) }
+
+// The width of the cell's widest part that mustn't be cut.
+fn Placed.least_room(self) -> Int {
+  @marked.split_in(ascii_set(" \n~")).map(part => unicode.display_width(part)).max() else 0
+}
 
 // Deals the entries into rows. The last one spans whatever is left of its row.
 pub fn Sample.rows(self) -> List<List<Placed>> {
@@ -46,7 +115,13 @@ pub fn Sample.rows(self) -> List<List<Placed>> {
     if entry.is_joined_to_next and end < @columns { continue }
 
     if first == 0 { rows.push([]) }
-    rows[rows.size - 1].push(Placed { first, end, words: entry.words.first_items(8) })
+    marked = entry.words.first_items(8).map(word => word.marked()).join(" ")
+    rows[rows.size - 1].push(Placed {
+      first,
+      end,
+      marked: if @whole_words { unmarked(marked) } else { marked },
+    })
+
     end %= @columns
     first = end
   }
@@ -65,7 +140,7 @@ pub fn Sample.json(self) -> Text {
 }
 
 pub fn Sample.grid(self) -> Grid {
-  Grid.read(@json()) catch e { panic("{e.message}") }
+  Grid.read(@json(), @whole_words) catch e { panic("{e.message}") }
 }
 
 pub fn Placed.room(self, widths: [Int]) -> Int {
@@ -74,11 +149,9 @@ pub fn Placed.room(self, widths: [Int]) -> Int {
 
 // Lists every choice of widths that fills the page and has room for each number and character.
 pub fn Sample.valid_widths(self, page: Int) -> List<List<Int>> {
-  cells = @rows().flat_map(row => copy row)
+  needs = @rows().flat_map(row => row.map(cell => (cell, cell.least_room())))
   ways_to_share(page - "| ".size - " | ".size * (@columns - 1) - " |".size, @columns)
-    .filter(widths => {
-      cells.all(cell => cell.words.all(word => word.unsplit_width <= cell.room(widths)))
-    })
+    .filter(widths => needs.all(((cell, least)) => least <= cell.room(widths)))
 }
 
 fn ways_to_share(total: Int, columns: Int) -> List<List<Int>> {
