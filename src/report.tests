@@ -90,6 +90,16 @@ fn plain_old_widths(sample: Sample, page: Int) -> List<Int> {
   widths
 }
 
+// By itself, the old module counts every character as 1, and cuts between any two.
+fn as_characters(rows: [List<Placed>]) -> List<List<Placed>> {
+  rows.map(row => row.map(cell => {
+    parts = cell.text().char_list().map(c => if c is ' ' | '\n' { "{c}" } else { "x~" })
+    Placed { ..cell, marked: parts.join("") }
+  }))
+}
+
+fn listed(widths: [Int]) -> Text { widths.map(width => "{width}").join(" ") }
+
 // Reads the printed table back, and expects each cell's lines between its own borders.
 fn expect_cells(lines: [Text], rows: [List<Placed>], widths: [Int]) {
   printed = lines.split_where(line => line.starts_with("+")).filter(row => not row.is_empty())
@@ -121,12 +131,22 @@ fn expect_right_report(sample: Sample, page: PageWidth) {
   expect valid.has(widths) and lines.all(line => unicode.display_width(line) == page)
   expect_cells(lines, rows, widths)
   expect valid.map(other => plain_height(rows, other)).min() == lines.size
-  expect report.summary().contains("new: {lines.size} lines")
+
+  [old_line, new_line] = report.summary().lines() else panic("a summary has two lines")
+  expect new_line == "new: {lines.size} lines, widths {listed(widths)}"
 
   old_widths = plain_old_widths(sample, page)
-  expect report.summary().contains("not valid") == not valid.has(old_widths)
   if valid.has(old_widths) {
-    expect report.summary().starts_with("old: {plain_height(rows, old_widths)} lines")
+    expect old_line == "old: {plain_height(rows, old_widths)} lines, widths {listed(old_widths)}"
+  } else {
+    is_drawable = old_widths.all(width => width >= 1)
+    height = if is_drawable {
+      "{plain_height(as_characters(rows), old_widths)} lines"
+    } else {
+      "no height"
+    }
+
+    expect old_line.starts_with("old: {height}, widths {listed(old_widths)}, but not valid: ")
   }
 }
 
