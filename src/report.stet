@@ -16,7 +16,7 @@ pub type Report { pub readonly chosen: Drawn, pub readonly baseline: Baseline, i
   // The chosen table is never taller than a valid old one.
   claim if @baseline is :valid(drawn) { @chosen.lines.size <= drawn.lines.size }
 
-pub fn Report.make(grid: Grid, page: PageWidth) -> Report {
+pub fn Report.make(grid: Grid, page: PageWidth, effort: Int = search.usual_effort) -> Report {
   claim if succeeds {
     result.chosen.layout.page == page and is_valid(grid, page, result.chosen.layout.edges)
   }
@@ -32,7 +32,7 @@ pub fn Report.make(grid: Grid, page: PageWidth) -> Report {
 
   var starts: List<List<Int>> = [trading.spread(model, leftmost.edges)]
   if baseline is :valid(drawn) { starts.push(drawn.layout.edges) }
-  Found { edges, is_shortest } = propose(model, starts)
+  Found { edges, is_shortest } = propose(model, starts, effort)
   layout = Layout.checked(grid, page, edges) else panic("a search only visits valid layouts")
 
   // The model only guides the search. What decides is the number of lines that were drawn.
@@ -44,10 +44,10 @@ pub fn Report.make(grid: Grid, page: PageWidth) -> Report {
   Report { chosen: proposed, baseline, is_shortest }
 }
 
-fn propose(model: Model, starts: [List<Int>]) -> Found {
+fn propose(model: Model, starts: [List<Int>], effort: Int) -> Found {
   traded = starts.map(start => trading.trade(model, start))
   best = traded.min_by(edges => trading.cost_of(model, edges)) else panic("there's a start")
-  found = search.shorten(model, best)
+  found = search.shorten(model, best, effort)
 
   // The search only looks at height, so more trades put the width that it left over to use.
   Found { ..found, edges: trading.trade(model, found.edges) }

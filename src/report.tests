@@ -44,6 +44,14 @@ test "if the model is wrong, a valid old layout that's shorter still wins" {
     == "old: 4 lines, widths 13 9\nnew: 4 lines, widths 13 9"
 }
 
+test "a search that gives up is owned up to on the new line" {
+  grid = Grid.read(`[["ab cd", "ef gh"]]`)
+  expect Report.make(grid, 17, effort: 0).summary().lines() == [
+    "old: 3 lines, widths 5 5",
+    "new: 3 lines, widths 5 5 (the best found, as there were too many to try)",
+  ]
+}
+
 // The rest checks whole reports against a slow model, which shares no code with the command.
 
 fn plain_wrap(marked: Str, room: Int) -> List<Text> {
@@ -180,4 +188,19 @@ test "most crowded tables fit their pages, but not all" {
   }
 
   expect 75 < fitting < 150
+}
+
+test "wherever the search gives up, the table is right, and only the shortest goes without a doubt" {
+  (sample, page) = crowded(each(0..100))
+  valid = sample.valid_widths(page)
+  rows = sample.rows()
+  shortest = valid.map(widths => plain_height(rows, widths)).min() else return
+
+  for effort in [0, 20, 40, 80, 160] {
+    report = Report.make(sample.grid(), page, effort)
+    widths = report.chosen.layout.widths()
+    expect valid.has(widths)
+    expect_cells(report.chosen.lines, rows, widths)
+    if report.chosen.lines.size != shortest { expect report.summary().contains("the best found") }
+  }
 }

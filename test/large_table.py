@@ -1,5 +1,5 @@
 #!/usr/bin/env python3
-"""Runs the built program, $PROGRAM, on a long report, and checks the rules on what it prints."""
+"""Runs the built program, $PROGRAM, on a long and a wide report, and checks the rules on what it prints."""
 import json
 import os
 import random
@@ -27,29 +27,39 @@ def fit(page):
     return subprocess.run(command, capture_output=True, text=True)
 
 
-rows = [make_row(number) for number in range(3000)]
-with open("table.json", "w") as file:
-    json.dump(rows, file)
+def check_report(rows):
+    """Checks what's printed for these rows, and returns the line that gives the new height."""
+    with open("table.json", "w") as file:
+        json.dump(rows, file)
 
-run = fit(PAGE)
-assert run.returncode == 0, run.stderr
-lines = run.stdout.splitlines()
-assert all(len(line) == PAGE for line in lines)
+    run = fit(PAGE)
+    assert run.returncode == 0, run.stderr
+    lines = run.stdout.splitlines()
+    assert all(len(line) == PAGE for line in lines)
 
-old_height, new_height = map(int, re.findall(r"(\d+) lines", run.stderr))
-assert new_height == len(lines) < old_height, run.stderr
+    old_height, new_height = map(int, re.findall(r"(\d+) lines", run.stderr))
+    assert new_height == len(lines) < old_height, run.stderr
 
-printed_rows = re.split(r"^\+.*\n", run.stdout, flags=re.MULTILINE)[1:-1]
-for row, printed in zip(rows, printed_rows, strict=True):
-    boxes = zip(*(line.split("|")[1:-1] for line in printed.splitlines()), strict=True)
-    for cell, box in zip(row, boxes, strict=True):
-        text = str(cell["text"] if isinstance(cell, dict) else cell)
-        words = " ".join(box).split()
-        assert "".join(words) == text.replace(" ", ""), (text, box)
-        assert all(word in words for word in text.split() if word[-1].isdigit()), (text, box)
+    printed_rows = re.split(r"^\+.*\n", run.stdout, flags=re.MULTILINE)[1:-1]
+    for row, printed in zip(rows, printed_rows, strict=True):
+        boxes = zip(*(line.split("|")[1:-1] for line in printed.splitlines()), strict=True)
+        for cell, box in zip(row, boxes, strict=True):
+            text = str(cell["text"] if isinstance(cell, dict) else cell)
+            words = " ".join(box).split()
+            assert "".join(words) == text.replace(" ", ""), (text, box)
+            assert all(word in words for word in text.split() if word[-1].isdigit()), (text, box)
+
+    return run.stderr.splitlines()[1]
+
+
+assert "best found" not in check_report([make_row(number) for number in range(3000)])
 
 # The width that a refusal asks for is the least that works.
 refusal = fit(30)
 assert refusal.returncode == 1 and refusal.stdout == "", refusal
 needed = int(re.search(r"needs a width of (\d+)", refusal.stderr)[1])
 assert fit(needed - 1).returncode == 1 and fit(needed).returncode == 0
+
+# Ten wordy columns have too many layouts for the search's usual effort.
+wide = [[prose(20) for _ in range(10)] for _ in range(30)]
+assert check_report(wide).endswith("(the best found, as there were too many to try)")
