@@ -1,5 +1,6 @@
 // These tests run the real main, and the real Python, on a simulated machine.
 import server/scenarios { CommandResult, run_command }
+import ./old_module { OldModule }
 
 const rent = `[[950, "Rent for the flat"]]`
 
@@ -47,5 +48,13 @@ test "bad input exits with 2" with scenarios {
     expect run_command("", input: "[]")
       == CommandResult { exit_code: 2, stderr: "fit: bad table: the table has no cells\n" }
     expect run_command("rent -w 0").exit_code == 2
+  })
+}
+
+test "nothing is printed if the wrapper splits a number" with scenarios {
+  with_tool(() => {
+    OldModule.lines.answer_next([["95", "0"], ["Rent for", "the flat"]])
+    expect run_command("rent -w 18")
+      == CommandResult { exit_code: 3, stderr: "fit: the Python wrapper gave a wrong answer\n" }
   })
 }

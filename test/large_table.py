@@ -63,3 +63,10 @@ assert fit(needed - 1).returncode == 1 and fit(needed).returncode == 0
 # Ten wordy columns have too many layouts for the search's usual effort.
 wide = [[prose(20) for _ in range(10)] for _ in range(30)]
 assert check_report(wide).endswith("(the best found, as there were too many to try)")
+
+# If the table can't be written, no height is shown for it.
+with open("/dev/full", "w") as full:
+    command = [os.environ["PROGRAM"], "-w", "9"]
+    lost = subprocess.run(command, input="[[1]]", stdout=full, stderr=subprocess.PIPE, text=True)
+assert lost.returncode == 3 and lost.stderr.startswith("fit: the output is incomplete"), lost
+assert "new:" not in lost.stderr, lost
