@@ -1,11 +1,51 @@
 // Has the old wrapper break each cell into lines. Nothing can be proved about Python, so every line
 // that it returns is checked here before it can be printed.
+part proofs/wrapping
+
 import ./content { Piece }
 import ./grid { Grid }
 import ./layout { Layout, room }
 import ./old_module { Divided, Wrappers }
 
-pub data Line { text: Text, width: Size }
+// A line holds its cell's pieces from `first` up to `end`.
+pub data Line { text: Text, width: Size, first: Size, end: Size }
+
+pub spec fn spelled(pieces: [Piece]) -> [u8] { pieces.flat_map(piece => piece.text.bytes) }
+
+// The line is a run of whole pieces, with no line break in it, that fits the room.
+pub spec fn is_run(pieces: [Piece], line: Line, room: Int) -> Bool {
+  line.first <= line.end <= pieces.size
+    and line.text.bytes == spelled(pieces[line.first..line.end])
+    and line.width == pieces[line.first..line.end].sum(piece => piece.width)
+    and line.width <= room
+    and every at in line.first..line.end { pieces[at].text != "\n" }
+}
+
+pub spec fn is_gap_at(pieces: [Piece], at: Int) -> Bool {
+  0 <= at < pieces.size and (pieces[at].text == " " or pieces[at].text == "\n")
+}
+
+// The lines have all the pieces in order, apart from a gap at each break.
+pub spec fn is_wrapping(pieces: [Piece], lines: [Line], room: Int) -> Bool {
+  lines.size >= 1
+    and lines[0].first == 0
+    and lines[lines.size - 1].end == pieces.size
+    and every line in lines { is_run(pieces, line, room) }
+    and every at in 1..lines.size { follows(pieces, lines[at - 1], lines[at]) }
+}
+
+pub spec fn follows(pieces: [Piece], above: Line, below: Line) -> Bool {
+  below.first == above.end + if is_gap_at(pieces, above.end) { 1 } else { 0 }
+}
+
+// Each cell has been wrapped to fit between its own borders.
+pub spec fn is_wrapped(grid: Grid, edges: [Int], wrapped: [List<Line>]) -> Bool {
+  edges.size == grid.columns + 1
+    and wrapped.size == grid.cells.size
+    and every at, cell in grid.cells {
+      is_wrapping(cell.content.pieces, wrapped[at], edges[cell.end] - edges[cell.first] - 3)
+    }
+}
 
 // The wrapper lost or changed some text, split a number, or made a line too wide.
 pub data BadWrapping {}
@@ -19,6 +59,9 @@ pub fn load(grid: Grid) -> Wrappers {
 
 // Returns the lines of each of the grid's cells.
 pub fn wrap_cells(wrappers: Wrappers, grid: Grid, layout: Layout) -> List<List<Line>> {
+  require layout.edges.size == grid.columns + 1
+  claim if succeeds { is_wrapped(grid, layout.edges, result) }
+
   rooms = grid.cells.map(cell => room(layout.edges, cell))
   answers = wrappers.lines(rooms)
   if answers.size != grid.cells.size { fail BadWrapping {} }
@@ -33,25 +76,66 @@ pub fn wrap_cells(wrappers: Wrappers, grid: Grid, layout: Layout) -> List<List<L
   wrapped
 }
 
-// Returns none unless each line is a run of whole pieces that fits the room, and the lines have all
-// the pieces in order, apart from a gap at each break.
+// Returns none unless the texts are a wrapping of the pieces.
 fn checked_lines(pieces: [Piece], texts: [Text], room: Int) -> List<Line>? {
+  claim if result is some(lines) { is_wrapping(pieces, lines, room) }
+  claim if result is some(lines) { lines.map(line => line.text) == texts }
+
   var lines = List<Line>(), next: Size = 0
-  for text in texts {
+  for at, text in texts {
+    invariant lines.map(line => line.text) == texts[..at]
+    invariant next <= pieces.size
+    invariant if at == 0 { next == 0 } else { lines[0].first == 0 and lines[at - 1].end == next }
+    invariant every line in lines { is_run(pieces, line, room) }
+    invariant every below in 1..lines.size { follows(pieces, lines[below - 1], lines[below]) }
+
     if not lines.is_empty() and next < pieces.size and pieces[next].is_gap() { next += 1 }
-
-    var rest = text[..], width: Size = 0
-    while not rest.is_empty() {
-      piece = try pieces.get(next)
-      if piece.text == "\n" { return none }
-      rest = try rest.strip_prefix(piece.text)
-      width += piece.width
-      next += 1
-    }
-
-    if width > room { return none }
-    lines.push(Line { text, width })
+    line = try checked_line(pieces, next, text, room)
+    next = line.end
+    lines.push(line)
   }
 
   if next == pieces.size and not lines.is_empty() { lines } else { none }
+}
+
+// Returns none unless the text is a run of the pieces that starts at `first` and fits the room.
+fn checked_line(pieces: [Piece], first: Size, text: Str, room: Int) -> Line? {
+  require first <= pieces.size
+  claim if result is some(line) {
+    line.first == first and line.text == text and is_run(pieces, line, room)
+  }
+
+  var rest = text, width: Size = 0, end = first
+  while not rest.is_empty() {
+    invariant first <= end <= pieces.size
+    invariant text.bytes == spelled(pieces[first..end]) + rest.bytes
+    invariant width == pieces[first..end].sum(piece => piece.width)
+    invariant every at in first..end { pieces[at].text != "\n" }
+
+    piece = try pieces.get(end)
+    if piece.text == "\n" { return none }
+    rest = try rest.strip_prefix(piece.text)
+    width += piece.width
+    end += 1
+  }
+
+  if width <= room { Line { text, width, first, end } } else { none }
+}
+
+// No number is split and no text is lost: whatever isn't a gap is on one line, and only one.
+pub proof fn each_piece_is_on_one_line(pieces: [Piece], lines: [Line], room: Int, at: Size) {
+  require is_wrapping(pieces, lines, room), at < pieces.size, not is_gap_at(pieces, at)
+  claim lines.count(line => line.first <= at < line.end) == 1
+
+  counted_so_far(pieces, lines, room, at, lines.size)
+}
+
+spec fn without_gaps(text: [u8]) -> [u8] { text.filter(byte => byte != ' ' and byte != '\n') }
+
+// Reading the lines from top to bottom gives the cell's text, give or take its gaps.
+pub proof fn lines_read_as_the_text(pieces: [Piece], lines: [Line], room: Int) {
+  require is_wrapping(pieces, lines, room)
+  claim without_gaps(lines.flat_map(line => line.text.bytes)) == without_gaps(spelled(pieces))
+
+  read_so_far(pieces, lines, room, lines.size)
 }
