@@ -13,12 +13,35 @@ pub fn Cell.describe_widest(self) -> Text {
 
 fn place(row: Int, column: Int) -> Text { "row {row + 1}, column {column + 1}" }
 
-// The cells are in reading order, and those of each row cover every column once.
+// The cells lie side by side, and cover each of the columns once.
+pub spec fn covers(cells: [Cell], columns: Int) -> Bool {
+  if cells.size == 0 { return columns == 0 }
+
+  cells[0].first == 0
+    and cells[cells.size - 1].end == columns
+    and every at in 1..cells.size { cells[at].first == cells[at - 1].end }
+}
+
+// Each row starts where the one above ended, and covers the columns.
+pub spec fn is_in_rows(cells: [Cell], starts: [Size], columns: Int) -> Bool {
+  starts.size >= 1
+    and starts[0] == 0
+    and starts[starts.size - 1] == cells.size
+    and every row in 0..starts.size - 1 {
+      starts[row] <= starts[row + 1] <= cells.size
+        and covers(cells[starts[row]..starts[row + 1]], columns)
+    }
+}
+
+// The cells are in reading order.
 pub type Grid {
   pub readonly rows: Size,
   pub readonly columns: Size,
   pub readonly cells: List<Cell>,
+  // Where each row starts among the cells, and then where the last one ends.
+  pub readonly row_starts: List<Size>,
 }
+  claim @row_starts.size == @rows + 1 and is_in_rows(@cells, @row_starts, @columns)
   claim @columns >= 1
   claim every cell in @cells { cell.end <= @columns }
 
@@ -32,19 +55,14 @@ pub fn Grid.read(source: [u8], whole_words: Bool = false) -> Grid {
 }
 
 fn read_rows(root: json.Node, whole_words: Bool) -> Grid {
-  var cells = List<Cell>(), rows: Size = 0, columns: Size = 0
+  var cells = List<Cell>(), row_starts: List<Size> = [0], rows: Size = 0, columns: Size = 0
   for entries in root.items() {
     invariant if rows == 0 { columns == 0 }
+    invariant row_starts.size == rows + 1 and is_in_rows(cells, row_starts, columns)
+    invariant every cell in cells { cell.end <= columns }
 
-    var covered: Size = 0
-    for entry in entries.items() {
-      invariant every cell in cells { cell.end <= max(columns, covered) }
-
-      cell = read_cell(entry, rows, covered, whole_words)
-      covered = cell.end
-      cells.push(cell)
-    }
-
+    row = read_row(entries, rows, whole_words)
+    covered = row.last()?.end else 0
     if rows == 0 { columns = covered }
     if covered != columns {
       fail BadTable {
@@ -52,16 +70,37 @@ fn read_rows(root: json.Node, whole_words: Bool) -> Grid {
       }
     }
 
+    cells.append(row)
+    row_starts.push(cells.size)
     rows += 1
   }
 
   if columns == 0 { fail BadTable { message: "the table has no cells" } }
-  Grid { rows, columns, cells }
+  Grid { rows, columns, cells, row_starts }
+}
+
+fn read_row(entries: json.Node, row: Size, whole_words: Bool) -> List<Cell> {
+  claim if succeeds { covers(result, result.last()?.end else 0) }
+  claim if succeeds {
+    every cell in result { cell.end <= result[result.size - 1].end }
+  }
+
+  var cells = List<Cell>(), covered: Size = 0
+  for entry in entries.items() {
+    invariant covers(cells, covered)
+    invariant every cell in cells { cell.end <= covered }
+
+    cell = read_cell(entry, row, covered, whole_words)
+    covered = cell.end
+    cells.push(cell)
+  }
+
+  cells
 }
 
 // A cell is a value, or {"text": VALUE, "span": COLUMNS}.
 fn read_cell(entry: json.Node, row: Size, first: Size, whole_words: Bool) -> Cell {
-  claim if succeeds { result.end > first }
+  claim if succeeds { result.first == first and result.end > first }
 
   is_object = entry.value() is :object(_)
   if is_object { entry.deny_unknown_names(["text", "span"]) }
