@@ -45,6 +45,11 @@ pub type Grid {
   claim @columns >= 1
   claim every cell in @cells { cell.end <= @columns }
 
+// The row past the last has no cells.
+pub fn Grid.row(self, row: Size) -> [Cell] {
+  if row == @rows { @cells[..0] } else { @cells[@row_starts[row]..@row_starts[row + 1]] }
+}
+
 pub data BadTable { message: Text }
 
 // A table is a list of rows, each of which is a list of cells.

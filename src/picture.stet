@@ -1,0 +1,136 @@
+// What a printed table has to look like. Only claims use this, and it shares no code with the
+// drawing that's proved to match it.
+part proofs/picture
+
+import ./grid { Cell, Grid, covers }
+import ./layout { is_valid }
+import ./wrapping { Line, is_wrapped }
+
+// Some text, and the width that it takes on the page.
+pub spec data Ink { text: List<u8>, width: Int }
+
+pub spec fn ascii(text: [u8]) -> Ink { Ink { text, width: text.size } }
+
+pub spec fn beside(left: Ink, right: Ink) -> Ink {
+  Ink { text: left.text + right.text, width: left.width + right.width }
+}
+
+// One line of a cell, or a blank below its last, with spaces to fill the cell's room.
+pub spec fn box(edges: [Int], cell: Cell, lines: [Line], depth: Int) -> Ink {
+  room = (edges.get(cell.end) else 0) - (edges.get(cell.first) else 0) - 3
+  line = lines.get(depth) else return ascii(repeated_byte(' ', max(room, 0)))
+  written = Ink { text: line.text.bytes, width: line.width }
+  padding = ascii(repeated_byte(' ', max(room - line.width, 0)))
+  if cell.content.is_number { beside(padding, written) } else { beside(written, padding) }
+}
+
+// One line of a row, as far as the border after its first `count` cells.
+pub spec fn boxes(edges: [Int], row: [Cell], wrapped: [List<Line>], depth: Int, count: Int) -> Ink {
+  decreases count
+
+  if not (1 <= count <= row.size and count <= wrapped.size) { return ascii("|") }
+
+  before = beside(boxes(edges, row, wrapped, depth, count - 1), ascii(" "))
+  beside(beside(before, box(edges, row[count - 1], wrapped[count - 1], depth)), ascii(" |"))
+}
+
+// A row is as tall as its tallest cell, so no line is left out, and none is added.
+pub spec fn row_height(wrapped: [List<Line>]) -> Int {
+  claim every lines in wrapped { lines.size <= result }
+  claim result == 0 or any lines in wrapped { lines.size == result }
+
+  last = wrapped.last() else return 0
+  max(row_height(wrapped[..wrapped.size - 1]), last.size)
+}
+
+pub spec fn row_picture(edges: [Int], row: [Cell], wrapped: [List<Line>]) -> List<Ink> {
+  range_list(0, row_height(wrapped)).map(depth => boxes(edges, row, wrapped, depth, row.size))
+}
+
+pub spec fn is_border(edges: [Int], row: [Cell], position: Int) -> Bool {
+  position == 0 or any cell in row { edges.get(cell.end) == position }
+}
+
+pub spec fn rule_picture(page: Int, edges: [Int], above: [Cell], below: [Cell]) -> Ink {
+  ascii(range_list(0, page).map(position => {
+    if is_border(edges, above, position) or is_border(edges, below, position) {
+      u8('+')
+    } else {
+      u8('-')
+    }
+  }))
+}
+
+// The first `count` rows, with a rule above each and below the last.
+pub spec fn rows_picture(
+  grid: Grid,
+  page: Int,
+  edges: [Int],
+  wrapped: [List<Line>],
+  count: Int,
+) -> List<Ink> {
+  decreases count
+
+  rule =
+    rule_picture(page, edges, in_row(grid, grid.cells, count - 1), in_row(grid, grid.cells, count))
+  if count <= 0 { return [rule] }
+
+  rows_picture(grid, page, edges, wrapped, count - 1)
+    + row_picture(edges, in_row(grid, grid.cells, count - 1), in_row(grid, wrapped, count - 1))
+    + [rule]
+}
+
+// Given an item for each cell, returns those of one row. There are none outside the table.
+pub spec fn in_row<T: Exact>(grid: Grid, items: [T], row: Int) -> [T] {
+  if not (0 <= row < grid.rows and items.size == grid.cells.size) { return [] }
+  items[grid.row_starts[row]..grid.row_starts[row + 1]]
+}
+
+pub spec fn picture(grid: Grid, page: Int, edges: [Int], wrapped: [List<Line>]) -> List<Ink> {
+  rows_picture(grid, page, edges, wrapped, grid.rows)
+}
+
+pub spec fn shows(lines: [Text], inks: [Ink]) -> Bool {
+  lines.size == inks.size and every at, line in lines { line.bytes == inks[at].text }
+}
+
+// The row's cells lie side by side, and none of their lines is wider than its cell.
+pub spec fn fits(edges: [Int], row: [Cell], wrapped: [List<Line>]) -> Bool {
+  edges.size >= 2
+    and edges[0] == 0
+    and covers(row, edges.size - 1)
+    and wrapped.size == row.size
+    and every at, cell in row {
+      cell.end < edges.size
+        and edges[cell.end] - edges[cell.first] >= 3
+        and every line in wrapped[at] { line.width <= edges[cell.end] - edges[cell.first] - 3 }
+    }
+}
+
+// No cell strays into another: on each line, its right border is at its own edge.
+pub proof fn borders_line_up(
+  edges: [Int],
+  row: [Cell],
+  wrapped: [List<Line>],
+  depth: Int,
+  at: Int,
+) {
+  require fits(edges, row, wrapped), 0 <= at < row.size
+  claim boxes(edges, row, wrapped, depth, at + 1).width == edges[row[at].end] + 1
+  decreases at
+
+  if at > 0 { borders_line_up(edges, row, wrapped, depth, at - 1) }
+}
+
+// The columns and borders add up to the page on every line, rules and all.
+pub proof fn every_line_fills_the_page(
+  grid: Grid,
+  page: Size,
+  edges: [Int],
+  wrapped: [List<Line>],
+) {
+  require is_valid(grid, page, edges), is_wrapped(grid, edges, wrapped)
+  claim every line in picture(grid, page, edges, wrapped) { line.width == page }
+
+  rows_fill_the_page(grid, page, edges, wrapped, grid.rows)
+}
