@@ -4,7 +4,8 @@ import unicode
 
 // A whole number, one character as a reader sees it, a word that's kept whole, a space or a line
 // break.
-pub data Piece { text: Text, width: Size }
+pub type Piece { pub readonly text: Text, pub readonly width: Size }
+  claim @width == unicode.display_width(@text)
 
 fn Piece.of(text: Str) -> Piece { Piece { text, width: unicode.display_width(text) } }
 
@@ -30,10 +31,10 @@ const blanks = ascii_set(" \t")
 pub fn Content.new(text: Str, whole_words: Bool = false) -> Content {
   var pieces = List<Piece>(), longest_word: Size = 0, is_number = false
   for line_number, line in text.trim().replace("\r\n", "\n").split('\n').list() {
-    if line_number > 0 { pieces.push(Piece { text: "\n", width: 0 }) }
+    if line_number > 0 { pieces.push(Piece.of("\n")) }
 
     for position, word in line.split_in(blanks).filter(word => not word.is_empty()) {
-      if position > 0 { pieces.push(Piece { text: " ", width: 1 }) }
+      if position > 0 { pieces.push(Piece.of(" ")) }
       parts = divide_word(word)
       longest_word = max(longest_word, parts.sum(part => part.width))
       is_number = pieces.is_empty() and parts.size == 1 and has_digit(characters(word))

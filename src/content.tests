@@ -84,7 +84,7 @@ test "a character that would upset the printer is refused" {
   expect Content("a\rb") fails Unprintable { character: '\r' }
 }
 
-test "only blanks are ever dropped" (text: Text) {
-  content = Content(text) catch _ { return }
+test "only blanks are ever dropped" (text: Text, whole_words: Bool) {
+  content = Content(text, whole_words) catch _ { return }
   expect content.text().words().list() == text.words().list()
 }

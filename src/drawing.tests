@@ -59,3 +59,23 @@ test "odd characters don't push a border out of line" (
   layout = Layout.leftmost(grid, page) catch _ { return }
   expect drawn(grid, layout).all(line => unicode.display_width(line) == page)
 }
+
+// The proofs add up the widths of pieces, and can't see whether a terminal joins two of them.
+test "nor does any run of three of them, however it's cut" {
+  whole_words = each(false, true)
+  first = each(Odd.all)
+  rows = Odd.all.flat_map(second => Odd.all.map(third => {
+    text = "{first.text}{second.text}{third.text}"
+    "[{json.quote(text)}, {json.quote("x {text} {text}x")}]"
+  }))
+
+  grid = Grid.read("[{rows.join(",")}]", whole_words)
+  var pages_drawn = 0
+  for page in 9..=30 {
+    layout = Layout.leftmost(grid, page) catch _ { continue }
+    for line in drawn(grid, layout) { expect unicode.display_width(line) == page }
+    pages_drawn += 1
+  }
+
+  expect pages_drawn >= 10
+}
