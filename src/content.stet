@@ -11,6 +11,8 @@ fn Piece.of(text: Str) -> Piece { Piece { text, width: unicode.display_width(tex
 
 pub fn Piece.is_gap(self) -> Bool { @text == " " or @text == "\n" }
 
+pub spec fn spelled(pieces: [Piece]) -> [u8] { pieces.flat_map(piece => piece.text.bytes) }
+
 pub type Content {
   // There's one space between words, and no gap at either end.
   pub readonly pieces: List<Piece>,
@@ -46,7 +48,11 @@ pub fn Content.new(text: Str, whole_words: Bool = false) -> Content {
   Content { pieces, narrowest, longest_word, is_number }
 }
 
-pub fn Content.text(self) -> Text { @pieces.map(piece => piece.text[..]).join("") }
+pub fn Content.text(self) -> Text {
+  claim result.bytes == spelled(@pieces)
+
+  @pieces.map(piece => piece.text[..]).join("")
+}
 
 type Kind = digit | ascii_letter | other_letter | sign
 

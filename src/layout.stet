@@ -30,6 +30,45 @@ pub spec fn is_valid(grid: Grid, page: Int, edges: [Int]) -> Bool {
   splits_nothing(grid, edges) and edges[grid.columns] == page - 1
 }
 
+// The same rule for column widths, which is how the old module gives a layout.
+pub spec fn are_valid_widths(grid: Grid, page: Int, widths: [Int]) -> Bool {
+  widths.size == grid.columns
+    and widths.sum() + 3 * widths.size + 1 == page
+    and every width in widths { width >= 1 }
+    and every cell in grid.cells {
+      widths[cell.first..cell.end].sum() + 3 * (cell.end - cell.first - 1) >= cell.content.narrowest
+    }
+}
+
+pub spec fn has_widths(edges: [Int], widths: [Int]) -> Bool {
+  edges.size == widths.size + 1
+    and edges[0] == 0
+    and every column, width in widths { edges[column + 1] - edges[column] - 3 == width }
+}
+
+pub proof fn widths_and_edges_agree(grid: Grid, page: Int, edges: [Int], widths: [Int]) {
+  require has_widths(edges, widths)
+  claim are_valid_widths(grid, page, widths) == is_valid(grid, page, edges)
+
+  if widths.size == grid.columns {
+    distance_between(edges, widths, 0, grid.columns)
+    prove every cell in grid.cells {
+      edges[cell.end] - edges[cell.first]
+        == widths[cell.first..cell.end].sum() + 3 * (cell.end - cell.first)
+    } by {
+      distance_between(edges, widths, cell.first, cell.end)
+    }
+  }
+}
+
+proof fn distance_between(edges: [Int], widths: [Int], first: Int, end: Int) {
+  require has_widths(edges, widths), 0 <= first <= end <= widths.size
+  claim edges[end] - edges[first] == widths[first..end].sum() + 3 * (end - first)
+  decreases end - first
+
+  if first < end { distance_between(edges, widths, first, end - 1) }
+}
+
 // Columns that fill a page exactly.
 pub type Layout { pub readonly page: PageWidth, pub readonly edges: List<Int> }
   claim @edges.size >= 2 and @edges[0] == 0 and @edges[@edges.size - 1] == @page - 1
@@ -54,7 +93,7 @@ pub fn Layout.checked(grid: Grid, page: PageWidth, edges: [Int]) -> Layout? {
 pub fn Layout.widths(self) -> List<Int> {
   // With "| " before each column, " " after it and a last "|", the widths add up to the page.
   claim result.sum() + 3 * result.size + 1 == @page
-  claim result.size == @edges.size - 1
+  claim has_widths(@edges, result)
 
   var widths = List<Int>()
   for column in 0..@edges.size - 1 { widths.push(@edges[column + 1] - @edges[column] - gutter) }
@@ -63,8 +102,7 @@ pub fn Layout.widths(self) -> List<Int> {
 }
 
 pub fn edges_of(widths: [Int]) -> List<Int> {
-  claim result.size == widths.size + 1 and result[0] == 0
-  claim every column, width in widths { result[column + 1] - result[column] - 3 == width }
+  claim has_widths(result, widths)
 
   var edges: List<Int> = [0]
   for column, width in widths { edges.push(edges[column] + width + gutter) }

@@ -1,24 +1,63 @@
 // The widths that the old module would choose, and whether they can be used.
+import ./content { spelled }
 import ./drawing
-import ./grid { Grid }
+import ./grid { Cell, Grid, covers }
 import ./layout { PageWidth, edges_of, room }
 import ./old_module { OldModule }
+import ./picture { in_row }
 
 // `height` is none if the widths can't be drawn at all.
 pub data Invalid { widths: List<Int>, height: Int?, reason: Text }
 
+// The old module has no spanning cells, so it sees their columns as empty.
+pub spec fn is_old_row(row: [Cell], entries: [Text]) -> Bool {
+  every cell in row {
+    cell.end <= entries.size and every column in cell.first..cell.end {
+      if cell.end == cell.first + 1 {
+        entries[column].bytes == spelled(cell.content.pieces)
+      } else {
+        entries[column] == ""
+      }
+    }
+  }
+}
+
+pub spec fn is_old_table(grid: Grid, rows: [List<Text>]) -> Bool {
+  rows.size == grid.rows and every row, entries in rows {
+    entries.size == grid.columns and is_old_row(in_row(grid, grid.cells, row), entries)
+  }
+}
+
 pub fn shared_widths(grid: Grid, page: PageWidth) -> List<Int> {
-  // The old module has no spanning cells, so it sees their columns as empty.
-  var rows = List.filled(grid.rows, List<Text>.filled(grid.columns, ""))
-  for cell in grid.cells {
-    if cell.end == cell.first + 1 { rows[cell.row][cell.first] = cell.content.text() }
+  claim any OldModule.share_widths(rows, asked) returned widths {
+    is_old_table(grid, rows) and asked == page and widths == result
   }
 
-  OldModule.share_widths(rows, page)
+  OldModule.share_widths(
+    List.filled_by(grid.rows, row => old_row(grid.row(row), grid.columns)),
+    page,
+  )
+}
+
+fn old_row(row: [Cell], columns: Size) -> List<Text> {
+  claim if covers(row, columns) { result.size == columns and is_old_row(row, result) }
+
+  var entries = List<Text>()
+  for at, cell in row {
+    invariant if covers(row, columns) {
+      entries.size == (if at == 0 { 0 } else { row[at - 1].end }) and is_old_row(row[..at], entries)
+    }
+
+    entries.grow_to(cell.end, if cell.end == cell.first + 1 { cell.content.text() } else { "" })
+  }
+
+  entries
 }
 
 // Says what's wrong with widths that `Layout.checked` has rejected.
 pub fn explain_invalid(grid: Grid, page: PageWidth, widths: [Int]) -> Invalid {
+  claim result.widths == widths
+
   edges = edges_of(widths)
   if widths.size != grid.columns or edges[grid.columns] != page - 1 {
     return Invalid { widths, height: none, reason: "it doesn't add up to the page" }

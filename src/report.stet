@@ -1,10 +1,13 @@
 // Chooses between the old layout and a new one, by the lines that each really prints.
 import ./drawing
 import ./grid { Grid }
-import ./layout { Layout, PageWidth, TooWide, edges_of, is_valid }
+import ./layout {
+  Layout, PageWidth, TooWide, are_valid_widths, edges_of, has_widths, is_valid,
+  widths_and_edges_agree,
+}
 import ./model { Model }
-import ./old_layout
-import ./old_module { Wrappers }
+import ./old_layout { is_old_table }
+import ./old_module { OldModule, Wrappers }
 import ./search { Found }
 import ./trading
 import ./wrapping
@@ -16,9 +19,29 @@ pub type Report { pub readonly chosen: Drawn, pub readonly baseline: Baseline, i
   // The chosen table is never taller than a valid old one.
   claim if @baseline is :valid(drawn) { @chosen.lines.size <= drawn.lines.size }
 
+// The baseline has these widths, and is valid exactly when they are.
+pub spec fn is_baseline(grid: Grid, page: Int, widths: [Int], baseline: Baseline) -> Bool {
+  match baseline {
+    :valid(drawn) => are_valid_widths(grid, page, widths)
+      and drawn.layout.page == page
+      and has_widths(drawn.layout.edges, widths)
+    :invalid(fault) => not are_valid_widths(grid, page, widths) and fault.widths == widths
+  }
+}
+
 pub fn Report.make(grid: Grid, page: PageWidth, effort: Int = search.usual_effort) -> Report {
   claim if succeeds {
     result.chosen.layout.page == page and is_valid(grid, page, result.chosen.layout.edges)
+  }
+
+  // The baseline is the old module's one answer for this table and page.
+  claim OldModule.share_widths.calls.size <= 1
+  claim if succeeds {
+    any OldModule.share_widths(rows, asked) returned widths {
+      is_old_table(grid, rows)
+        and asked == page
+        and is_baseline(grid, page, widths, result.baseline)
+    }
   }
 
   claim if fails TooWide(_) {
@@ -55,15 +78,11 @@ fn propose(model: Model, starts: [List<Int>], effort: Int) -> Found {
 
 fn judge(wrappers: Wrappers, grid: Grid, page: PageWidth, widths: [Int]) -> Baseline {
   // A valid old layout is never passed off as an invalid one.
-  claim if succeeds {
-    (result is :valid(_)) == is_valid(grid, page, edges_of(widths))
-  }
+  claim if succeeds { is_baseline(grid, page, widths, result) }
 
-  claim if succeeds and result is :valid(drawn) {
-    drawn.layout.page == page and drawn.layout.edges == edges_of(widths)
-  }
-
-  layout = Layout.checked(grid, page, edges_of(widths))
+  edges = edges_of(widths)
+  proof widths_and_edges_agree(grid, page, edges, widths)
+  layout = Layout.checked(grid, page, edges)
     else return :invalid(old_layout.explain_invalid(grid, page, widths))
 
   :valid(draw(wrappers, grid, layout))

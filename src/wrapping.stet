@@ -2,15 +2,13 @@
 // that it returns is checked here before it can be printed.
 part proofs/wrapping
 
-import ./content { Piece }
+import ./content { Piece, spelled }
 import ./grid { Grid }
 import ./layout { Layout, room }
 import ./old_module { Divided, Wrappers }
 
 // A line holds its cell's pieces from `first` up to `end`.
 pub data Line { text: Text, width: Size, first: Size, end: Size }
-
-pub spec fn spelled(pieces: [Piece]) -> [u8] { pieces.flat_map(piece => piece.text.bytes) }
 
 // The line is a run of whole pieces, with no line break in it, that fits the room.
 pub spec fn is_run(pieces: [Piece], line: Line, room: Int) -> Bool {
