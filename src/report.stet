@@ -8,31 +8,40 @@ import ./layout {
 import ./model { Model }
 import ./old_layout { is_old_table }
 import ./old_module { OldModule, Wrappers }
+import ./picture { every_line_fills_the_page, picture, shows }
 import ./search { Found }
 import ./trading
-import ./wrapping
+import ./wrapping { Line, is_answer, is_wrapped }
 
-pub data Drawn { layout: Layout, lines: List<Text> }
+pub data Drawn { layout: Layout, lines: List<Text>, wrapped: ProofOnly<List<List<Line>>> }
 pub type Baseline = valid(Drawn) | invalid(old_layout.Invalid)
 
 pub type Report { pub readonly chosen: Drawn, pub readonly baseline: Baseline, is_shortest: Bool }
   // The chosen table is never taller than a valid old one.
   claim if @baseline is :valid(drawn) { @chosen.lines.size <= drawn.lines.size }
 
+// The lines show all of this grid's text in a valid layout, and each is as wide as the page.
+pub spec fn is_table(grid: Grid, page: Int, drawn: Drawn) -> Bool {
+  inks = picture(grid, page, drawn.layout.edges, drawn.wrapped)
+  drawn.layout.page == page
+    and is_valid(grid, page, drawn.layout.edges)
+    and is_wrapped(grid, drawn.layout.edges, drawn.wrapped)
+    and shows(drawn.lines, inks)
+    and every ink in inks { ink.width == page }
+}
+
 // The baseline has these widths, and is valid exactly when they are.
 pub spec fn is_baseline(grid: Grid, page: Int, widths: [Int], baseline: Baseline) -> Bool {
   match baseline {
     :valid(drawn) => are_valid_widths(grid, page, widths)
-      and drawn.layout.page == page
+      and is_table(grid, page, drawn)
       and has_widths(drawn.layout.edges, widths)
     :invalid(fault) => not are_valid_widths(grid, page, widths) and fault.widths == widths
   }
 }
 
 pub fn Report.make(grid: Grid, page: PageWidth, effort: Int = search.usual_effort) -> Report {
-  claim if succeeds {
-    result.chosen.layout.page == page and is_valid(grid, page, result.chosen.layout.edges)
-  }
+  claim if succeeds { is_table(grid, page, result.chosen) }
 
   // The baseline is the old module's one answer for this table and page.
   claim OldModule.share_widths.calls.size <= 1
@@ -41,6 +50,13 @@ pub fn Report.make(grid: Grid, page: PageWidth, effort: Int = search.usual_effor
       is_old_table(grid, rows)
         and asked == page
         and is_baseline(grid, page, widths, result.baseline)
+    }
+  }
+
+  // Its height isn't made up: its cells' lines are the wrapper's own, at the old widths.
+  claim if succeeds and result.baseline is :valid(drawn) {
+    any OldModule.lines(_, rooms) returned answers {
+      is_answer(grid, drawn.layout.edges, drawn.wrapped, rooms, answers)
     }
   }
 
@@ -89,7 +105,14 @@ fn judge(wrappers: Wrappers, grid: Grid, page: PageWidth, widths: [Int]) -> Base
 }
 
 fn draw(wrappers: Wrappers, grid: Grid, layout: Layout) -> Drawn {
-  Drawn { layout, lines: drawing.draw(grid, layout, wrapping.wrap_cells(wrappers, grid, layout)) }
+  proved require is_valid(grid, layout.page, layout.edges)
+  claim if succeeds {
+    result.layout == layout and is_table(grid, layout.page, result)
+  }
+
+  wrapped = wrapping.wrap_cells(wrappers, grid, layout)
+  proof every_line_fills_the_page(grid, layout.page, layout.edges, wrapped)
+  Drawn { layout, lines: drawing.draw(grid, layout, wrapped), wrapped: proof_only(wrapped) }
 }
 
 // Gives both heights, on a line each.

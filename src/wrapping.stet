@@ -5,7 +5,7 @@ part proofs/wrapping
 import ./content { Piece, spelled }
 import ./grid { Grid }
 import ./layout { Layout, room }
-import ./old_module { Divided, Wrappers }
+import ./old_module { Divided, OldModule, Wrappers }
 
 // A line holds its cell's pieces from `first` up to `end`.
 pub data Line { text: Text, width: Size, first: Size, end: Size }
@@ -45,6 +45,20 @@ pub spec fn is_wrapped(grid: Grid, edges: [Int], wrapped: [List<Line>]) -> Bool 
     }
 }
 
+// The wrapper was asked about each cell's own room, and these are the lines that it answered with.
+pub spec fn is_answer(
+  grid: Grid,
+  edges: [Int],
+  wrapped: [List<Line>],
+  rooms: [Int],
+  answers: [List<Text>],
+) -> Bool {
+  edges.size == grid.columns + 1
+    and rooms == grid.cells.map(cell => edges[cell.end] - edges[cell.first] - 3)
+    and answers.size == wrapped.size
+    and every at, lines in wrapped { lines.map(line => line.text) == answers[at] }
+}
+
 // The wrapper lost or changed some text, split a number, or made a line too wide.
 pub data BadWrapping {}
 
@@ -59,6 +73,11 @@ pub fn load(grid: Grid) -> Wrappers {
 pub fn wrap_cells(wrappers: Wrappers, grid: Grid, layout: Layout) -> List<List<Line>> {
   require layout.edges.size == grid.columns + 1
   claim if succeeds { is_wrapped(grid, layout.edges, result) }
+  claim if succeeds {
+    any OldModule.lines(_, rooms) returned answers {
+      is_answer(grid, layout.edges, result, rooms, answers)
+    }
+  }
 
   rooms = grid.cells.map(cell => room(layout.edges, cell))
   answers = wrappers.lines(rooms)
