@@ -30,7 +30,33 @@ fn read_grid(file: cli.FileOrDash?, whole_words: Bool) -> Grid {
   }
 }
 
+spec fn listing(lines: [Text]) -> [u8] { lines.flat_map(line => "{line}\n".bytes) }
+
+fn print_lines(lines: [Text]) {
+  claim if succeeds { io.printed() == listing(lines) }
+
+  io.with_stdout(add => {
+    for line in lines { add("{line}\n") }
+  })
+}
+
 fn run(options: Options) {
+  // What's printed is the report on the table that was read, at the width that was asked for.
+  claim if succeeds {
+    any Report.make(grid, page, _) returned report {
+      page == options.width
+        and any read_grid(_, whole_words) returned read {
+          whole_words == options.whole_words and identical(read, grid)
+        }
+        and io.printed() == listing(report.chosen.lines)
+        and any io.print_error(summary) returned _ { summary == report.summary() }
+    }
+  }
+
+  // No part of a table is printed unless all of it passed its checks.
+  claim before print_lines(_) { Report.make returned _ }
+  claim never uses Stdout except [print_lines]
+
   grid = read_grid(options.file, options.whole_words)
   report = Report.make(grid, options.width) catch e {
     fail match e {
@@ -42,9 +68,7 @@ fn run(options: Options) {
     }
   }
 
-  io.with_stdout(add => {
-    for line in report.chosen.lines { add("{line}\n") }
-  }) catch e {
+  print_lines(report.chosen.lines) catch e {
     fail Stop { exit_code: 3, message: "the output is incomplete: {e}" }
   }
 

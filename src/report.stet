@@ -117,13 +117,22 @@ fn draw(wrappers: Wrappers, grid: Grid, layout: Layout) -> Drawn {
 
 // Gives both heights, on a line each.
 pub fn Report.summary(self) -> Text {
+  claim if @baseline is :valid(drawn) { result.starts_with("old: {drawn.lines.size} lines") }
+  claim result.ends_with("\n{@new_line()}")
+
   before = match @baseline {
     :valid(drawn) => describe(drawn.lines.size, drawn.layout.widths())
     :invalid(fault) => "{describe(fault.height, fault.widths)}, but not valid: {fault.reason}"
   }
 
+  "old: {before}\n{@new_line()}"
+}
+
+fn Report.new_line(self) -> Text {
+  claim result.starts_with("new: {@chosen.lines.size} lines")
+
   doubt = if @is_shortest { "" } else { " (the best found, as there were too many to try)" }
-  "old: {before}\nnew: {describe(@chosen.lines.size, @chosen.layout.widths())}{doubt}"
+  "new: {describe(@chosen.lines.size, @chosen.layout.widths())}{doubt}"
 }
 
 fn describe(height: Int?, widths: [Int]) -> Text {
