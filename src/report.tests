@@ -1,6 +1,6 @@
 import unicode
 import ./old_module { OldModule }
-import ./samples { Placed, Sample, crowded, crowded_with_numbers, unmarked }
+import ./samples { Placed, Sample, crowded, crowded_with_numbers, grid_of, unmarked, wide_rows }
 
 fn summary(source: Str, page: PageWidth) -> Text { Report.make(Grid.read(source), page).summary() }
 
@@ -202,5 +202,22 @@ test "wherever the search gives up, the table is right, and only the shortest go
     expect valid.has(widths)
     expect_cells(report.chosen.lines, rows, widths)
     if report.chosen.lines.size != shortest { expect report.summary().contains("the best found") }
+  }
+}
+
+// That the searches end, and at a valid layout, isn't proved.
+test "a table of many columns is drawn rightly on the least page that fits it, and on wider ones" {
+  rows = wide_rows(each(0..100))
+  grid = grid_of(rows)
+  var least: PageWidth = 1
+  while (Layout.leftmost(grid, least).page catch _ { 0 }) != least { least += 1 }
+
+  for page in [least, least + 1, least + 7, least + 30] {
+    report = Report.make(grid, page, effort: 20_000)
+    widths = report.chosen.layout.widths()
+    expect rows.all(row => row.all(cell => cell.least_room() <= cell.room(widths)))
+    expect report.chosen.lines.all(line => unicode.display_width(line) == page)
+    expect report.chosen.lines.size == plain_height(rows, widths)
+    expect_cells(report.chosen.lines, rows, widths)
   }
 }

@@ -103,7 +103,7 @@ pub fn unmarked(marked: Str) -> Text { marked.replace("~", "") }
 pub fn Placed.text(self) -> Text { unmarked(@marked) }
 
 // The width of the cell's widest part that mustn't be cut.
-fn Placed.least_room(self) -> Int {
+pub fn Placed.least_room(self) -> Int {
   @marked.split_in(ascii_set(" \n~")).map(part => unicode.display_width(part)).max() else 0
 }
 
@@ -129,18 +129,33 @@ pub fn Sample.rows(self) -> List<List<Placed>> {
   rows
 }
 
-pub fn Sample.json(self) -> Text {
-  rows = @rows().map(row => {
+pub fn grid_of(rows: [List<Placed>], whole_words: Bool = false) -> Grid {
+  lists = rows.map(row => {
     cells =
       row.map(cell => "\{\"text\": {json.quote(cell.text())}, \"span\": {cell.end - cell.first}}")
     "[{cells.join(", ")}]"
   })
 
-  "[{rows.join(", ")}]"
+  Grid.read("[{lists.join(", ")}]", whole_words) catch e { panic("{e.message}") }
 }
 
-pub fn Sample.grid(self) -> Grid {
-  Grid.read(@json(), @whole_words) catch e { panic("{e.message}") }
+pub fn Sample.grid(self) -> Grid { grid_of(@rows(), @whole_words) }
+
+// Returns rows with too many columns to try all their layouts, and spans that overlap.
+pub fn wide_rows(seed: Int) -> List<List<Placed>> {
+  var rng = random.new(seed)
+  columns = 5 + rng.below(6)
+  List.filled_by(2 + rng.below(5), _ => {
+    var row = List<Placed>(), first = 0
+    while first < columns {
+      end = min(columns, first + if rng.below(3) == 0 { 2 + rng.below(4) } else { 1 })
+      words = List.filled_by(rng.below(6), _ => Phrase.all[rng.below(Phrase.all.size)].marked)
+      row.push(Placed { first, end, marked: words.join(" ") })
+      first = end
+    }
+
+    row
+  })
 }
 
 pub fn Placed.room(self, widths: [Int]) -> Int {
