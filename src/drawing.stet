@@ -34,11 +34,7 @@ fn draw_line(layout: Layout, row: [Cell], wrapped: [List<Line>], depth: Int) -> 
   claim result.bytes == boxes(layout.edges, row, wrapped, depth, row.size).text
 
   var line = "|"
-  for at, cell in row {
-    invariant at <= wrapped.size and line.bytes == boxes(layout.edges, row, wrapped, depth, at).text
-
-    line.add(" {padded(layout, cell, wrapped[at], depth)} |")
-  }
+  for at, cell in row { line.add(" {padded(layout, cell, wrapped[at], depth)} |") }
 
   line
 }

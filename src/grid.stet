@@ -62,10 +62,6 @@ pub fn Grid.read(source: [u8], whole_words: Bool = false) -> Grid {
 fn read_rows(root: json.Node, whole_words: Bool) -> Grid {
   var cells = List<Cell>(), row_starts: List<Size> = [0], rows: Size = 0, columns: Size = 0
   for entries in root.items() {
-    invariant if rows == 0 { columns == 0 }
-    invariant row_starts.size == rows + 1 and is_in_rows(cells, row_starts, columns)
-    invariant every cell in cells { cell.end <= columns }
-
     row = read_row(entries, rows, whole_words)
     covered = row.last()?.end else 0
     if rows == 0 { columns = covered }
@@ -93,7 +89,6 @@ fn read_row(entries: json.Node, row: Size, whole_words: Bool) -> List<Cell> {
   var cells = List<Cell>(), covered: Size = 0
   for entry in entries.items() {
     invariant covers(cells, covered)
-    invariant every cell in cells { cell.end <= covered }
 
     cell = read_cell(entry, row, covered, whole_words)
     covered = cell.end

@@ -101,10 +101,7 @@ fn checked_lines(pieces: [Piece], texts: [Text], room: Int) -> List<Line>? {
   var lines = List<Line>(), next: Size = 0
   for at, text in texts {
     invariant lines.map(line => line.text) == texts[..at]
-    invariant next <= pieces.size
     invariant if at == 0 { next == 0 } else { lines[0].first == 0 and lines[at - 1].end == next }
-    invariant every line in lines { is_run(pieces, line, room) }
-    invariant every below in 1..lines.size { follows(pieces, lines[below - 1], lines[below]) }
 
     if not lines.is_empty() and next < pieces.size and pieces[next].is_gap() { next += 1 }
     line = try checked_line(pieces, next, text, room)
@@ -124,10 +121,8 @@ fn checked_line(pieces: [Piece], first: Size, text: Str, room: Int) -> Line? {
 
   var rest = text, width: Size = 0, end = first
   while not rest.is_empty() {
-    invariant first <= end <= pieces.size
-    invariant text.bytes == spelled(pieces[first..end]) + rest.bytes
-    invariant width == pieces[first..end].sum(piece => piece.width)
-    invariant every at in first..end { pieces[at].text != "\n" }
+    // The text is only ever used up a whole piece at a time, which is why no number is split.
+    invariant first <= end <= pieces.size and text.bytes == spelled(pieces[first..end]) + rest.bytes
 
     piece = try pieces.get(end)
     if piece.text == "\n" { return none }

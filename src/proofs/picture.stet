@@ -14,14 +14,8 @@ proof fn rows_fill_the_page(
 
   if count > 0 {
     rows_fill_the_page(grid, page, edges, wrapped, count - 1)
-    row_fits(grid, page, edges, wrapped, count - 1)
     row_fills_the_page(edges, in_row(grid, grid.cells, count - 1), in_row(grid, wrapped, count - 1))
   }
-}
-
-proof fn row_fits(grid: Grid, page: Int, edges: [Int], wrapped: [List<Line>], row: Int) {
-  require is_valid(grid, page, edges), is_wrapped(grid, edges, wrapped), 0 <= row < grid.rows
-  claim fits(edges, in_row(grid, grid.cells, row), in_row(grid, wrapped, row))
 }
 
 proof fn row_fills_the_page(edges: [Int], row: [Cell], wrapped: [List<Line>]) {

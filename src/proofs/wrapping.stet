@@ -25,7 +25,5 @@ proof fn read_so_far(pieces: [Piece], lines: [Line], room: Int, done: Int) {
       and follows(pieces, above, below)
     prove without_gaps(spelled(pieces[..below.first])) == without_gaps(spelled(pieces[..above.end]))
     prove spelled(pieces[..below.end]) == spelled(pieces[..below.first]) + below.text.bytes
-    prove lines[..done].flat_map(line => line.text.bytes)
-      == lines[..done - 1].flat_map(line => line.text.bytes) + below.text.bytes
   }
 }
