@@ -1,4 +1,4 @@
-import ./samples { Sample }
+import ./samples { Sample, crowded_with_numbers }
 
 fn refusal(source: Str, page: PageWidth) -> Text {
   _ = Layout.leftmost(Grid.read(source), page) catch TooWide(e) { return e.reason }
@@ -51,4 +51,38 @@ test "a table is refused exactly when trying all widths finds none" (
   }
 
   expect valid.has(layout.widths())
+}
+
+test "what a refusal names is really there, and adds up to the least width that fits" {
+  (sample, _) = crowded_with_numbers(each(0..150), whole_words: each(false, true))
+  bare = 4 * sample.columns + 1
+  _ = Layout.leftmost(sample.grid(), bare) catch TooWide(e) {
+    expect_right_reason(sample, e.reason)
+    return
+  }
+
+  expect not sample.valid_widths(bare).is_empty()
+}
+
+fn expect_right_reason(sample: Sample, reason: Str) {
+  // Start from columns that are 1 wide, and widen those of each cell that's named.
+  var needed = 4 * sample.columns + 1, widths_named = List<Int>(), columns_named = Set<Int>()
+  for row, cells in sample.rows() {
+    for cell in cells {
+      width = cell.least_room()
+      if not cell.widest_names(row).any(name => reason.contains(" {width} for {name}")) { continue }
+
+      needed += width - cell.room(List.filled(sample.columns, 1))
+      widths_named.push(width)
+      for column in cell.first..cell.end {
+        expect not columns_named.has(column)
+        columns_named.add(column)
+      }
+    }
+  }
+
+  expect reason.count("(row ") == widths_named.size
+  expect reason.starts_with("it needs a width of {needed}: ")
+  expect reason.ends_with(" {needed - widths_named.sum()} for the borders and any other columns")
+  expect sample.valid_widths(needed - 1).is_empty() and not sample.valid_widths(needed).is_empty()
 }

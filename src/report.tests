@@ -106,6 +106,18 @@ fn as_characters(rows: [List<Placed>]) -> List<List<Placed>> {
   }))
 }
 
+// Names the widest parts of the cells that these widths leave too little room.
+fn split_names(rows: [List<Placed>], widths: [Int]) -> List<Text> {
+  var names = List<Text>()
+  for row, cells in rows {
+    for cell in cells {
+      if cell.room(widths) < cell.least_room() { names.append(cell.widest_names(row)) }
+    }
+  }
+
+  names
+}
+
 fn listed(widths: [Int]) -> Text { widths.map(width => "{width}").join(" ") }
 
 // Reads the printed table back, and expects each cell's lines between its own borders.
@@ -155,6 +167,9 @@ fn expect_right_report(sample: Sample, page: PageWidth) {
     }
 
     expect old_line.starts_with("old: {height}, widths {listed(old_widths)}, but not valid: ")
+    if is_drawable {
+      expect split_names(rows, old_widths).any(name => old_line.ends_with("it splits {name}"))
+    }
   }
 }
 

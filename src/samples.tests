@@ -102,9 +102,18 @@ pub fn crowded_with_numbers(seed: Int, whole_words: Bool) -> (Sample, PageWidth)
 pub fn unmarked(marked: Str) -> Text { marked.replace("~", "") }
 pub fn Placed.text(self) -> Text { unmarked(@marked) }
 
+fn Placed.parts(self) -> List<Str> { @marked.split_in(ascii_set(" \n~")) }
+
 // The width of the cell's widest part that mustn't be cut.
 pub fn Placed.least_room(self) -> Int {
-  @marked.split_in(ascii_set(" \n~")).map(part => unicode.display_width(part)).max() else 0
+  @parts().map(part => unicode.display_width(part)).max() else 0
+}
+
+// The ways in which a reason may name such a part.
+pub fn Placed.widest_names(self, row: Int) -> List<Text> {
+  @parts()
+    .filter(part => unicode.display_width(part) == @least_room())
+    .map(part => "\"{part}\" (row {row + 1}, column {@first + 1})")
 }
 
 // Deals the entries into rows. The last one spans whatever is left of its row.
