@@ -20,6 +20,8 @@ test "a number is one piece, however it's written" {
     "1\u{202f}234",
     "1'000",
     "1½",
+    "²³",
+    "ⅩⅣ",
     "١٢٫٥",
     "１２３",
     ".5",

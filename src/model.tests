@@ -8,6 +8,12 @@ test "a cell's steps are the widths at which it loses a line" {
     == [[(5, 4), (7, 3), (10, 2), (18, 1)], [(1, 1)], [(1, 2)]]
 }
 
+test "a long cell's steps are learned right across a wide page" {
+  grid = Grid.read("[[\"{"rent due ".repeat(30)}\"]]")
+  steps = Model.learn(wrapping.load(grid), grid, 300).shapes[0].steps
+  expect steps.last_items(2) == [Step { width: 134, lines: 2 }, Step { width: 269, lines: 1 }]
+}
+
 test "few widths are tried where there are few steps" {
   var calls = 0
   steps = find_steps(1, 1_000_000, width => {

@@ -1,6 +1,6 @@
 import ./grid { Grid }
 import ./layout { Layout, PageWidth, edges_of }
-import ./samples { Sample, crowded }
+import ./samples { Sample, crowded, grid_of, wide_rows }
 import ./wrapping
 
 fn model_of(grid: Grid, page: PageWidth) -> Model { Model.learn(wrapping.load(grid), grid, page) }
@@ -59,4 +59,26 @@ test "trading ends at valid widths that no trade between two columns beats" (
 test "the same holds where the columns compete" {
   (sample, page) = crowded(each(0..300))
   expect_no_better_trade(sample, page)
+}
+
+test "the same holds among many columns, where a row has tall cells that a trade leaves alone" {
+  grid = grid_of(wide_rows(each(0..200)))
+  page = 9 * grid.columns
+  leftmost = Layout.leftmost(grid, page) catch _ { return }
+  model = model_of(grid, page)
+  edges = trade(model, spread(model, leftmost.edges))
+  cost = cost_of(model, edges)
+  widths = (Layout.checked(grid, page, edges) else panic("trading broke a rule")).widths()
+
+  for from, spare in widths {
+    for to in 0..widths.size {
+      for amount in 1..spare {
+        var traded = copy widths
+        traded[from] -= amount
+        traded[to] += amount
+        other = Layout.checked(grid, page, edges_of(traded)) else continue
+        expect cost <= cost_of(model, other.edges)
+      }
+    }
+  }
 }

@@ -18,6 +18,10 @@ test "a long word is cut around its number" {
 
 test "a wide character counts as two" { expect wrapped("日本語 ab", 5) == ["日本", "語 ab"] }
 
+test "a character with no width takes no room" {
+  expect wrapped("a\u{200b}b c", 4) == ["a\u{200b}b c"]
+}
+
 fn accepts(text: Str, lines: [Text], room: Int) -> Bool {
   checked_lines(Content(text).pieces, lines, room) is not none
 }
