@@ -2,9 +2,9 @@
 
 ## Open questions about the spec
 - **What is a number?** Taken generously: digits, with the ASCII letters and all the punctuation and
-  symbols that touch them, as in `($1,234.50)`, `-3.5e-10`, `2027-01-06` and `1.5M`. So is
-  `1.e-05`, but any other letters that touch no digit end a number, as in `06-Jan-2027`. An ordinary
-  space does too, so `1 234 567` only stays whole with no-break or thin spaces.
+  symbols that touch them, as in `($1,234.50)`, `-3.5e-10`, `2027-01-06` and `1.5M`.
+  `1.e-05` is one too, but other letters that touch no digit end a number, as in `06-Jan-2027`. An
+  ordinary space does too, so `1 234 567` only stays whole with no-break or thin spaces.
 - **May a word be cut?** The spec protects only numbers, so a word may be cut if that saves a line.
   With `--whole-words` every word is treated as a number is, in the rules below too.
 - **What does the old module do with a spanning cell?** It has never heard of them, so they don't
@@ -29,7 +29,7 @@
   text. That tie isn't always broken in the best way.
 - A cell that's just one number is aligned right, and a JSON number is printed as it's written.
 - Line breaks inside a cell are kept. Runs of spaces and tabs become one space, and blanks at a
-  cell's ends are dropped.
+  cell's ends are dropped. There, line breaks, carriage returns and form feeds count as blanks.
 - Any other control character, or a mark that changes the text's direction, is refused with its
   place. A table with no cells is refused too.
 - A page's width and a span must each fit in 32 bits.

@@ -57,19 +57,42 @@ very many rows, the last search gives up after a fixed amount of work, and the `
 "the best found".
 
 ## How sure it is
+A cell's text is first divided into *pieces*: whole numbers, single characters (or whole words, with
+`--whole-words`), spaces and line breaks. The proofs start from those pieces, and end at the bytes on
+standard output. They say what holds if a table is printed or refused, and not that a run never
+crashes.
+
 **Proved,** for every table and whatever Python returns:
-- A table is refused for its width only if no column widths, each at least 1, could fit its numbers
-  and characters.
-- The chosen table has no more lines than the one drawn from the old widths, if those are valid.
-  Valid old widths are never called invalid.
+- What's printed is exactly the table that src/picture.stet describes: every line of every cell,
+  between that cell's own borders, with each row as tall as its tallest cell.
+- Every printed line adds up to the page's width. That counts each piece as wide as it is by itself,
+  and a border or a space of padding as 1.
+- A table is refused for its width only if no column widths, each at least 1, could fit its pieces.
+- The old module is asked once for its widths, given this table's text and this page. They're called
+  valid exactly when they fill the page, are each at least 1, and have room for every piece.
+- If they're valid, the old table is drawn from the wrapper's own lines at those widths, and the
+  printed table has no more lines than that one.
+- The new height that's shown is the number of lines printed, and a valid old height is the number
+  in the old table.
 
-**Checked on every run,** so that it stops before it would print a wrong table:
+**Checked on every run,** so that it stops before it would print a wrong table. The proofs above
+rest on these checks, and no report can skip them:
 - The chosen widths and the borders add up to the page, and every cell has room for its widest
-  number. This check is proved to accept exactly the valid layouts, and no report can skip it.
-- The wrapper's lines fit their cells, have all the text in order, and split no number. This check
-  is only tested.
+  piece. This check is proved to accept exactly the valid layouts.
+- The wrapper's lines fit their cells, have all the pieces in order apart from a gap at each break,
+  and split none of them. This check is proved to accept no other lines. That it accepts the real
+  wrapper's is only tested.
 
-**Only tested:** reading the JSON, finding the numbers in a text and measuring it, the old module
-and the fetching of its widths, drawing the lines from the widths, the wording of reasons and
-heights, and that the search finds a valid layout, and the shortest one. On small tables, whole
-reports are compared with a slow model that tries every layout.
+**Only tested:**
+- Reading the JSON, and dividing its text into pieces. So no piece is ever split or lost, but that
+  each number is one piece, and that the pieces have all of the input's text, is only tested.
+- That a line is as wide as its pieces add up to, even where characters can join their neighbors.
+- The old Python module and the calls into it, and the text that its wrapper is loaded with.
+- That the search ends, that it finds a valid layout, and that this is the shortest unless the `new:`
+  line says "the best found".
+- The reasons for a refusal and for an invalid old layout, an invalid old layout's height, the
+  widths that are shown, and the exit codes.
+
+On tables of up to four columns, with words cut and whole, reports and reasons are compared with a
+slow model that tries every layout. Wider and longer tables are checked against the rules, but not
+for being the shortest.

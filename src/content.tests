@@ -71,6 +71,7 @@ test "words can be kept whole, which doesn't make them numbers" {
 test "blanks are tidied, and line breaks inside the text are kept" {
   expect divided(" a \t b \r\n\n c\n") == "a| |b|\n|\n|c"
   expect divided(" \n") == ""
+  expect divided("\u{c}a\r") == "a"
 }
 
 test "a leading U+FEFF is text like any other" { expect divided("\u{feff}a") == "\u{feff}|a" }
