@@ -76,6 +76,10 @@ fn run(options: Options) {
 }
 
 fn main() -> u8 {
+  // Apart from --help, nothing else is printed with the table.
+  claim run.calls.size <= 1
+  claim never uses Stdout except [run, cli.read, cli.report]
+
   options = cli.read<Options>("fit") catch e { return cli.report(e) }
   run(options) catch stop {
     return io.report(stop.exit_code, "fit: {system.unquoted_line(stop.message)}")
