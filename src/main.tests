@@ -31,6 +31,15 @@ test "a table that can't fit is refused with the reason" with scenarios {
   })
 }
 
+test "an amount isn't parted from its minus sign or its ten thousands to save a line"
+    with scenarios {
+  (amount, page) = each(("-HK$1,200", 24), ("3万5000", 22))
+  input = "[[\"{amount}\", \"aaa bbb ccc ddd eee fff\"]]"
+  with_tool(() => {
+    expect run_command("-w {page}", input: input).stdout.contains("| {amount} |")
+  })
+}
+
 test "--whole-words gives up a line, or the table, before it cuts a word" with scenarios {
   input = `[["Boiler", "aa bb cc dd ee ff"]]`
   with_tool(() => {
