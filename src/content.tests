@@ -31,6 +31,27 @@ test "a number is one piece, however it's written" {
   expect Content(number).is_number
 }
 
+test "an amount is one piece with its sign and its currency" {
+  (open, close) = each(("", ""), ("-", ""), ("−", ""), ("+", ""), ("(", ")"), ("", "-"))
+  currency = each("", "$", "€", "R$", "HK$", "CN¥", "Rs.", "R$\u{a0}", "CHF\u{a0}", "kr.\u{a0}")
+  digits = each("5", "1,200.00", "1.200,00", "1’200", "1ʼ200", "1\u{202f}200")
+  amount = "{open}{currency}{digits}{close}"
+  expect divided("a {amount} b") == "a| |{amount}| |b"
+  expect Content(amount).is_number
+}
+
+test "a number is one piece whatever its exponent looks like" {
+  mantissa = each("1", "1.", "1,", "-1.5", ".5", "0x1.", "0x1.8", "0x1.f")
+  number = "{mantissa}{each("e", "E", "d", "D", "p")}{each("", "+", "-", "−")}05"
+  expect divided(number) == number
+}
+
+test "a number is one piece with the Chinese, Japanese or Korean powers of ten in it" {
+  power = each("十百千万萬亿億兆십백천만억조".char_list())
+  number = each("3{power}", "3{power}5000", "1.5{power}", "２千{power}", "1{power}2,000万")
+  expect divided("約{number}円") == "約|{number}|円"
+}
+
 test "a number stays whole inside a longer word" {
   expect divided("net:1,250.00/kg") == "n|e|t|:1,250.00/|k|g"
   expect divided("合計1,250円です") == "合|計|1,250|円|で|す"

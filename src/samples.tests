@@ -24,6 +24,8 @@ pub table Lead  | marked: Str {
   minus         | "-"
   point         | "."
   bracket       | "(€"
+  dollars       | "-HK$"
+  rupees        | "Rs."
   hex           | "0x"
   label         | "n~o~#"
   chinese_label | "计~"
@@ -48,6 +50,8 @@ pub table Tail  | marked: Str {
   time          | ":30"
   exponent      | "e-3"
   bare_exponent | ".e+3"
+  fortran       | ".D-3"
+  myriads       | "万500"
   yen           | "~円"
 }
 
