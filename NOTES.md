@@ -3,8 +3,9 @@
 ## Open questions about the spec
 - **What is a number?** Taken generously: digits, with the ASCII letters and all the punctuation and
   symbols that touch them, as in `($1,234.50)`, `-3.5e-10`, `2027-01-06` and `1.5M`.
-  `1.e-05` is one too, but other letters that touch no digit end a number, as in `06-Jan-2027`. An
-  ordinary space does too, so `1 234 567` only stays whole with no-break or thin spaces.
+  Chinese, Japanese and Korean powers of ten count too, as in `3万5000`. So do up to three letters
+  inside a number (`1.e-05`, `06-Jan-2027`) or naming its currency (`-HK$5`, `Rs.5`). Other letters
+  end a number. An ordinary space does too, so `1 234 567` only stays whole with no-break or thin spaces.
 - **May a word be cut?** The spec protects only numbers, so a word may be cut if that saves a line.
   With `--whole-words` every word is treated as a number is, in the rules below too.
 - **What does the old module do with a spanning cell?** It has never heard of them, so they don't

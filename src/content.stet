@@ -54,10 +54,13 @@ pub fn Content.text(self) -> Text {
   @pieces.map(piece => piece.text[..]).join("")
 }
 
-type Kind = digit | ascii_letter | other_letter | sign
+// An affix is a letter that numbers are written with.
+type Kind = digit | affix | other_letter | sign
+
+const powers_of_ten = "十百千万萬亿億兆십백천만억조"
 
 fn kind_of(c: Char) -> Kind {
-  if c is 'a'..='z' | 'A'..='Z' { return :ascii_letter }
+  if c is 'a'..='z' | 'A'..='Z' | 'ʼ' or powers_of_ten.chars.has(c) { return :affix }
   if unicode.category(c) is :decimal_number | :letter_number | :other_number { return :digit }
   if unicode.is_letter(c) { :other_letter } else { :sign }
 }
@@ -80,27 +83,28 @@ fn characters(word: Str) -> List<Character> {
 
 fn has_digit(run: [Character]) -> Bool { run.any(character => character.kind is :digit) }
 
-// The e in 1.e-05, which is how NumPy writes 0.00001, touches no digit.
-fn is_bare_exponent(runs: [[Character]], at: Int) -> Bool {
-  [whole, [point], [letter], [sign], power] =
-    runs[max(at - 2, 0)..min(at + 3, runs.size)] else return false
+fn are_signs(run: [Character]) -> Bool { run.all(character => character.kind is :sign) }
 
-  has_digit(whole)
-    and point.text == "."
-    and letter.text is "e" | "E"
-    and sign.text is "+" | "-"
-    and has_digit(power)
+// Up to three letters that touch no digit are still part of the number after them, if they're
+// inside it, as in 1.e-05, or name its currency, as in HK$5 and Rs.5.
+fn leads_to_digits(runs: [[Character]], at: Int) -> Bool {
+  [letters, signs, digits, ..] = runs[at..] else return false
+  if letters.size > 3 or not are_signs(signs) or not has_digit(digits) { return false }
+
+  is_inside = at >= 2 and are_signs(runs[at - 1]) and has_digit(runs[at - 2])
+  first_sign = signs[0].text.char_list()[0]
+  is_inside or first_sign is '.' | '\u{a0}' or unicode.category(first_sign) is :currency_symbol
 }
 
-// A number is digits, with the ASCII letters that touch them, and the signs around and between
+// A number is digits, with the affixes that touch them, and the signs around and between
 // those. Other letters are left out, since a sentence in Chinese or Thai is all one word.
 fn divide_word(word: Str) -> List<Piece> {
-  // Letters that touch a digit count as digits, as in 1.5M, 3e10 and 0xFF.
+  // Affixes that touch a digit count as digits, as in 1.5M, 3e10, 0xFF and 3万5000.
   var marked = List<Character>()
   all = characters(word)
-  runs = all.chunks_by(character => character.kind is :digit | :ascii_letter)
+  runs = all.chunks_by(character => character.kind is :digit | :affix)
   for at, run in runs {
-    is_numeric = has_digit(run) or is_bare_exponent(runs, at)
+    is_numeric = has_digit(run) or leads_to_digits(runs, at)
     for character in run {
       marked.push(if is_numeric { Character { ..character, kind: :digit } } else { character })
     }

@@ -58,12 +58,15 @@ test "a number stays whole inside a longer word" {
   expect not Content("net:1").is_number and not Content("-").is_number
 }
 
-test "an e is only an exponent between a number's point and a signed number" {
+test "letters that touch no digit only join a number from inside it, or as its currency" {
   expect divided("i.e-5") == "i|.|e|-5"
   expect divided("1.e-mail") == "1.|e|-|m|a|i|l"
-  expect divided("1.a-5") == "1.|a|-5"
-  expect divided("1-e-5") == "1-|e|-5"
-  expect divided("1.e.5") == "1.|e|.5"
+  expect divided("06-Jan-2027") == "06-Jan-2027"
+  expect divided("/2027/news/15") == "/2027/|n|e|w|s|/15"
+  expect divided("1円/a-5") == "1|円|/|a|-5"
+  expect divided("1-a円-5") == "1-|a|円|-5"
+  expect divided("cost$5") == "c|o|s|t|$5"
+  expect divided("万一") == "万|一"
 }
 
 test "a letter that joins the digit after it doesn't take that digit out of its number" {

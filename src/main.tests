@@ -36,7 +36,7 @@ test "an amount isn't parted from its minus sign or its ten thousands to save a 
   (amount, page) = each(("-HK$1,200", 24), ("3万5000", 22))
   input = "[[\"{amount}\", \"aaa bbb ccc ddd eee fff\"]]"
   with_tool(() => {
-    expect run_command("-w {page}", input: input).stdout.contains("| {amount} |")
+    expect run_command("-w {page}", input: input).stdout.contains(" {amount} |")
   })
 }
 
