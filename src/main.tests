@@ -31,6 +31,14 @@ test "a table that can't fit is refused with the reason" with scenarios {
   })
 }
 
+test "numbers with ideographic spaces between them can go on separate lines" with scenarios {
+  input = `[["1001\u30001002\u30001003"]]`
+  with_tool(() => {
+    expect run_command(each("-w 14", "-w 14 --whole-words"), input: input).stdout
+      == "+------------+\n| 1001\u{3000}1002 |\n| \u{3000}1003     |\n+------------+\n"
+  })
+}
+
 test "an amount isn't parted from its minus sign or its ten thousands to save a line"
     with scenarios {
   (amount, page) = each(("-HK$1,200", 24), ("3万5000", 22))
