@@ -92,6 +92,33 @@ test "words can be kept whole, which doesn't make them numbers" {
   expect not Content(each("net:1", "net 1", "1 net", ""), whole_words: true).is_number
 }
 
+const all_spaces: List<Char> = List
+  .filled_by(0x1_0000, code => code)
+  .filter_map(code => Char.of(u32(code)))
+  .filter(c => unicode.category(c) is :space_separator)
+
+// These are the no-break and thin spaces, which may group a number's digits.
+fn is_binding(space: Char) -> Bool {
+  space is '\u{a0}' | '\u{2006}'..='\u{200a}' | '\u{202f}' | '\u{205f}'
+}
+
+test "only a no-break or a thin space holds digits together" {
+  space = each(all_spaces)
+  expect divided("1{space}234") == if is_binding(space) { "1{space}234" } else { "1|{space}|234" }
+}
+
+test "texts with any other space between them need no more width than they do apart" (
+  left: Text,
+  right: Text,
+  whole_words: Bool,
+) {
+  for space in all_spaces.filter(space => not is_binding(space)) {
+    parts = ["{left}12", "{space}", "34{right}"]
+    apart = parts.map(part => Content(part, whole_words).narrowest).max() catch _ { return }
+    expect Content(parts.join(""), whole_words).narrowest == apart
+  }
+}
+
 test "blanks are tidied, and line breaks inside the text are kept" {
   expect divided(" a \t b \r\n\n c\n") == "a| |b|\n|\n|c"
   expect divided(" \n") == ""
