@@ -31,6 +31,7 @@
 - A cell that's just one number is aligned right, and a JSON number is printed as it's written.
 - Line breaks inside a cell are kept. Runs of spaces and tabs become one space, and blanks at a
   cell's ends are dropped. There, line breaks, carriage returns and form feeds count as blanks.
+- A wide space, such as U+3000, ends a word or a number, and is printed as it is.
 - Any other control character, or a mark that changes the text's direction, is refused with its
   place. A table with no cells is refused too.
 - A page's width and a span must each fit in 32 bits.

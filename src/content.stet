@@ -35,17 +35,35 @@ pub fn Content.new(text: Str, whole_words: Bool = false) -> Content {
   for line_number, line in text.trim().replace("\r\n", "\n").split('\n').list() {
     if line_number > 0 { pieces.push(Piece.of("\n")) }
 
-    for position, word in line.split_in(blanks).filter(word => not word.is_empty()) {
+    for position, unbroken in line.split_in(blanks).filter(run => not run.is_empty()) {
       if position > 0 { pieces.push(Piece.of(" ")) }
-      parts = divide_word(word)
-      longest_word = max(longest_word, parts.sum(part => part.width))
-      is_number = pieces.is_empty() and parts.size == 1 and has_digit(characters(word))
-      if whole_words { pieces.push(Piece.of(word)) } else { pieces.append(parts) }
+      for word in split_at_wide_spaces(unbroken) {
+        parts = divide_word(word)
+        longest_word = max(longest_word, parts.sum(part => part.width))
+        is_number = pieces.is_empty() and parts.size == 1 and has_digit(characters(word))
+        if whole_words { pieces.push(Piece.of(word)) } else { pieces.append(parts) }
+      }
     }
   }
 
   narrowest = pieces.map(piece => piece.width).max() else 0
   Content { pieces, narrowest, longest_word, is_number }
+}
+
+// A wide space, such as Japanese text uses, ends a word or a number as an ordinary one does. It's
+// still printed, so it's returned as a word of its own.
+fn split_at_wide_spaces(text: Str) -> List<Str> {
+  var words = List<Str>(), start: Size = 0
+  for (at, c) in unicode.char_indices(text) {
+    if c is not '\u{1680}' | '\u{2000}'..='\u{2005}' | '\u{3000}' { continue }
+
+    end = at + c.utf8_size()
+    words.extend([text[start..at], text[at..end]])
+    start = end
+  }
+
+  words.push(text[start..])
+  words.filter(word => not word.is_empty())
 }
 
 pub fn Content.text(self) -> Text {
