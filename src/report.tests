@@ -25,6 +25,11 @@ test "an old layout that splits a number is shown, but isn't used even if it's s
   ]
 }
 
+test "the old module sees a cell's padding, as it would by itself" {
+  expect summary(`[["1250      ", "aa bb cc dd ee ff"]]`, 20).lines()[0]
+    == "old: 4 lines, widths 4 9"
+}
+
 test "an old layout that starves a column has no height" {
   expect summary(`[["a", "b", "c", "a rather long note", "a rather long note"]]`, 21).lines()[0]
     == "old: no height, widths 1 1 1 0 2, but not valid: it leaves column 4 no width"
