@@ -2,8 +2,9 @@
 import json
 import ./content { Content }
 
-// A cell covers the columns from `first` up to `end`, counting from 0.
-pub data Cell { row: Size, first: Size, end: Size, content: Content } where first < end
+// A cell covers the columns from `first` up to `end`, counting from 0. `given` is its text as it
+// was in the input, before its blanks were tidied.
+pub data Cell { row: Size, first: Size, end: Size, given: Text, content: Content } where first < end
 
 // Names the piece that needs the most width, in a cell that isn't empty.
 pub fn Cell.describe_widest(self) -> Text {
@@ -122,5 +123,5 @@ fn read_cell(entry: json.Node, row: Size, first: Size, whole_words: Bool) -> Cel
     fail BadTable { message: "{place(row, first)}: U+{code} can't be printed" }
   }
 
-  Cell { row, first, end, content }
+  Cell { row, first, end, given: text, content }
 }

@@ -1,5 +1,4 @@
 // The widths that the old module would choose, and whether they can be used.
-import ./content { spelled }
 import ./drawing
 import ./grid { Cell, Grid, covers }
 import ./layout { PageWidth, edges_of, room }
@@ -13,11 +12,7 @@ pub data Invalid { widths: List<Int>, height: Int?, reason: Text }
 pub spec fn is_old_row(row: [Cell], entries: [Text]) -> Bool {
   every cell in row {
     cell.end <= entries.size and every column in cell.first..cell.end {
-      if cell.end == cell.first + 1 {
-        entries[column].bytes == spelled(cell.content.pieces)
-      } else {
-        entries[column] == ""
-      }
+      if cell.end == cell.first + 1 { entries[column] == cell.given } else { entries[column] == "" }
     }
   }
 }

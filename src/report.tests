@@ -61,7 +61,7 @@ test "a search that gives up is owned up to on the new line" {
 
 fn plain_wrap(marked: Str, room: Int) -> List<Text> {
   var lines = List<Text>()
-  for paragraph in marked.trim().split('\n') {
+  for paragraph in marked.split('\n') {
     var line = ""
     for word in paragraph.words() {
       if line != "" and unicode.display_width("{line} {unmarked(word)}") <= room {
@@ -92,7 +92,7 @@ fn plain_old_widths(sample: Sample, page: Int) -> List<Int> {
   var longest = List.filled(sample.columns, 1)
   for cell in sample.rows().flat_map(row => row.filter(cell => cell.end == cell.first + 1)) {
     for line in cell.text().split('\n') {
-      longest[cell.first] = max(longest[cell.first], line.trim().char_count())
+      longest[cell.first] = max(longest[cell.first], line.char_count())
     }
   }
 
@@ -101,6 +101,11 @@ fn plain_old_widths(sample: Sample, page: Int) -> List<Int> {
   widest = longest.find_where(length => length == longest.max()) else panic("there's a column")
   widths[widest] += shared - widths.sum()
   widths
+}
+
+// The command drops the blanks at a cell's ends.
+fn trimmed(rows: [List<Placed>]) -> List<List<Placed>> {
+  rows.map(row => row.map(cell => Placed { ..cell, marked: cell.marked.trim() }))
 }
 
 // By itself, the old module counts every character as 1, and cuts between any two.
@@ -145,7 +150,7 @@ fn expect_cells(lines: [Text], rows: [List<Placed>], widths: [Int]) {
 
 fn expect_right_report(sample: Sample, page: PageWidth) {
   valid = sample.valid_widths(page)
-  rows = sample.rows()
+  rows = trimmed(sample.rows())
   report = Report.make(sample.grid(), page) catch TooWide(_) {
     expect valid.is_empty()
     return
@@ -166,7 +171,7 @@ fn expect_right_report(sample: Sample, page: PageWidth) {
   } else {
     is_drawable = old_widths.all(width => width >= 1)
     height = if is_drawable {
-      "{plain_height(as_characters(rows), old_widths)} lines"
+      "{plain_height(as_characters(sample.rows()), old_widths)} lines"
     } else {
       "no height"
     }
@@ -213,7 +218,7 @@ test "most crowded tables fit their pages, but not all" {
 test "wherever the search gives up, the table is right, and only the shortest goes without a doubt" {
   (sample, page) = crowded(each(0..100))
   valid = sample.valid_widths(page)
-  rows = sample.rows()
+  rows = trimmed(sample.rows())
   shortest = valid.map(widths => plain_height(rows, widths)).min() else return
 
   for effort in [0, 20, 40, 80, 160] {
@@ -227,7 +232,7 @@ test "wherever the search gives up, the table is right, and only the shortest go
 
 // That the searches end, and at a valid layout, isn't proved.
 test "a table of many columns is drawn rightly on the least page that fits it, and on wider ones" {
-  rows = wide_rows(each(0..100))
+  rows = trimmed(wide_rows(each(0..100)))
   grid = grid_of(rows)
   var least: PageWidth = 1
   while (Layout.leftmost(grid, least).page catch _ { 0 }) != least { least += 1 }

@@ -16,6 +16,7 @@ pub table Phrase | marked: Str {
   code           | "r~e~f~:0042"
   chinese        | "仓~库"
   line_break     | "\n"
+  padding        | "   "
 }
 
 // Any lead, digits and tail together make one number, which may be inside a longer word.
