@@ -24,7 +24,7 @@
 
 ## Other rules
 - Width is counted as a terminal shows it, so a Chinese character takes 2. The old module's shares
-  still count characters.
+  still count characters, including any blanks that the command drops.
 - Every column is at least 1 wide, even if it's empty or only ever spanned.
 - Between layouts of one height, trades prefer fewer cells with a cut word, and then fewer lines of
   text. That tie isn't always broken in the best way.

@@ -43,7 +43,7 @@ fn old_row(row: [Cell], columns: Size) -> List<Text> {
       entries.size == (if at == 0 { 0 } else { row[at - 1].end }) and is_old_row(row[..at], entries)
     }
 
-    entries.grow_to(cell.end, if cell.end == cell.first + 1 { cell.content.text() } else { "" })
+    entries.grow_to(cell.end, if cell.end == cell.first + 1 { cell.given } else { "" })
   }
 
   entries
@@ -66,7 +66,7 @@ pub fn explain_invalid(grid: Grid, page: PageWidth, widths: [Int]) -> Invalid {
     else panic("a layout has no other way to be invalid")
 
   line_counts = OldModule.count_plain_lines(
-    grid.cells.map(cell => cell.content.text()),
+    grid.cells.map(cell => cell.given),
     grid.cells.map(cell => room(edges, cell)),
   )
 
