@@ -66,12 +66,6 @@ fn split_at_wide_spaces(text: Str) -> List<Str> {
   words.filter(word => not word.is_empty())
 }
 
-pub fn Content.text(self) -> Text {
-  claim result.bytes == spelled(@pieces)
-
-  @pieces.map(piece => piece.text[..]).join("")
-}
-
 // An affix is a letter that numbers are written with.
 type Kind = digit | affix | other_letter | sign
 

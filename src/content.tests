@@ -140,5 +140,6 @@ test "a character that would upset the printer is refused" {
 
 test "only blanks are ever dropped" (text: Text, whole_words: Bool) {
   content = Content(text, whole_words) catch _ { return }
-  expect content.text().words().list() == text.words().list()
+  kept = content.pieces.map(piece => piece.text[..]).join("")
+  expect kept.words().list() == text.words().list()
 }

@@ -3,10 +3,12 @@ fn refusal(source: Str) -> Text {
   "accepted"
 }
 
+fn text_of(cell: Cell) -> Text { cell.content.pieces.map(piece => piece.text[..]).join("") }
+
 test "cells are placed in their rows and columns" {
   grid = Grid.read(`[["a", {"text": "b c", "span": 2}], [1.50, null, {"text": -2e3}]]`)
   expect grid.rows == 2 and grid.columns == 3 and grid.row_starts == [0, 2, 5]
-  expect grid.cells.map(cell => (cell.row, cell.first, cell.end, cell.content.text()))
+  expect grid.cells.map(cell => (cell.row, cell.first, cell.end, text_of(cell)))
     == [(0, 0, 1, "a"), (0, 1, 3, "b c"), (1, 0, 1, "1.50"), (1, 1, 2, ""), (1, 2, 3, "-2e3")]
 }
 
