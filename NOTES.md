@@ -2,12 +2,21 @@
 
 ## Open questions about the spec
 - **What is a number?** Taken generously: digits, with the ASCII letters and all the punctuation and
-  symbols that touch them, as in `($1,234.50)`, `-3.5e-10`, `2027-01-06` and `1.5M`.
-  Chinese, Japanese and Korean powers of ten count too, as in `3万5000`. So do up to three letters
-  inside a number (`1.e-05`, `06-Jan-2027`) or naming its currency (`-HK$5`, `Rs.5`). Other letters
-  end a number. An ordinary space does too, so `1 234 567` only stays whole with no-break or thin spaces.
+  symbols that touch them, as in `($1,234.50)`, `-3.5e-10`, `2027-01-06` and `1.5M`. Chinese,
+  Japanese and Korean powers of ten count too, as in `3万5000`. So do up to three letters inside a
+  number (`1.e-05`, `06-Jan-2027`) or naming its currency (`-HK$5`, `Rs.5`). Other letters end a
+  number. Where text could be read either way, it's taken like this:
+  - `1 234 567` is three numbers, and only stays whole with no-break or thin spaces.
+  - `1001,1002,1003`, `1001、1002` and a long hash are each one, so they can get a table refused.
+  - A hyphen goes with the digits, so `INV-1042` can be cut to leave `-1042`, which looks negative.
+  - `0xDEAD_BEEF`, `06-June-2027` and a number that's spelled out, even in Chinese, can be cut.
 - **May a word be cut?** The spec protects only numbers, so a word may be cut if that saves a line.
-  With `--whole-words` every word is treated as a number is, in the rules below too.
+  With `--whole-words` every word is treated as a number is, in the rules below too. Only spaces end
+  a word, so a Chinese or Thai sentence then has to fit on one line.
+- **Must a cut word always save a line?** Now and then it doesn't, since only the height is searched
+  in full. Searching for the fewest cuts too would make the search give up sooner.
+- **How many columns must be quick?** Trading has no limit on its work, so 100 wordy columns can take
+  minutes. A limit would leave such tables taller.
 - **What does the old module do with a spanning cell?** It has never heard of them, so they don't
   count towards its shares. They're still wrapped and counted in its height.
 - **When is an old layout valid?** When it fills the page exactly, gives every column some width,

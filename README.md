@@ -52,9 +52,9 @@ columns. A cell is a string, a number, `null`, or `{"text": …, "span": 2}` to 
 It exits with 1 if the table can't fit, 2 for bad input or options, and 3 if the output couldn't be
 written or the wrapper gave a wrong answer.
 
-10,000 rows of six columns take about 12 seconds, most of it in Python. With many wordy columns or
-very many rows, the last search gives up after a fixed amount of work, and the `new:` line then says
-"the best found".
+10,000 rows of six columns take 10 to 25 seconds, most of it in Python, and 1,000 rows of 100 wordy
+columns take about two minutes. With many wordy columns or very many rows, the last search gives up
+after a fixed amount of work, and the `new:` line then says "the best found".
 
 ## How sure it is
 A cell's text is first divided into *pieces*: whole numbers, single characters (or whole words, with
@@ -68,8 +68,9 @@ crashes.
 - Every printed line adds up to the page's width. That counts each piece as wide as it is by itself,
   and a border or a space of padding as 1.
 - A table is refused for its width only if no column widths, each at least 1, could fit its pieces.
-- The old module is asked once for its widths, given this table's text and this page. They're called
-  valid exactly when they fill the page, are each at least 1, and have room for every piece.
+- The old module is asked once for its widths, given this page and the text of each cell that spans
+  no other column. They're called valid exactly when they fill the page, are each at least 1, and
+  have room for every piece.
 - If they're valid, the old table is drawn from the wrapper's own lines at those widths, and the
   printed table has no more lines than that one.
 - The new height that's shown is the number of lines printed, and a valid old height is the number
@@ -84,8 +85,9 @@ rest on these checks, and no report can skip them:
   wrapper's is only tested.
 
 **Only tested:**
-- Reading the JSON, and dividing its text into pieces. So no piece is ever split or lost, but that
-  each number is one piece, and that the pieces have all of the input's text, is only tested.
+- Reading the options and the JSON, and dividing its text into pieces. So no piece is ever split or
+  lost, but it's only tested that each number is one piece, that separate numbers are separate
+  pieces, and that the pieces have all of the input's text. NOTES.md says what counts as a number.
 - That a line is as wide as its pieces add up to, even where characters can join their neighbors.
 - The old Python module and the calls into it, and the text that its wrapper is loaded with.
 - That the search ends, that it finds a valid layout, and that this is the shortest unless the `new:`
