@@ -48,6 +48,35 @@ test "an amount isn't parted from its minus sign or its ten thousands to save a 
   })
 }
 
+test "a number that's grouped with spaces stays on one line, but a list needn't" with scenarios {
+  with_tool(() => {
+    expect run_command("-w 24", input: `[["1 234 567", "aaa bbb ccc ddd eee fff"]]`).stdout
+      .contains(" 1 234 567 |")
+
+    amounts = `[["1 234 567", "aaa bbb ccc ddd eee fff"], ["12 500", "ok"]]`
+    expect run_command("-w 23", input: amounts).stdout == """
+      +-----------+---------+
+      | 1 234 567 | aaa bbb |
+      |           | ccc ddd |
+      |           | eee fff |
+      +-----------+---------+
+      |    12 500 | ok      |
+      +-----------+---------+
+
+      """
+
+    expect run_command("-w 15", input: `[["101 102 103 104 105 106"], ["-1 234,50"]]`).stdout == """
+      +-------------+
+      | 101 102 103 |
+      | 104 105 106 |
+      +-------------+
+      |   -1 234,50 |
+      +-------------+
+
+      """
+  })
+}
+
 test "--whole-words gives up a line, or the table, before it cuts a word" with scenarios {
   input = `[["Boiler", "aa bb cc dd ee ff"]]`
   with_tool(() => {
