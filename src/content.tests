@@ -34,7 +34,7 @@ test "a number is one piece, however it's written" {
 test "an amount is one piece with its sign and its currency" {
   (open, close) = each(("", ""), ("-", ""), ("−", ""), ("+", ""), ("(", ")"), ("", "-"))
   currency = each("", "$", "€", "R$", "HK$", "CN¥", "Rs.", "R$\u{a0}", "CHF\u{a0}", "kr.\u{a0}")
-  digits = each("5", "1,200.00", "1.200,00", "1’200", "1ʼ200", "1\u{202f}200")
+  digits = each("5", "1,200.00", "1.200,00", "1’200", "1ʼ200", "1\u{202f}200", "1 200,00")
   amount = "{open}{currency}{digits}{close}"
   expect divided("a {amount} b") == "a| |{amount}| |b"
   expect Content(amount).is_number
@@ -50,6 +50,37 @@ test "a number is one piece with the Chinese, Japanese or Korean powers of ten i
   power = each("十百千万萬亿億兆십백천만억조".char_list())
   number = each("3{power}", "3{power}5000", "1.5{power}", "２千{power}", "1{power}2,000万")
   expect divided("約{number}円") == "約|{number}|円"
+}
+
+test "two to five groups of digits are one number and one word, and more are a list" {
+  first = each("1", "-12", "($123", "١٢")
+  middle = List.filled(each(0..7), "000")
+  last = each("567", "567,89", "567.5%)", "567kg", "567½", "٥٦٧")
+  groups = ["{first}"] + middle.map(group => "{group}") + ["{last}"]
+  content = Content(groups.join(each(" ", "  ", "\t")), whole_words: each(false, true))
+
+  pieces = content.pieces.map(piece => piece.text).filter(text => text != " ")
+  expect pieces == if groups.size <= 5 { [groups.join(" ")] } else { groups }
+  expect content.is_number == (groups.size <= 5)
+}
+
+test "a space only groups digits between a short first group and a group of three" {
+  left = each("2027", "101.5", "1,234", "2x4", "12%", "12,", "½", "-")
+  expect divided("{left} 100") == "{left}| |100"
+  expect divided("{left} 100 200") == "{left}| |100 200"
+
+  right = each("10", "1000", "1,000", "-100", "$100", ".100")
+  expect divided("5 {right}") == "5| |{right}"
+  expect divided("5 100 {right}") == "5 100| |{right}"
+}
+
+test "a grouped number ends at its decimals, a line break or a wide space" {
+  expect divided("1 234,5 678 900") == "1 234,5| |678 900"
+  expect divided("1\n234") == "1|\n|234"
+  expect divided("1\u{3000}2 345\u{3000}678") == "1|\u{3000}|2 345|\u{3000}|678"
+  expect divided("1 \u{3000}234") == "1| |\u{3000}|234"
+  expect divided("net:1 234/kg") == "n|e|t|:1 234/|k|g"
+  expect Content("net:1 234/kg").longest_word == 12
 }
 
 test "a number stays whole inside a longer word" {

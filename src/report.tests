@@ -72,7 +72,7 @@ fn plain_wrap(marked: Str, room: Int) -> List<Text> {
       if line != "" { lines.push(replace(edit line, "")) }
       for part in word.split('~') {
         if unicode.display_width(line + part) > room { lines.push(replace(edit line, "")) }
-        line += part
+        line += unmarked(part)
       }
     }
 

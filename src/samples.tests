@@ -5,7 +5,8 @@ import unicode
 import ./grid { Grid }
 import ./layout { PageWidth }
 
-// Text is *marked* by hand, with a ~ wherever a word may be cut.
+// Text is *marked* by hand, with a ~ wherever a word may be cut, and a _ for a space that's inside
+// a number.
 pub table Phrase | marked: Str {
   short          | "t~o"
   medium         | "p~a~p~e~r"
@@ -36,6 +37,7 @@ pub table Digits | marked: Str {
   one            | "7"
   two            | "60"
   grouped        | "1,024"
+  spaced         | "1_024"
   thinly_grouped | "1\u{202f}024"
   arabic         | "١٢"
   wide           | "１２"
@@ -61,6 +63,8 @@ pub type Word = phrase(Phrase) | number(Lead, Digits, Tail)
 fn Word.marked(self) -> Text {
   match self {
     :phrase(listed) => listed.marked
+    // The 0 is an earlier digit in the first group's word.
+    :number(:hex, :spaced, tail) => "0x1 024{tail.marked}"
     :number(lead, digits, tail) => "{lead.marked}{digits.marked}{tail.marked}"
   }
 }
@@ -104,7 +108,7 @@ pub fn crowded_with_numbers(seed: Int, whole_words: Bool) -> (Sample, PageWidth)
   (sample, page + if whole_words { 10 } else { 4 })
 }
 
-pub fn unmarked(marked: Str) -> Text { marked.replace("~", "") }
+pub fn unmarked(marked: Str) -> Text { marked.replace("~", "").replace("_", " ") }
 pub fn Placed.text(self) -> Text { unmarked(@marked) }
 
 fn Placed.parts(self) -> List<Str> { @marked.split_in(ascii_set(" \n~")) }
@@ -118,7 +122,7 @@ pub fn Placed.least_room(self) -> Int {
 pub fn Placed.widest_names(self, row: Int) -> List<Text> {
   @parts()
     .filter(part => unicode.display_width(part) == @least_room())
-    .map(part => "\"{part}\" (row {row + 1}, column {@first + 1})")
+    .map(part => "\"{unmarked(part)}\" (row {row + 1}, column {@first + 1})")
 }
 
 // Deals the entries into rows. The last one spans whatever is left of its row.
@@ -133,7 +137,7 @@ pub fn Sample.rows(self) -> List<List<Placed>> {
     rows[rows.size - 1].push(Placed {
       first,
       end,
-      marked: if @whole_words { unmarked(marked) } else { marked },
+      marked: if @whole_words { marked.replace("~", "") } else { marked },
     })
 
     end %= @columns
