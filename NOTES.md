@@ -6,7 +6,6 @@
   Japanese and Korean powers of ten count too, as in `3万5000`. So do up to three letters inside a
   number (`1.e-05`, `06-Jan-2027`) or naming its currency (`-HK$5`, `Rs.5`). Other letters end a
   number. Where text could be read either way, it's taken like this:
-  - `1 234 567` is three numbers, and only stays whole with no-break or thin spaces.
   - `1001,1002,1003`, `1001、1002` and a long hash are each one, so they can get a table refused.
   - A hyphen goes with the digits, so `INV-1042` can be cut to leave `-1042`, which looks negative.
   - `0xDEAD_BEEF`, `06-June-2027` and a number that's spelled out, even in Chinese, can be cut.

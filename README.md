@@ -56,6 +56,17 @@ written or the wrapper gave a wrong answer.
 columns take about two minutes. With many wordy columns or very many rows, the last search gives up
 after a fixed amount of work, and the `new:` line then says "the best found".
 
+## What stays on one line
+A number is never split, and a cell that's just one number is aligned right. NOTES.md says what
+counts as one. Where text could be read either way, these rules decide:
+
+- **Digits grouped with spaces.** Two to five groups with a space between each, as they're printed,
+  are one number and one word. The first group has one to three digits, with no digit earlier in its
+  word, and each later group has exactly three. Signs, currency and decimals stay with it, as in
+  `-1 234 567,89`. `2027 100` and `101.5 102.5` are two numbers each. Six or more groups are a list,
+  and may break at any space. So a short list such as `101 102 103` is kept whole, and can get a
+  table refused, while a number of 16 digits or more needs no-break spaces to stay whole.
+
 ## How sure it is
 A cell's text is first divided into *pieces*: whole numbers, single characters (or whole words, with
 `--whole-words`), spaces and line breaks. The proofs start from those pieces, and end at the bytes on

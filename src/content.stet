@@ -35,19 +35,32 @@ pub fn Content.new(text: Str, whole_words: Bool = false) -> Content {
   for line_number, line in text.trim().replace("\r\n", "\n").split('\n').list() {
     if line_number > 0 { pieces.push(Piece.of("\n")) }
 
-    for position, unbroken in line.split_in(blanks).filter(run => not run.is_empty()) {
-      if position > 0 { pieces.push(Piece.of(" ")) }
-      for word in split_at_wide_spaces(unbroken) {
-        parts = divide_word(word)
-        longest_word = max(longest_word, parts.sum(part => part.width))
-        is_number = pieces.is_empty() and parts.size == 1 and has_digit(characters(word))
-        if whole_words { pieces.push(Piece.of(word)) } else { pieces.append(parts) }
+    for word in join_digit_groups(words_and_spaces(line)) {
+      if word == " " {
+        pieces.push(Piece.of(word))
+        continue
       }
+
+      parts = divide_word(word)
+      longest_word = max(longest_word, parts.sum(part => part.width))
+      is_number = pieces.is_empty() and parts.size == 1 and has_digit(characters(word))
+      if whole_words { pieces.push(Piece.of(word)) } else { pieces.append(parts) }
     }
   }
 
   narrowest = pieces.map(piece => piece.width).max() else 0
   Content { pieces, narrowest, longest_word, is_number }
+}
+
+// Lists a line's words, with a " " for each run of blanks between them.
+fn words_and_spaces(line: Str) -> List<Str> {
+  var words = List<Str>()
+  for unbroken in line.split_in(blanks).filter(run => not run.is_empty()) {
+    if not words.is_empty() { words.push(" ") }
+    words.append(split_at_wide_spaces(unbroken))
+  }
+
+  words
 }
 
 // A wide space, such as Japanese text uses, ends a word or a number as an ordinary one does. It's
@@ -65,6 +78,49 @@ fn split_at_wide_spaces(text: Str) -> List<Str> {
   words.push(text[start..])
   words.filter(word => not word.is_empty())
 }
+
+// More groups of digits than this are taken for a list.
+const most_groups = 5
+
+// Makes one word of each number that's grouped with spaces, such as -1 234 567,89.
+fn join_digit_groups(words: [Str]) -> List<Text> {
+  var joined = List<Text>(), at = 0
+  while at < words.size {
+    groups = 1 + count_later_groups(words[at..])
+    run = words[at..at + 2 * groups - 1]
+    if groups <= most_groups {
+      joined.push(run.join(""))
+    } else {
+      for word in run { joined.push(word) }
+    }
+
+    at += run.size
+  }
+
+  joined
+}
+
+// Counts the groups of three digits that follow on from the first word.
+fn count_later_groups(words: [Str]) -> Size {
+  var count: Size = 0
+  while words[2 * count..] is [before, " ", group, ..] {
+    if leading_digits(group.char_list()) != 3 or not ends_in_group(before) { break }
+    count += 1
+  }
+
+  count
+}
+
+// The word ends in one to three digits, and has no others.
+fn ends_in_group(word: Str) -> Bool {
+  chars = word.char_list()
+  digits = chars.count(is_decimal)
+  1 <= digits <= 3 and chars.last_items(digits).all(is_decimal)
+}
+
+fn leading_digits(chars: [Char]) -> Int { chars.find_where(c => not is_decimal(c)) else chars.size }
+
+fn is_decimal(c: Char) -> Bool { unicode.category(c) is :decimal_number }
 
 // An affix is a letter that numbers are written with.
 type Kind = digit | affix | other_letter | sign

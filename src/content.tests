@@ -133,9 +133,11 @@ fn is_binding(space: Char) -> Bool {
   space is '\u{a0}' | '\u{2006}'..='\u{200a}' | '\u{202f}' | '\u{205f}'
 }
 
-test "only a no-break or a thin space holds digits together" {
+test "only a no-break or a thin space holds any digits together, and a plain one only groups" {
   space = each(all_spaces)
-  expect divided("1{space}234") == if is_binding(space) { "1{space}234" } else { "1|{space}|234" }
+  expect divided("1{space}23") == if is_binding(space) { "1{space}23" } else { "1|{space}|23" }
+  expect divided("1{space}234")
+    == if is_binding(space) or space == ' ' { "1{space}234" } else { "1|{space}|234" }
 }
 
 test "texts with any other space between them need no more width than they do apart" (
@@ -144,7 +146,9 @@ test "texts with any other space between them need no more width than they do ap
   whole_words: Bool,
 ) {
   for space in all_spaces.filter(space => not is_binding(space)) {
-    parts = ["{left}12", "{space}", "34{right}"]
+    // After a plain space, `right` mustn't be able to complete a group of three.
+    digits = if space == ' ' { "3456" } else { "34" }
+    parts = ["{left}12", "{space}", "{digits}{right}"]
     apart = parts.map(part => Content(part, whole_words).narrowest).max() catch _ { return }
     expect Content(parts.join(""), whole_words).narrowest == apart
   }
