@@ -77,6 +77,17 @@ test "a number that's grouped with spaces stays on one line, but a list needn't"
   })
 }
 
+test "a reference isn't cut so that it looks negative" with scenarios {
+  with_tool(() => {
+    expect run_command("-w 24", input: `[["INV-1042", "aaa bbb ccc ddd eee fff"]]`).stdout
+      .contains(" INV-1042 |")
+    expect run_command("-w 26", input: `[["INV-1042", "06-June-2027"]]`) == CommandResult {
+      exit_code: 1,
+      stderr: "fit: the table can't fit a page 26 wide: it needs a width of 27: 8 for \"INV-1042\" (row 1, column 1), 12 for \"06-June-2027\" (row 1, column 2), and 7 for the borders and any other columns\n",
+    }
+  })
+}
+
 test "--whole-words gives up a line, or the table, before it cuts a word" with scenarios {
   input = `[["Boiler", "aa bb cc dd ee ff"]]`
   with_tool(() => {
