@@ -83,6 +83,29 @@ test "a grouped number ends at its decimals, a line break or a wide space" {
   expect Content("net:1 234/kg").longest_word == 12
 }
 
+test "ASCII letters before a hyphen and a digit belong to that number, however many they are" {
+  before = each("", "#", "06-", "2027/")
+  letters = "aZ".repeat(15)[..each(1, 3, 4, 30)]
+  hyphen = each("-", "\u{2010}", "\u{2011}")
+  number = "{before}{letters}{hyphen}{each("7", "1042", "1042b", "1.5", "1 042", "１２")}"
+  expect divided("a {number} b") == "a| |{number}| |b"
+  expect Content(number).is_number
+}
+
+test "no other letters join a number across a hyphen" {
+  expect divided("ab-cd-5") == "a|b|-cd-5"
+  expect divided("ab--5") == "a|b|--5"
+  expect divided("ab-.5") == "a|b|-.5"
+  expect divided("ab-c5") == "a|b|-c5"
+  expect divided("ab/5") == "a|b|/5"
+  expect divided("ab -5") == "a|b| |-5"
+  expect divided("ab-") == "a|b|-"
+
+  other = each("é", "e\u{301}", "я", "万")
+  expect divided("a{other}-5") == "a|{other}|-5"
+  expect divided("a{other}bc-5") == "a|{other}|bc-5"
+}
+
 test "a number stays whole inside a longer word" {
   expect divided("net:1,250.00/kg") == "n|e|t|:1,250.00/|k|g"
   expect divided("合計1,250円です") == "合|計|1,250|円|で|す"

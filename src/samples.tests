@@ -29,6 +29,7 @@ pub table Lead  | marked: Str {
   dollars       | "-HK$"
   rupees        | "Rs."
   hex           | "0x"
+  reference     | "INV-"
   label         | "n~o~#"
   chinese_label | "计~"
 }
@@ -54,6 +55,7 @@ pub table Tail  | marked: Str {
   exponent      | "e-3"
   bare_exponent | ".e+3"
   fortran       | ".D-3"
+  month         | "-June-7"
   myriads       | "万500"
   yen           | "~円"
 }
