@@ -7,8 +7,7 @@
   number (`1.e-05`, `06-Jan-2027`) or naming its currency (`-HK$5`, `Rs.5`). Other letters end a
   number. Where text could be read either way, it's taken like this:
   - `1001,1002,1003`, `1001、1002` and a long hash are each one, so they can get a table refused.
-  - A hyphen goes with the digits, so `INV-1042` can be cut to leave `-1042`, which looks negative.
-  - `0xDEAD_BEEF`, `06-June-2027` and a number that's spelled out, even in Chinese, can be cut.
+  - `0xDEAD_BEEF` and a number that's spelled out, even in Chinese, can be cut.
 - **May a word be cut?** The spec protects only numbers, so a word may be cut if that saves a line.
   With `--whole-words` every word is treated as a number is, in the rules below too. Only spaces end
   a word, so a Chinese or Thai sentence then has to fit on one line.

@@ -66,6 +66,10 @@ counts as one. Where text could be read either way, these rules decide:
   `-1 234 567,89`. `2027 100` and `101.5 102.5` are two numbers each. Six or more groups are a list,
   and may break at any space. So a short list such as `101 102 103` is kept whole, and can get a
   table refused, while a number of 16 digits or more needs no-break spaces to stay whole.
+- **References.** ASCII letters that are followed by a hyphen (`-`, U+2010 or U+2011) and then a
+  digit belong to that number, however many they are, as in `INV-1042` and `06-June-2027`. So a long
+  one can get a table refused, even inside a link. Only the letters right before that hyphen count:
+  `AB-CD-12` can be cut after `AB`, `Müller-5` after `ü`, and `INV-A12` before its hyphen.
 
 ## How sure it is
 A cell's text is first divided into *pieces*: whole numbers, single characters (or whole words, with

@@ -164,6 +164,16 @@ fn leads_to_digits(runs: [[Character]], at: Int) -> Bool {
   is_inside or first_sign is '.' | '\u{a0}' or unicode.category(first_sign) is :currency_symbol
 }
 
+// Counts the ASCII letters at the end of a run that are followed by a hyphen and a digit, as in
+// INV-1042. Without them, the number would look negative.
+fn reference_size(runs: [[Character]], at: Int) -> Int {
+  [letters, [sign], [digit, ..], ..] = runs[at..] else return 0
+  if sign.text is not "-" | "\u{2010}" | "\u{2011}" or digit.kind is not :digit { return 0 }
+
+  other = letters.find_last_where(letter => letter.kind is not :affix or not letter.text.is_ascii())
+  letters.size - 1 - (other else -1)
+}
+
 // A number is digits, with the affixes that touch them, and the signs around and between
 // those. Other letters are left out, since a sentence in Chinese or Thai is all one word.
 fn divide_word(word: Str) -> List<Piece> {
@@ -173,9 +183,9 @@ fn divide_word(word: Str) -> List<Piece> {
   runs = all.chunks_by(character => character.kind is :digit | :affix)
   for at, run in runs {
     is_numeric = has_digit(run) or leads_to_digits(runs, at)
-    for character in run {
-      marked.push(if is_numeric { Character { ..character, kind: :digit } } else { character })
-    }
+    start = if is_numeric { 0 } else { run.size - reference_size(runs, at) }
+    marked.extend(run[..start])
+    for character in run[start..] { marked.push(Character { ..character, kind: :digit }) }
   }
 
   var pieces = List<Piece>()

@@ -87,9 +87,14 @@ test "ASCII letters before a hyphen and a digit belong to that number, however m
   before = each("", "#", "06-", "2027/")
   letters = "aZ".repeat(15)[..each(1, 3, 4, 30)]
   hyphen = each("-", "\u{2010}", "\u{2011}")
-  number = "{before}{letters}{hyphen}{each("7", "1042", "1042b", "1.5", "1 042", "１２")}"
+  number = "{before}{letters}{hyphen}{each("7", "1042", "1042b", "1.5", "１２")}"
   expect divided("a {number} b") == "a| |{number}| |b"
   expect Content(number).is_number
+}
+
+test "a reference may be grouped with spaces, unless its word has an earlier digit" {
+  expect divided("INV-1 042") == "INV-1 042"
+  expect divided("06-a-1 042") == "06-a-1| |042"
 }
 
 test "no other letters join a number across a hyphen" {
@@ -112,12 +117,12 @@ test "a number stays whole inside a longer word" {
   expect not Content("net:1").is_number and not Content("-").is_number
 }
 
-test "letters that touch no digit only join a number from inside it, or as its currency" {
-  expect divided("i.e-5") == "i|.|e|-5"
+test "letters that touch no digit only join a number from inside it, or as its currency or reference" {
+  expect divided("i.e+5") == "i|.|e|+5" and divided("i.e-5") == "i|.e-5"
   expect divided("1.e-mail") == "1.|e|-|m|a|i|l"
   expect divided("06-Jan-2027") == "06-Jan-2027"
   expect divided("/2027/news/15") == "/2027/|n|e|w|s|/15"
-  expect divided("1円/a-5") == "1|円|/|a|-5"
+  expect divided("1円/a+5") == "1|円|/|a|+5" and divided("1円/a-5") == "1|円|/a-5"
   expect divided("1-a円-5") == "1-|a|円|-5"
   expect divided("cost$5") == "c|o|s|t|$5"
   expect divided("万一") == "万|一"
