@@ -11,6 +11,8 @@ fn Piece.of(text: Str) -> Piece { Piece { text, width: unicode.display_width(tex
 
 pub fn Piece.is_gap(self) -> Bool { @text == " " or @text == "\n" }
 
+pub fn Piece.is_wide_space(self) -> Bool { @text.chars.any(is_wide_space) }
+
 pub spec fn spelled(pieces: [Piece]) -> [u8] { pieces.flat_map(piece => piece.text.bytes) }
 
 pub type Content {
@@ -63,12 +65,14 @@ fn words_and_spaces(line: Str) -> List<Str> {
   words
 }
 
+fn is_wide_space(c: Char) -> Bool { c is '\u{1680}' | '\u{2000}'..='\u{2005}' | '\u{3000}' }
+
 // A wide space, such as Japanese text uses, ends a word or a number as an ordinary one does. It's
 // still printed, so it's returned as a word of its own.
 fn split_at_wide_spaces(text: Str) -> List<Str> {
   var words = List<Str>(), start: Size = 0
   for (at, c) in unicode.char_indices(text) {
-    if c is not '\u{1680}' | '\u{2000}'..='\u{2005}' | '\u{3000}' { continue }
+    if not is_wide_space(c) { continue }
 
     end = at + c.utf8_size()
     words.extend([text[start..at], text[at..end]])

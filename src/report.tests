@@ -1,6 +1,8 @@
 import unicode
 import ./old_module { OldModule }
-import ./samples { Placed, Sample, crowded, crowded_with_numbers, grid_of, unmarked, wide_rows }
+import ./samples {
+  Placed, Sample, crowded, crowded_with_numbers, grid_of, plain_wrap, unmarked, wide_rows,
+}
 
 fn summary(source: Str, page: PageWidth) -> Text { Report.make(Grid.read(source), page).summary() }
 
@@ -59,29 +61,6 @@ test "a search that gives up is owned up to on the new line" {
 
 // The rest checks whole reports against a slow model, which shares no code with the command.
 
-fn plain_wrap(marked: Str, room: Int) -> List<Text> {
-  var lines = List<Text>()
-  for paragraph in marked.split('\n') {
-    var line = ""
-    for word in paragraph.words() {
-      if line != "" and unicode.display_width("{line} {unmarked(word)}") <= room {
-        line += " {unmarked(word)}"
-        continue
-      }
-
-      if line != "" { lines.push(replace(edit line, "")) }
-      for part in word.split('~') {
-        if unicode.display_width(line + part) > room { lines.push(replace(edit line, "")) }
-        line += unmarked(part)
-      }
-    }
-
-    lines.push(line)
-  }
-
-  lines
-}
-
 fn plain_height(rows: [List<Placed>], widths: [Int]) -> Int {
   1 + rows.sum(
     row => 1 + (row.map(cell => plain_wrap(cell.marked, cell.room(widths)).size).max() else 0)
@@ -137,7 +116,7 @@ fn expect_cells(lines: [Text], rows: [List<Placed>], widths: [Int]) {
 
   for at, row in rows {
     for position, cell in row {
-      expected = plain_wrap(cell.marked, cell.room(widths))
+      expected = plain_wrap(cell.marked, cell.room(widths)).map(line => unmarked(line))
       expect printed[at].size >= expected.size
       for depth, line in printed[at] {
         boxed = line.split('|').list()[position + 1]

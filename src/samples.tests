@@ -1,4 +1,5 @@
-// Small generated tables, and a slow way to list their layouts, for the other modules' tests.
+// Small generated tables, and slow ways to wrap them and list their layouts, for the other modules'
+// tests.
 import json
 import random
 import unicode
@@ -60,11 +61,20 @@ pub table Tail  | marked: Str {
   yen           | "~円"
 }
 
-pub type Word = phrase(Phrase) | number(Lead, Digits, Tail)
+// `Sample.rows` marks the wide spaces, since a line may break at one even if words are kept whole.
+pub table Oddity | marked: Str {
+  names          | "A~n~n\u{3000}B~r~o~w~n"
+  japanese       | "田~中\u{3000}\u{3000}太~郎\u{3000}4200"
+  widest_word    | "i~n~t~e~r~n~a~t~i~o~n~a~l~i~z~a~t~i~o~n"
+  link           | "w~w~w~.~e~x~a~m~p~l~e~.~c~o~m~/~r~o~o~f~s"
+}
+
+pub type Word = phrase(Phrase) | number(Lead, Digits, Tail) | oddity(Oddity)
 
 fn Word.marked(self) -> Text {
   match self {
     :phrase(listed) => listed.marked
+    :oddity(listed) => listed.marked
     // The 0 is an earlier digit in the first group's word.
     :number(:hex, :spaced, tail) => "0x1 024{tail.marked}"
     :number(lead, digits, tail) => "{lead.marked}{digits.marked}{tail.marked}"
@@ -110,6 +120,20 @@ pub fn crowded_with_numbers(seed: Int, whole_words: Bool) -> (Sample, PageWidth)
   (sample, page + if whole_words { 10 } else { 4 })
 }
 
+// Returns a crowded table with wide spaces or a very long word in some cells, and a page to suit
+// it.
+pub fn crowded_with_oddities(seed: Int) -> (Sample, PageWidth) {
+  (wordy, page) = crowded(seed)
+  var rng = random.new(-1 - seed)
+  entries = wordy.entries.map(entry => {
+    var words = copy entry.words
+    if rng.below(3) == 0 { words.push(:oddity(Oddity.all[rng.below(Oddity.all.size)])) }
+    Entry { ..entry, words }
+  })
+
+  (Sample { ..wordy, entries }, page + rng.below(8))
+}
+
 pub fn unmarked(marked: Str) -> Text { marked.replace("~", "").replace("_", " ") }
 pub fn Placed.text(self) -> Text { unmarked(@marked) }
 
@@ -136,11 +160,8 @@ pub fn Sample.rows(self) -> List<List<Placed>> {
 
     if first == 0 { rows.push([]) }
     marked = entry.words.first_items(8).map(word => word.marked()).join(" ")
-    rows[rows.size - 1].push(Placed {
-      first,
-      end,
-      marked: if @whole_words { marked.replace("~", "") } else { marked },
-    })
+    kept = if @whole_words { marked.replace("~", "") } else { marked }
+    rows[rows.size - 1].push(Placed { first, end, marked: kept.replace("\u{3000}", "~\u{3000}~") })
 
     end %= @columns
     first = end
@@ -199,4 +220,49 @@ fn ways_to_share(total: Int, columns: Int) -> List<List<Int>> {
   }
 
   ways
+}
+
+// Returns the lines of a cell, in which a space inside a number is still marked.
+pub fn plain_wrap(marked: Str, room: Int) -> List<Text> {
+  var lines = List<Text>()
+  for paragraph in marked.split('\n') {
+    var line = ""
+    for word in paragraph.words() {
+      longer = "{line} {word.replace("~", "")}"
+      if line != "" and unicode.display_width(longer) <= room {
+        line = longer
+        continue
+      }
+
+      if line != "" { lines.push(replace(edit line, "")) }
+      for part in word.split('~') {
+        if unicode.display_width(line + part) > room { lines.push(replace(edit line, "")) }
+        line += part
+      }
+    }
+
+    lines.push(line)
+  }
+
+  lines
+}
+
+fn plain_words(text: Str) -> List<Text> {
+  text.replace("~", "").replace("\u{3000}", " ").words().map(word => "{word}")
+}
+
+// Reads the wrapped lines back, to see which words didn't come out in one part.
+pub fn plain_score(marked: Str, room: Int) -> Int {
+  var parts = plain_words(plain_wrap(marked, room).join(" ")).reversed(), cut = List<Int>()
+  for word in plain_words(marked) {
+    var so_far = ""
+    while so_far != word {
+      if so_far != "" { cut.push(unicode.display_width(word)) }
+      so_far += parts.pop() else panic("no text is lost")
+    }
+  }
+
+  var score = 0
+  while score < 20 and not cut.has(score + 1) { score += 1 }
+  score
 }
