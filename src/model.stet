@@ -3,13 +3,22 @@
 import ./grid { Cell, Grid }
 import ./layout { PageWidth, gutter }
 import ./old_module { Wrappers }
+import ./scoring { Scores, top_score }
 
 // From this width on, until the next step, a cell takes this many lines.
 pub data Step { width: Int, lines: Int }
 
 // The first step is at the least width that the cell can have, and each later one saves a line or
-// more.
-pub data Shape { row: Size, first: Size, end: Size, steps: List<Step>, longest_word: Int }
+// more. `barred` lists any greater widths that it mustn't have either.
+pub data Shape {
+  row: Size,
+  first: Size,
+  end: Size,
+  steps: List<Step>,
+  barred: List<Int> = [],
+  longest_word: Int,
+  scores: Scores,
+}
 
 pub fn Shape.narrowest(self) -> Int { @steps[0].width }
 pub fn Shape.room(self, edges: [Int]) -> Int { edges[@end] - edges[@first] - gutter }
@@ -19,6 +28,19 @@ pub fn Shape.end_at(self, edges: [Int], width: Int) -> Int { edges[@first] + gut
 
 pub fn Shape.lines_at(self, width: Int) -> Int {
   @steps[@steps.partition_point(step => step.width <= width) - 1].lines
+}
+
+pub fn Shape.is_barred(self, edges: [Int]) -> Bool { @barred.has(@room(edges)) }
+
+fn Shape.with_least_score(self, score: Int) -> Shape {
+  var least = @narrowest(), barred = List<Int>()
+  while @scores.at(least) < score { least += 1 }
+  for width in least..@scores.by_width.size {
+    if @scores.at(width) < score { barred.push(width) }
+  }
+
+  first_step = Step { width: least, lines: @lines_at(least) }
+  Shape { ..self, steps: [first_step] + @steps.filter(step => step.width > least), barred }
 }
 
 pub data Model { rows: Size, columns: Size, shapes: List<Shape> }
@@ -35,10 +57,27 @@ pub fn Model.learn(wrappers: Wrappers, grid: Grid, page: PageWidth) -> Model {
       end: cell.end,
       steps: find_steps(narrowest, widest, width => wrappers.count_lines(at, width)),
       longest_word: cell.content.longest_word,
+      scores: Scores(cell.content.pieces, page),
     })
   }
 
   Model { rows: grid.rows, columns: grid.columns, shapes }
+}
+
+// A layout scores what its worst cell does.
+pub fn Model.score(self, edges: [Int]) -> Int {
+  @shapes.map(shape => shape.scores.at(shape.room(edges))).min() else panic("a table has cells")
+}
+
+// Returns the model in which a cell can only have the widths that score this much or more.
+pub fn Model.with_least_score(self, score: Int) -> Model {
+  require score <= top_score
+
+  Model {
+    rows: @rows,
+    columns: @columns,
+    shapes: @shapes.map(shape => shape.with_least_score(score)),
+  }
 }
 
 // More width never takes more lines, so a range whose ends agree has no step inside it, and only

@@ -34,3 +34,11 @@ test "the steps agree with the wrapper at every width" (sample: Sample) {
     }
   }
 }
+
+test "a least score takes away the widths that cut a word of that width or less" {
+  grid = Grid.read(`[["Ann Kowalski", "abc\u3000defg"]]`)
+  shapes = Model.learn(wrapping.load(grid), grid, 80).with_least_score(4).shapes
+  expect shapes.map(shape => shape.steps.map(step => (step.width, step.lines)))
+    == [[(3, 4), (4, 3), (8, 2), (12, 1)], [(5, 2), (9, 1)]]
+  expect shapes[0].barred.is_empty() and shapes[1].barred == [6, 7, 8]
+}

@@ -11,11 +11,29 @@ pub const usual_effort = 100_000_000
 // `is_shortest` is false if the search gave up.
 pub data Found { edges: List<Int>, is_shortest: Bool }
 
-// Given valid edges, returns them or shorter valid ones.
-pub fn shorten(model: Model, take best: List<Int>, effort: Int = usual_effort) -> Found {
+// Given valid edges, returns them, or valid ones that give no cell a barred width and whose height
+// is less than `below`. Those are shorter too, unless the given ones had a barred width.
+pub fn shorten(
+  model: Model,
+  take best: List<Int>,
+  effort: Int = usual_effort,
+  below: Int = Int.max_value(),
+) -> Found {
   ending = shapes_by_end(model)
   rightmost = rightmost_edges(model, ending, best[model.columns])
-  var best_height = least_height(model, best, best), effort_left = effort
+  var best_height = below, effort_left = effort
+  if not has_barred(model.shapes, best) {
+    best_height = min(below, least_height(model, best, best))
+  }
+
+  // More width can be worse for a cell that has barred widths, so its edges are tried everywhere.
+  var is_awkward = List.filled(model.columns + 1, false)
+  for shape in model.shapes {
+    if not shape.barred.is_empty() {
+      is_awkward[shape.first] = true
+      is_awkward[shape.end] = true
+    }
+  }
 
   // An edge that has been placed is the same in both lists. For the rest they give its range.
   var lows = copy best, highs = copy best
@@ -26,12 +44,10 @@ pub fn shorten(model: Model, take best: List<Int>, effort: Int = usual_effort) -
 
     lows[placed] = position
     highs[placed] = position
-    for edge in placed + 1..=model.columns {
-      lows[edge] = lows[edge - 1] + least_step
-      for shape in ending[edge] {
-        lows[edge] = max(lows[edge], shape.end_at(lows, shape.narrowest()))
-      }
+    if is_awkward[placed] and has_barred(ending[placed], lows) { continue }
 
+    for edge in placed + 1..=model.columns {
+      lows[edge] = least_position(ending[edge], lows, edge)
       highs[edge] = rightmost[edge]
     }
 
@@ -40,8 +56,11 @@ pub fn shorten(model: Model, take best: List<Int>, effort: Int = usual_effort) -
 
     next = placed + 1
     if next == model.columns {
+      if has_barred(ending[next], highs) { continue }
       best = highs
       best_height = height
+    } else if is_awkward[next] {
+      for option in lows[next]..=highs[next] { to_try.push((next, option)) }
     } else {
       for option in positions(ending[next], lows, lows[next], highs[next]) {
         to_try.push((next, option))
@@ -50,6 +69,29 @@ pub fn shorten(model: Model, take best: List<Int>, effort: Int = usual_effort) -
   }
 
   Found { edges: best, is_shortest: true }
+}
+
+fn has_barred(shapes: [Shape], edges: [Int]) -> Bool { shapes.any(shape => shape.is_barred(edges)) }
+
+// Puts each edge but the last as far left as it can go, or returns none if the page is too narrow.
+pub fn leftmost_edges(model: Model, last: Int) -> List<Int>? {
+  ending = shapes_by_end(model)
+  var edges: List<Int> = [0]
+  for edge in 1..=model.columns { edges.push(least_position(ending[edge], edges, edge)) }
+  if edges[model.columns] > last { return none }
+
+  edges[model.columns] = last
+  edges
+}
+
+// The furthest left that an edge can be, given those before it and the cells that end at it.
+fn least_position(ending: [Shape], edges: [Int], edge: Int) -> Int {
+  var position = edges[edge - 1] + least_step
+  for shape in ending {
+    position = max(position, shape.end_at(edges, shape.narrowest()))
+  }
+
+  position
 }
 
 fn shapes_by_end(model: Model) -> List<List<Shape>> {

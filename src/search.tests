@@ -1,6 +1,6 @@
 import ./grid { Grid }
 import ./layout { Layout, PageWidth, edges_of }
-import ./samples { Sample, crowded }
+import ./samples { Sample, crowded, crowded_with_oddities }
 import ./trading { cost_of, trade }
 import ./wrapping
 
@@ -43,4 +43,32 @@ test "even from a bad start, no valid widths are shorter" (sample: Sample, page:
 test "the same holds where the columns compete" {
   (sample, page) = crowded(each(0..300))
   expect_shortest(sample, page)
+}
+
+test "a search can be told to look only below some height" {
+  stuck = edges_of([3, 3, 7])
+  expect shorten(needs_two_givers(), stuck, below: 1) == Found { edges: stuck, is_shortest: true }
+  expect shorten(needs_two_givers(), stuck, below: 2).edges == edges_of([2, 2, 9])
+}
+
+test "given a least score, it finds the shortest layout that has it, if any does" {
+  (sample, page) = crowded_with_oddities(each(0..100))
+  grid = sample.grid()
+  model = Model.learn(wrapping.load(grid), grid, page)
+  valid = sample.valid_widths(page).map(widths => edges_of(widths))
+
+  for score in [2, 3, 4, 5, 9, 20] {
+    shortest = valid
+      .filter(edges => model.score(edges) >= score)
+      .map(edges => cost_of(model, edges).height)
+      .min()
+
+    strict = model.with_least_score(score)
+    found = leftmost_edges(strict, page - 1).map(start => shorten(strict, start).edges)
+    if found is some(edges) and model.score(edges) >= score {
+      expect valid.has(edges) and shortest == cost_of(model, edges).height
+    } else {
+      expect shortest is none
+    }
+  }
 }

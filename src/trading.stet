@@ -2,9 +2,16 @@
 import ./layout { least_step }
 import ./model { Model, Shape }
 
-// Height comes first. The others break ties, and lead a search across the layouts in which a row
-// stays tall until several of its cells have been widened.
-pub data Cost { height: Int = 0, cells_with_cut_words: Int = 0, cell_lines: Int = 0 }
+// A layout can't be used while a cell has a barred width. After that, height comes first. The
+// others break ties, and lead a search across the layouts in which a row stays tall until several
+// of its cells have been widened.
+pub data Cost {
+  barred_cells: Int = 0,
+  height: Int = 0,
+  cells_with_cut_words: Int = 0,
+  cell_lines: Int = 0,
+}
+
 pub Cost is Ordered
 
 // Adds up a cost, a cell at a time.
@@ -19,6 +26,7 @@ fn Tally.add(edit self, shape: Shape, room: Int) {
     @row_heights[shape.row] = lines
   }
 
+  if shape.barred.has(room) { @cost.barred_cells += 1 }
   if room < shape.longest_word { @cost.cells_with_cut_words += 1 }
   @cost.cell_lines += lines
 }
@@ -90,16 +98,19 @@ fn Pair.effect(self, shape: Shape) -> Int {
   gain - loss
 }
 
-// Lists the amounts that can be spared, and that just save some cell a line or a cut word. Any
-// other amount takes more from one column and does no more for the other.
+// Lists the amounts that can be spared, and that just save some cell a line, a cut word or a barred
+// width. Any other amount takes more from one column and does no more for the other.
 fn useful_amounts(model: Model, edges: [Int], pair: Pair, covering: [List<Size>]) -> List<Int> {
-  var spare = edges[pair.from + 1] - edges[pair.from] - least_step
+  var spare = edges[pair.from + 1] - edges[pair.from] - least_step, amounts = Set<Int>()
   for at in covering[pair.from] {
     shape = model.shapes[at]
-    if pair.effect(shape) < 0 { spare = min(spare, shape.room(edges) - shape.narrowest()) }
+    if pair.effect(shape) == 0 { continue }
+
+    room = shape.room(edges)
+    spare = min(spare, room - shape.narrowest())
+    for width in shape.barred { amounts.add(room - (width - 1)) }
   }
 
-  var amounts = Set<Int>()
   for at in covering[pair.to] {
     shape = model.shapes[at]
     if pair.effect(shape) == 0 { continue }
@@ -109,9 +120,11 @@ fn useful_amounts(model: Model, edges: [Int], pair: Pair, covering: [List<Size>]
     for step in shape.steps {
       if room < step.width <= room + spare { amounts.add(step.width - room) }
     }
+
+    for width in shape.barred { amounts.add(width + 1 - room) }
   }
 
-  amounts.keys().sorted()
+  amounts.keys().filter(amount => 0 < amount <= spare).sorted()
 }
 
 // Returns none if no amount is better than leaving the columns alone.

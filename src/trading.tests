@@ -20,6 +20,11 @@ test "of two layouts of one height, the one that cuts no word wins" {
   expect trade(model, edges_of([3, 9])) == edges_of([7, 5])
 }
 
+test "a trade gets a cell out of a barred width" {
+  model = model_of(Grid.read(`[["abc\u3000defg", "a b c d e"]]`), 20).with_least_score(4)
+  expect trade(model, edges_of([7, 6])) == edges_of([5, 8])
+}
+
 test "spare width is spread evenly" {
   grid = Grid.read(`[["a", 1250, 75]]`)
   expect spread(model_of(grid, 29), Layout.leftmost(grid, 29).edges) == edges_of([5, 8, 6])
