@@ -1,8 +1,8 @@
 # fit
-Prints a table at exactly the page's width, with the column widths that make it shortest. It keeps
-the old Python module's wrapper (legacy/report_table.py) and replaces its proportional sharing: it
-learns the widths at which each cell loses a line, trades width between columns, and then searches
-for any saving that the trades missed.
+Prints a table at exactly the page's width, with the column widths that keep its words whole and
+make it shortest. It keeps the old Python module's wrapper (legacy/report_table.py) and replaces its
+proportional sharing: it learns the widths at which each cell loses a line, trades width between
+columns, and then searches for any saving that the trades missed.
 
 ## Running it
 Building needs Python 3.11 or later and a C compiler. Keep out/main.foreign beside the program.
@@ -40,8 +40,10 @@ The table goes to standard output, and the two heights, which count every printe
 error.
 
 - `--width N` sets the page's width, which is 80 by default.
-- `--whole-words` never cuts a word. Without it a word is cut wherever that saves a line, which on a
-  crowded page can leave a column only a few letters wide.
+- `--shortest` cuts a word wherever that saves a line, which on a crowded page can leave a column
+  only a few letters wide.
+- `--whole-words` never cuts a word, and refuses a table that can't fit otherwise. `--shortest` makes
+  no difference to it.
 
 The input is a JSON file, or standard input. It's a list of rows, which all cover the same number of
 columns. A cell is a string, a number, `null`, or `{"text": …, "span": 2}` to cover several columns.
@@ -55,6 +57,17 @@ written or the wrapper gave a wrong answer.
 10,000 rows of six columns take 10 to 25 seconds, most of it in Python, and 1,000 rows of 100 wordy
 columns take about two minutes. With many wordy columns or very many rows, the last search gives up
 after a fixed amount of work, and the `new:` line then says "the best found".
+
+## When a word is cut
+1. A layout is *allowed* if it's valid, and is no taller than the old module's when that one is valid.
+2. Its *score* is the greatest width, up to 20, such that it cuts no word of that width or less. So
+   if the narrowest word that it cuts is 8 wide, it scores 7. Wider words than 20, such as links or
+   Chinese sentences, never lower the score.
+3. The allowed layout with the highest score is printed, and among those the one with the fewest
+   lines. `--shortest` ignores the score.
+
+So a crowded page has its longest words cut first, and no table is refused because of a word. "The
+best found" means that a higher score or fewer lines may be possible.
 
 ## What stays on one line
 A number is never split, and a cell that's just one number is aligned right. NOTES.md says what
@@ -105,11 +118,12 @@ rest on these checks, and no report can skip them:
   pieces, and that the pieces have all of the input's text. NOTES.md says what counts as a number.
 - That a line is as wide as its pieces add up to, even where characters can join their neighbors.
 - The old Python module and the calls into it, and the text that its wrapper is loaded with.
-- That the search ends, that it finds a valid layout, and that this is the shortest unless the `new:`
-  line says "the best found".
+- That the search ends, that it finds a valid layout, and that this has the highest score and then
+  the fewest lines unless the `new:` line says "the best found". So it's only tested that words are
+  cut as a last resort.
 - The reasons for a refusal and for an invalid old layout, an invalid old layout's height, the
   widths that are shown, and the exit codes.
 
-On tables of up to four columns, with words cut and whole, reports and reasons are compared with a
-slow model that tries every layout. Wider and longer tables are checked against the rules, but not
-for being the shortest.
+On tables of up to four columns, with and without each option, reports and reasons are compared with
+a slow model that tries every layout. Wider and longer tables are checked against the rules, but not
+for being the best.

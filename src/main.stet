@@ -1,4 +1,4 @@
-// fit [FILE] [--width N] [--whole-words]
+// fit [FILE] [--width N] [--shortest] [--whole-words]
 //
 // Prints a table with column widths that make it short. Its height and the old module's go to
 // standard error.
@@ -10,11 +10,12 @@ import ./layout { PageWidth, TooWide }
 import ./report { Report }
 import ./wrapping { BadWrapping }
 
-// Prints a JSON table at the page's width, in as few lines as it can.
+// Prints a JSON table at the page's width, in few lines, and cuts words only as a last resort.
 data Options {
   file: cli.FileOrDash?,
   width: PageWidth = 80,  // the page's width, in characters
-  whole_words: Bool,      // never cut a word, even to save a line
+  shortest: Bool,         // cut words wherever that saves a line
+  whole_words: Bool,      // refuse a table rather than cut a word
 }
 
 Options is cli.Cli { file as "FILE", width as "-w --width N" }
@@ -41,10 +42,11 @@ fn print_lines(lines: [Text]) {
 }
 
 fn run(options: Options) {
-  // What's printed is the report on the table that was read, at the width that was asked for.
+  // What's printed is the report on the table that was read, with the options that were given.
   claim if succeeds {
-    any Report.make(grid, page, _) returned report {
+    any Report.make(grid, page, _, shortest) returned report {
       page == options.width
+        and shortest == options.shortest
         and any read_grid(_, whole_words) returned read {
           whole_words == options.whole_words and identical(read, grid)
         }
@@ -58,7 +60,7 @@ fn run(options: Options) {
   claim never uses Stdout except [print_lines]
 
   grid = read_grid(options.file, options.whole_words)
-  report = Report.make(grid, options.width) catch e {
+  report = Report.make(grid, options.width, shortest: options.shortest) catch e {
     fail match e {
       TooWide(refusal) => Stop {
         exit_code: 1,

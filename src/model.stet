@@ -69,6 +69,13 @@ pub fn Model.score(self, edges: [Int]) -> Int {
   @shapes.map(shape => shape.scores.at(shape.room(edges))).min() else panic("a table has cells")
 }
 
+// Lists the higher scores that a layout might have, in rising order.
+pub fn Model.scores_above(self, score: Int) -> List<Int> {
+  var found = Set.of([top_score])
+  for shape in @shapes { found.extend(shape.scores.by_width) }
+  found.keys().filter(other => other > score).sorted()
+}
+
 // Returns the model in which a cell can only have the widths that score this much or more.
 pub fn Model.with_least_score(self, score: Int) -> Model {
   require score <= top_score

@@ -1,4 +1,5 @@
 // Chooses between the old layout and a new one, by the lines that each really prints.
+import ./choosing
 import ./drawing
 import ./grid { Grid }
 import ./layout {
@@ -10,13 +11,12 @@ import ./old_layout { is_old_table }
 import ./old_module { OldModule, Wrappers }
 import ./picture { every_line_fills_the_page, picture, shows }
 import ./search { Found }
-import ./trading
 import ./wrapping { Line, is_answer, is_wrapped }
 
 pub data Drawn { layout: Layout, lines: List<Text>, wrapped: ProofOnly<List<List<Line>>> }
 pub type Baseline = valid(Drawn) | invalid(old_layout.Invalid)
 
-pub type Report { pub readonly chosen: Drawn, pub readonly baseline: Baseline, is_shortest: Bool }
+pub type Report { pub readonly chosen: Drawn, pub readonly baseline: Baseline, is_sure: Bool }
   // The chosen table is never taller than a valid old one.
   claim if @baseline is :valid(drawn) { @chosen.lines.size <= drawn.lines.size }
 
@@ -40,7 +40,12 @@ pub spec fn is_baseline(grid: Grid, page: Int, widths: [Int], baseline: Baseline
   }
 }
 
-pub fn Report.make(grid: Grid, page: PageWidth, effort: Int = search.usual_effort) -> Report {
+pub fn Report.make(
+  grid: Grid,
+  page: PageWidth,
+  effort: Int = search.usual_effort,
+  shortest: Bool = false,
+) -> Report {
   claim if succeeds { is_table(grid, page, result.chosen) }
 
   // The baseline is the old module's one answer for this table and page.
@@ -69,27 +74,17 @@ pub fn Report.make(grid: Grid, page: PageWidth, effort: Int = search.usual_effor
   baseline = judge(wrappers, grid, page, old_layout.shared_widths(grid, page))
   model = Model.learn(wrappers, grid, page)
 
-  var starts: List<List<Int>> = [trading.spread(model, leftmost.edges)]
-  if baseline is :valid(drawn) { starts.push(drawn.layout.edges) }
-  Found { edges, is_shortest } = propose(model, starts, effort)
+  old_edges = if baseline is :valid(drawn) { some(drawn.layout.edges) } else { none }
+  Found { edges, is_sure } = choosing.choose(model, leftmost.edges, old_edges, effort, shortest)
   layout = Layout.checked(grid, page, edges) else panic("a search only visits valid layouts")
 
   // The model only guides the search. What decides is the number of lines that were drawn.
   proposed = draw(wrappers, grid, layout)
   if baseline is :valid(drawn) and drawn.lines.size < proposed.lines.size {
-    return Report { chosen: drawn, baseline, is_shortest }
+    return Report { chosen: drawn, baseline, is_sure }
   }
 
-  Report { chosen: proposed, baseline, is_shortest }
-}
-
-fn propose(model: Model, starts: [List<Int>], effort: Int) -> Found {
-  traded = starts.map(start => trading.trade(model, start))
-  best = traded.min_by(edges => trading.cost_of(model, edges)) else panic("there's a start")
-  found = search.shorten(model, best, effort)
-
-  // The search only looks at height, so more trades put the width that it left over to use.
-  Found { ..found, edges: trading.trade(model, found.edges) }
+  Report { chosen: proposed, baseline, is_sure }
 }
 
 fn judge(wrappers: Wrappers, grid: Grid, page: PageWidth, widths: [Int]) -> Baseline {
@@ -131,7 +126,7 @@ pub fn Report.summary(self) -> Text {
 fn Report.new_line(self) -> Text {
   claim result.starts_with("new: {@chosen.lines.size} lines")
 
-  doubt = if @is_shortest { "" } else { " (the best found, as there were too many to try)" }
+  doubt = if @is_sure { "" } else { " (the best found, as there were too many to try)" }
   "new: {describe(@chosen.lines.size, @chosen.layout.widths())}{doubt}"
 }
 

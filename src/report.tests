@@ -1,7 +1,8 @@
 import unicode
 import ./old_module { OldModule }
 import ./samples {
-  Placed, Sample, crowded, crowded_with_numbers, grid_of, plain_wrap, unmarked, wide_rows,
+  Placed, Sample, crowded, crowded_with_numbers, crowded_with_oddities, grid_of, plain_score,
+  plain_wrap, unmarked, wide_rows,
 }
 
 fn summary(source: Str, page: PageWidth) -> Text { Report.make(Grid.read(source), page).summary() }
@@ -67,6 +68,27 @@ fn plain_height(rows: [List<Placed>], widths: [Int]) -> Int {
   )
 }
 
+fn table_score(rows: [List<Placed>], widths: [Int]) -> Int {
+  scores = rows.flat_map(row => row.map(cell => plain_score(cell.marked, cell.room(widths))))
+  scores.min() else panic("a table has cells")
+}
+
+// The best layout has the least rank.
+fn rank(rows: [List<Placed>], widths: [Int], shortest: Bool) -> (Int, Int) {
+  (if shortest { 0 } else { -table_score(rows, widths) }, plain_height(rows, widths))
+}
+
+// Lists the valid widths that are no taller than the old module's, if those are valid.
+fn allowed_widths(sample: Sample, page: Int) -> List<List<Int>> {
+  valid = sample.valid_widths(page)
+  old_widths = plain_old_widths(sample, page)
+  if not valid.has(old_widths) { return valid }
+
+  rows = trimmed(sample.rows())
+  old_height = plain_height(rows, old_widths)
+  valid.filter(widths => plain_height(rows, widths) <= old_height)
+}
+
 fn plain_old_widths(sample: Sample, page: Int) -> List<Int> {
   var longest = List.filled(sample.columns, 1)
   for cell in sample.rows().flat_map(row => row.filter(cell => cell.end == cell.first + 1)) {
@@ -127,10 +149,10 @@ fn expect_cells(lines: [Text], rows: [List<Placed>], widths: [Int]) {
   }
 }
 
-fn expect_right_report(sample: Sample, page: PageWidth) {
+fn expect_right_report(sample: Sample, page: PageWidth, shortest: Bool) {
   valid = sample.valid_widths(page)
   rows = trimmed(sample.rows())
-  report = Report.make(sample.grid(), page) catch TooWide(_) {
+  report = Report.make(sample.grid(), page, shortest: shortest) catch TooWide(_) {
     expect valid.is_empty()
     return
   }
@@ -139,7 +161,9 @@ fn expect_right_report(sample: Sample, page: PageWidth) {
   widths = report.chosen.layout.widths()
   expect valid.has(widths) and lines.all(line => unicode.display_width(line) == page)
   expect_cells(lines, rows, widths)
-  expect valid.map(other => plain_height(rows, other)).min() == lines.size
+  allowed = allowed_widths(sample, page)
+  expect allowed.has(widths) and plain_height(rows, widths) == lines.size
+  expect allowed.map(other => rank(rows, other, shortest)).min() == rank(rows, widths, shortest)
 
   [old_line, new_line] = report.summary().lines() else panic("a summary has two lines")
   expect new_line == "new: {lines.size} lines, widths {listed(widths)}"
@@ -164,21 +188,27 @@ fn expect_right_report(sample: Sample, page: PageWidth) {
 
 type SmallPage = Int where 5 <= it <= 36
 
-test "a report keeps every rule, and is as short as any valid layout" (
+test "a report keeps every rule, and no allowed layout is better" (
   sample: Sample,
   page: SmallPage,
+  shortest: Bool,
 ) {
-  expect_right_report(sample, page)
+  expect_right_report(sample, page, shortest)
 }
 
 test "the same holds where the columns compete" {
   (sample, page) = crowded(each(0..300))
-  expect_right_report(sample, page)
+  expect_right_report(sample, page, shortest: each(false, true))
 }
 
 test "the same holds with numbers of many forms, and with words kept whole" {
   (sample, page) = crowded_with_numbers(each(0..150), whole_words: each(false, true))
-  expect_right_report(sample, page)
+  expect_right_report(sample, page, shortest: each(false, true))
+}
+
+test "the same holds with wide spaces and very long words" {
+  (sample, page) = crowded_with_oddities(each(0..100))
+  expect_right_report(sample, page, shortest: false)
 }
 
 // A test of tables that were nearly all refused would show little.
@@ -194,30 +224,33 @@ test "most crowded tables fit their pages, but not all" {
   expect 75 < fitting < 150
 }
 
-test "wherever the search gives up, the table is right, and only the shortest goes without a doubt" {
-  (sample, page) = crowded(each(0..100))
-  valid = sample.valid_widths(page)
+test "wherever the search gives up, the table is right, and only the best goes without a doubt" {
+  seed = each(0..130)
+  (sample, page) = if seed < 100 { crowded(seed) } else { crowded_with_oddities(seed) }
+  shortest = each(false, true)
+  allowed = allowed_widths(sample, page)
   rows = trimmed(sample.rows())
-  shortest = valid.map(widths => plain_height(rows, widths)).min() else return
+  best = allowed.map(widths => rank(rows, widths, shortest)).min() else return
 
   for effort in [0, 20, 40, 80, 160] {
-    report = Report.make(sample.grid(), page, effort)
+    report = Report.make(sample.grid(), page, effort, shortest)
     widths = report.chosen.layout.widths()
-    expect valid.has(widths)
+    expect allowed.has(widths)
     expect_cells(report.chosen.lines, rows, widths)
-    if report.chosen.lines.size != shortest { expect report.summary().contains("the best found") }
+    if rank(rows, widths, shortest) != best { expect report.summary().contains("the best found") }
   }
 }
 
 // That the searches end, and at a valid layout, isn't proved.
 test "a table of many columns is drawn rightly on the least page that fits it, and on wider ones" {
   rows = trimmed(wide_rows(each(0..100)))
+  shortest = each(false, true)
   grid = grid_of(rows)
   var least: PageWidth = 1
   while (Layout.leftmost(grid, least).page catch _ { 0 }) != least { least += 1 }
 
   for page in [least, least + 1, least + 7, least + 30] {
-    report = Report.make(grid, page, effort: 20_000)
+    report = Report.make(grid, page, effort: 20_000, shortest: shortest)
     widths = report.chosen.layout.widths()
     expect rows.all(row => row.all(cell => cell.least_room() <= cell.room(widths)))
     expect report.chosen.lines.all(line => unicode.display_width(line) == page)

@@ -8,8 +8,8 @@ import ./model { Model, Shape }
 // this many cells, which takes about a second. It's a count so that every machine prints the same.
 pub const usual_effort = 100_000_000
 
-// `is_shortest` is false if the search gave up.
-pub data Found { edges: List<Int>, is_shortest: Bool }
+// `is_sure` is false if the search gave up.
+pub data Found { edges: List<Int>, is_sure: Bool }
 
 // Given valid edges, returns them, or valid ones that give no cell a barred width and whose height
 // is less than `below`. Those are shorter too, unless the given ones had a barred width.
@@ -40,7 +40,7 @@ pub fn shorten(
   var to_try: List<(Int, Int)> = [(0, 0)]
   while to_try.pop() is some((placed, position)) {
     effort_left -= model.shapes.size + model.columns
-    if effort_left < 0 { return Found { edges: best, is_shortest: false } }
+    if effort_left < 0 { return Found { edges: best, is_sure: false } }
 
     lows[placed] = position
     highs[placed] = position
@@ -68,7 +68,7 @@ pub fn shorten(
     }
   }
 
-  Found { edges: best, is_shortest: true }
+  Found { edges: best, is_sure: true }
 }
 
 fn has_barred(shapes: [Shape], edges: [Int]) -> Bool { shapes.any(shape => shape.is_barred(edges)) }

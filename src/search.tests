@@ -14,13 +14,12 @@ test "a saving that no trade reaches is found" {
   model = needs_two_givers()
   stuck = edges_of([3, 3, 7])
   expect trade(model, stuck) == stuck
-  expect shorten(model, stuck) == Found { edges: edges_of([2, 2, 9]), is_shortest: true }
+  expect shorten(model, stuck) == Found { edges: edges_of([2, 2, 9]), is_sure: true }
 }
 
 test "a search that gives up says so, and keeps the best that it has" {
   stuck = edges_of([3, 3, 7])
-  expect shorten(needs_two_givers(), stuck, effort: 10)
-    == Found { edges: stuck, is_shortest: false }
+  expect shorten(needs_two_givers(), stuck, effort: 10) == Found { edges: stuck, is_sure: false }
 }
 
 fn expect_shortest(sample: Sample, page: PageWidth) {
@@ -29,7 +28,7 @@ fn expect_shortest(sample: Sample, page: PageWidth) {
   model = Model.learn(wrapping.load(grid), grid, page)
   found = shorten(model, leftmost.edges)
 
-  expect found.is_shortest and Layout.checked(grid, page, found.edges) is not none
+  expect found.is_sure and Layout.checked(grid, page, found.edges) is not none
   expect sample.valid_widths(page).map(widths => cost_of(model, edges_of(widths)).height).min()
     == cost_of(model, found.edges).height
 }
@@ -47,7 +46,7 @@ test "the same holds where the columns compete" {
 
 test "a search can be told to look only below some height" {
   stuck = edges_of([3, 3, 7])
-  expect shorten(needs_two_givers(), stuck, below: 1) == Found { edges: stuck, is_shortest: true }
+  expect shorten(needs_two_givers(), stuck, below: 1) == Found { edges: stuck, is_sure: true }
   expect shorten(needs_two_givers(), stuck, below: 2).edges == edges_of([2, 2, 9])
 }
 

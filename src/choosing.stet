@@ -1,0 +1,70 @@
+// Chooses among the valid layouts that are no taller than a valid old one: by score, and then by
+// height. `old_edges` is none if the old layout isn't valid.
+import ./model { Model }
+import ./search { Found, leftmost_edges }
+import ./trading { cost_of }
+
+// With `shortest`, the score is ignored.
+pub fn choose(
+  model: Model,
+  leftmost: [Int],
+  old_edges: List<Int>?,
+  effort: Int,
+  shortest: Bool,
+) -> Found {
+  found = shortest_below(model, leftmost, old_edges, effort, Int.max_value())
+  if shortest { found } else { raise_score(model, found, old_edges, effort) }
+}
+
+// Given the shortest layout, returns the shortest of those that have the highest score.
+fn raise_score(model: Model, take best: Found, old_edges: List<Int>?, effort: Int) -> Found {
+  last = best.edges[model.columns]
+  too_tall = old_edges.map(edges => cost_of(model, edges).height + 1) else Int.max_value()
+
+  // If a score is out of reach, so is any higher one. The highest that fits the page is usually
+  // within reach, so that's tried first, and then those that are left are halved.
+  var targets = model.scores_above(model.score(best.edges))
+  var is_first = true, is_highest = true
+  while not targets.is_empty() {
+    target = targets[if is_first { targets.size - 1 } else { targets.size / 2 }]
+    strict = model.with_least_score(target)
+    leftmost = leftmost_edges(strict, last) else {
+      targets.retain(score => score < target)
+      continue
+    }
+
+    start = if old_edges is some(edges) and model.score(edges) >= target { old_edges } else { none }
+    found = shortest_below(strict, leftmost, start, effort, too_tall)
+    reached = model.score(found.edges)
+    if reached >= target and cost_of(model, found.edges).height < too_tall {
+      targets.retain(score => score > reached)
+      best = found
+    } else {
+      targets.retain(score => score < target)
+      is_highest = found.is_sure
+    }
+
+    is_first = false
+  }
+
+  Found { edges: best.edges, is_sure: best.is_sure and is_highest }
+}
+
+// The answer is only below that height if the search found one that is.
+fn shortest_below(
+  model: Model,
+  leftmost: [Int],
+  old_edges: List<Int>?,
+  effort: Int,
+  below: Int,
+) -> Found {
+  var starts: List<List<Int>> = [trading.spread(model, leftmost)]
+  if old_edges is some(edges) { starts.push(edges) }
+
+  traded = starts.map(start => trading.trade(model, start))
+  best = traded.min_by(edges => cost_of(model, edges)) else panic("there's a start")
+  found = search.shorten(model, best, effort, below)
+
+  // The search only looks at height, so more trades put the width that it left over to use.
+  Found { ..found, edges: trading.trade(model, found.edges) }
+}
