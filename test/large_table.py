@@ -22,17 +22,17 @@ def make_row(number):
     return [number, prose(2), prose(30), prose(8), amount]
 
 
-def fit(page):
-    command = [os.environ["PROGRAM"], "table.json", "--width", str(page)]
+def fit(page, *options):
+    command = [os.environ["PROGRAM"], "table.json", "--width", str(page), *options]
     return subprocess.run(command, capture_output=True, text=True)
 
 
-def check_report(rows):
+def check_report(rows, *options):
     """Checks what's printed for these rows, and returns the line that gives the new height."""
     with open("table.json", "w") as file:
         json.dump(rows, file)
 
-    run = fit(PAGE)
+    run = fit(PAGE, *options)
     assert run.returncode == 0, run.stderr
     lines = run.stdout.splitlines()
     assert all(len(line) == PAGE for line in lines)
@@ -48,11 +48,16 @@ def check_report(rows):
             words = " ".join(box).split()
             assert "".join(words) == text.replace(" ", ""), (text, box)
             assert all(word in words for word in text.split() if word[-1].isdigit()), (text, box)
+            if "--shortest" not in options:
+                assert words == text.split(), (text, box)
 
     return run.stderr.splitlines()[1]
 
 
-assert "best found" not in check_report([make_row(number) for number in range(3000)])
+# This table has room for all its words.
+long = [make_row(number) for number in range(3000)]
+assert "best found" not in check_report(long)
+assert "best found" not in check_report(long, "--shortest")
 
 # The width that a refusal asks for is the least that works.
 refusal = fit(30)
@@ -62,7 +67,12 @@ assert fit(needed - 1).returncode == 1 and fit(needed).returncode == 0
 
 # Ten wordy columns have too many layouts for the search's usual effort.
 wide = [[prose(20) for _ in range(10)] for _ in range(30)]
-assert check_report(wide).endswith("(the best found, as there were too many to try)")
+assert check_report(wide, "--shortest").endswith("(the best found, as there were too many to try)")
+
+# They have no room for all their words, but each can keep those of up to 9 letters.
+crowded = fit(PAGE)
+assert crowded.returncode == 0, crowded.stderr
+assert crowded.stdout.count("quarterly") == json.dumps(wide).count("quarterly"), crowded.stderr
 
 # If the table can't be written, no height is shown for it.
 with open("/dev/full", "w") as full:
