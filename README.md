@@ -55,8 +55,9 @@ It exits with 1 if the table can't fit, 2 for bad input or options, and 3 if the
 written or the wrapper gave a wrong answer.
 
 10,000 rows of six columns take 10 to 25 seconds, most of it in Python, and 1,000 rows of 100 wordy
-columns take about two minutes. With many wordy columns or very many rows, the last search gives up
-after a fixed amount of work, and the `new:` line then says "the best found".
+columns take about two minutes. Each higher score that's tried repeats the trades and the search, so
+a crowded table can take longer than it does with `--shortest`. With many wordy columns or very many
+rows, a search gives up after a fixed amount of work, and the `new:` line then says "the best found".
 
 ## When a word is cut
 1. A layout is *allowed* if it's valid, and is no taller than the old module's when that one is valid.
