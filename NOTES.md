@@ -1,21 +1,23 @@
 # Notes
 
 ## Open questions about the spec
-- **Should the wrapper break at a wide space?** A wide space, such as U+3000, ends a word, but the
-  old wrapper doesn't know that, and can cut a short word next to one. That counts as a cut word, so
-  widths at which it happens are avoided. In a long table of such text every width may cut one, and
-  the score is then low for the whole table. Mending that would change the old module's heights.
+None.
 
 ## Rules that must always hold
-1. The columns and borders add up to exactly my page's width, on every line.
+1. The columns and borders add up to exactly my page's width, on every line. A page's number
+   line has that width too.
 2. No number is split across lines, including one that's grouped with spaces or is a reference.
-3. All my text is printed, in order, in its own cell.
-4. The table is never taller than the old module's, if that one was valid.
-5. A table is refused for its width only if no layout fits, and I'm told why.
-6. The heights that I'm shown are the lines that really get printed.
+3. All my text is printed, in order, in its own cell. Apart from the headings, each line of each row
+   is printed exactly once.
+4. The table never takes more lines or more pages than the old module's, if that one was valid.
+5. A table is refused for its width only if no layout fits, and for its headings only if no layout
+   leaves room under them or the search gave up. I'm told which.
+6. The heights that I'm shown are the lines and pages that really get printed.
 7. Unless I ask for `--shortest`, or am told "the best found", a word up to 20 wide is cut only if
    every allowed layout cuts a word that's no wider. A layout is allowed if it's valid and keeps
    rule 4.
+8. No page has more lines than `--page-length`, and every page has all the headings, undivided.
+9. A row is divided only if it can't fit a page of its own at the chosen widths.
 
 ## Other rules
 - A number is digits, with the ASCII letters and all the punctuation and symbols that touch them, as
@@ -33,16 +35,25 @@
 - An old layout is valid when it fills the page exactly, gives every column some width, and has room
   for every number and character. It's then wrapped just as the new one is. An invalid one is shown
   with the height that the old module would print, which may be less than the new one.
+- With pages, an old layout is valid only if its headings also leave room for a line and its rule.
+  If that's its only fault, it has "no height", even where the old module by itself, which counts a
+  Chinese character as 1, would have found room.
 - Trading has no limit on its work.
 - Width is counted as a terminal shows it, so a Chinese character takes 2. The old module's shares
   still count characters, including any blanks that the command drops.
 - Every column is at least 1 wide, even if it's empty or only ever spanned.
-- Between layouts of one score and height, trades prefer fewer cells with a cut word, and then fewer
-  lines of text. The fewest cuts aren't promised.
+- Between layouts with the same score, pages and lines, trades prefer fewer cells with a cut word,
+  and then fewer lines of text. The fewest cuts aren't promised.
 - A cell that's just one number is aligned right, and a JSON number is printed as it's written.
 - Line breaks inside a cell are kept. Runs of spaces and tabs become one space, and blanks at a
   cell's ends are dropped. There, line breaks, carriage returns and form feeds count as blanks.
-- A wide space, such as U+3000, ends a word or a number, and is printed as it is.
+- A wide space, such as U+3000, ends a word or a number, and is printed as it is. The old wrapper
+  doesn't break at one, and is to stay as it is, so it can cut a short word next to one. That counts
+  as a cut word, and widths at which it happens are avoided.
 - Any other control character, or a mark that changes the text's direction, is refused with its
   place. A table with no cells is refused too.
 - A page's width and a span must each fit in 32 bits.
+- Each page's number is fitted by itself, so at a width of 12, `Page 9 of 10` is printed and the
+  next page's line is blank.
+- `--headings 0` needs `--page-length` too. Headings that leave no other row are reported before a
+  table that's too wide, and that before headings that leave no room.
