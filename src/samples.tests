@@ -266,3 +266,30 @@ pub fn plain_score(marked: Str, room: Int) -> Int {
   while score < 20 and not cut.has(score + 1) { score += 1 }
   score
 }
+
+// Follows the ticket's words a line at a time. A page lists the row of each line of text under its
+// headings, and has none for each rule. There are no pages if the headings leave no room.
+pub fn plain_pages(heights: [Int], length: Int, headings: Int) -> List<List<Int?>>? {
+  top = 2 + heights[..headings].sum(height => height + 1)
+  if top + 2 > length { return none }
+
+  var pages = List<List<Int?>>(), page = List<Int?>()
+  for row in headings..heights.size {
+    if not page.is_empty() and top + page.size + heights[row] + 1 > length {
+      pages.push(replace(edit page, []))
+    }
+
+    for _ in 0..heights[row] {
+      if top + page.size + 2 > length {
+        page.push(none)
+        pages.push(replace(edit page, []))
+      }
+
+      page.push(row)
+    }
+
+    page.push(none)
+  }
+
+  pages + [page]
+}
