@@ -1,33 +1,72 @@
 // Draws wrapped cells inside their borders.
 import ./grid { Cell, Grid }
 import ./layout { Layout, room }
+import ./paging { Page, Part }
 import ./picture {
-  box, boxes, in_row, is_border, picture, row_picture, rows_picture, rule_picture, shows,
+  Plan, box, boxes, heights_of, number_picture, pages_picture, part_picture, parts_picture, picture,
+  row_height, rule_picture, shows,
 }
 import ./wrapping { Line }
 
-// Returns the table's lines, given those of each cell. There's a rule above and below every row.
-pub fn draw(grid: Grid, layout: Layout, wrapped: [List<Line>]) -> List<Text> {
+const form_feed = "\u{c}"
+
+// Returns the lines of all the pages, given those of each cell.
+pub fn draw(
+  grid: Grid,
+  layout: Layout,
+  wrapped: [List<Line>],
+  pages: [Page],
+  is_numbered: Bool,
+) -> List<Text> {
   require wrapped.size == grid.cells.size
-  claim shows(result, picture(grid, layout.page, layout.edges, wrapped))
+  spec plan = Plan { grid, page: layout.page, edges: layout.edges, wrapped, pages, is_numbered }
+  claim shows(result, picture(plan))
 
-  var lines: List<Text> = [rule(layout, [], grid.row(0))]
-  for row in 0..grid.rows {
-    invariant shows(lines, rows_picture(grid, layout.page, layout.edges, wrapped, row))
+  var lines = List<Text>()
+  for at, page in pages {
+    invariant shows(lines, pages_picture(plan, at))
 
-    row_lines = wrapped[grid.row_starts[row]..grid.row_starts[row + 1]]
-    lines.append(draw_row(layout, grid.row(row), row_lines))
-    lines.push(rule(layout, grid.row(row), grid.row(row + 1)))
+    if is_numbered { lines.push(number_line(layout, at + 1, pages.size)) }
+    lines.append(draw_parts(grid, layout, wrapped, page.headings + page.body))
   }
 
   lines
 }
 
-fn draw_row(layout: Layout, row: [Cell], wrapped: [List<Line>]) -> List<Text> {
-  claim shows(result, row_picture(layout.edges, row, wrapped))
+fn number_line(layout: Layout, number: Int, total: Int) -> Text {
+  claim result.bytes == number_picture(layout.page, number, total).text
 
-  height = wrapped.map(lines => lines.size).max() else 0
-  List.filled_by(height, depth => draw_line(layout, row, wrapped, depth))
+  label = "Page {number} of {total}"
+  shown = if label.size <= layout.page { label } else { "" }
+  line = " ".repeat(layout.page - shown.size) + shown
+  if number == 1 { line } else { form_feed + line }
+}
+
+// There's a rule above and below every part.
+fn draw_parts(grid: Grid, layout: Layout, wrapped: [List<Line>], parts: [Part]) -> List<Text> {
+  require wrapped.size == grid.cells.size
+  claim shows(result, parts_picture(grid, layout.page, layout.edges, wrapped, parts, parts.size))
+
+  var lines: List<Text> = [rule(layout, [], grid.row(parts[0].row))]
+  for at, part in parts {
+    invariant shows(lines, parts_picture(grid, layout.page, layout.edges, wrapped, parts, at))
+
+    row_lines = wrapped[grid.row_starts[part.row]..grid.row_starts[part.row + 1]]
+    below = parts.get(at + 1)?.row else grid.rows
+    lines.append(draw_part(layout, grid.row(part.row), row_lines, part))
+    lines.push(rule(layout, grid.row(part.row), grid.row(below)))
+  }
+
+  lines
+}
+
+fn draw_part(layout: Layout, row: [Cell], wrapped: [List<Line>], part: Part) -> List<Text> {
+  claim shows(result, part_picture(layout.edges, row, wrapped, part))
+
+  List.filled_by(
+    part.end - part.first,
+    depth => draw_line(layout, row, wrapped, part.first + depth),
+  )
 }
 
 fn draw_line(layout: Layout, row: [Cell], wrapped: [List<Line>], depth: Int) -> Text {
@@ -39,14 +78,25 @@ fn draw_line(layout: Layout, row: [Cell], wrapped: [List<Line>], depth: Int) -> 
   line
 }
 
+pub fn row_heights(grid: Grid, wrapped: [List<Line>]) -> List<Int> {
+  require wrapped.size == grid.cells.size
+  claim result == heights_of(grid, wrapped)
+
+  List.filled_by(grid.rows, row => tallest(wrapped[grid.row_starts[row]..grid.row_starts[row + 1]]))
+}
+
+fn tallest(wrapped: [List<Line>]) -> Int {
+  claim result == row_height(wrapped)
+
+  wrapped.map(lines => lines.size).max() else 0
+}
+
 // Counts the lines that would be drawn, rules and all, if each cell had this many.
 pub fn height(grid: Grid, line_counts: [Size]) -> Int {
-  var row_heights = List.filled(grid.rows, 0)
-  for at, cell in grid.cells {
-    row_heights[cell.row] = max(row_heights[cell.row], line_counts[at])
-  }
+  var heights = List.filled(grid.rows, 0)
+  for at, cell in grid.cells { heights[cell.row] = max(heights[cell.row], line_counts[at]) }
 
-  row_heights.sum() + grid.rows + 1
+  heights.sum() + grid.rows + 1
 }
 
 // A number goes on the right, and other text on the left.

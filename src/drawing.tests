@@ -1,9 +1,12 @@
 import json
 import unicode
+import ./paging { Paging, paginate }
 import ./samples { Sample }
 
-fn drawn(grid: Grid, layout: Layout) -> List<Text> {
-  draw(grid, layout, wrapping.wrap_cells(wrapping.load(grid), grid, layout))
+fn drawn(grid: Grid, layout: Layout, paging: Paging? = none) -> List<Text> {
+  wrapped = wrapping.wrap_cells(wrapping.load(grid), grid, layout)
+  pages = paginate(paging, row_heights(grid, wrapped)) else panic("the headings leave room")
+  draw(grid, layout, wrapped, pages, is_numbered: paging is not none)
 }
 
 test "cells are padded, numbers go right, and rules meet the borders" {
@@ -21,6 +24,42 @@ test "cells are padded, numbers go right, and rules meet the borders" {
     |        1950 |     |
     +-------------+-----+
     """
+}
+
+test "a page has its number and the headings, and its rules meet only its own rows' borders" {
+  grid = Grid.read(
+    `[[{"text": "Rent", "span": 2}], ["May", "a\nb\nc\nd\ne"], [{"text": "Paid", "span": 2}]]`
+  )
+  layout = Layout.checked(grid, 13, [0, 6, 12]) else panic("these edges are valid")
+  expect drawn(grid, layout, Paging { length: 8, headings: 1 }).join("\n") == """
+      Page 1 of 3
+    +-----------+
+    | Rent      |
+    +-----+-----+
+    | May | a   |
+    |     | b   |
+    |     | c   |
+    +-----+-----+
+    \u{c}  Page 2 of 3
+    +-----------+
+    | Rent      |
+    +-----+-----+
+    |     | d   |
+    |     | e   |
+    +-----+-----+
+    \u{c}  Page 3 of 3
+    +-----------+
+    | Rent      |
+    +-----------+
+    | Paid      |
+    +-----------+
+    """
+}
+
+test "a page's number is left out if it's too wide" {
+  grid = Grid.read("[{"[1],".repeat(9)}[1]]")
+  lines = drawn(grid, Layout.leftmost(grid, 12), Paging { length: 4, headings: 0 })
+  expect lines[32] == "\u{c}Page 9 of 10" and lines[36] == "\u{c}            "
 }
 
 type SmallPage = Int where 5 <= it <= 60

@@ -60,6 +60,20 @@ pub spec fn is_filled(paging: Paging, heights: [Int], pages: [Page]) -> Bool {
   are_pages(paging, heights, pages) and next_line(paging, heights, pages) == (heights.size, 0)
 }
 
+// Without paging, the whole table is on one page.
+pub spec fn is_paginated(paging: Paging?, heights: [Int], pages: [Page]) -> Bool {
+  if paging is some(rules) { return is_filled(rules, heights, pages) }
+
+  pages.size == 1
+    and pages[0].headings.is_empty()
+    and pages[0].body.size == heights.size
+    and are_whole_rows(heights, 0, pages[0].body)
+}
+
+pub spec fn leaves_room(paging: Paging?, heights: [Int]) -> Bool {
+  if paging is some(rules) { room_under_headings(rules, heights) >= 2 } else { true }
+}
+
 // One line of a row, and its rule.
 const least_room = 2
 
@@ -71,7 +85,15 @@ fn Paging.room(self, heights: [Int]) -> Int {
 }
 
 // Returns none if the headings leave no room for a line and its rule.
-pub fn Paging.fill(self, heights: [Int]) -> List<Page>? {
+pub fn paginate(paging: Paging?, heights: [Int]) -> List<Page>? {
+  claim (result is not none) == leaves_room(paging, heights)
+  claim if result is some(pages) { is_paginated(paging, heights, pages) }
+
+  rules = paging else return [Page { headings: [], body: whole_rows(heights) }]
+  rules.fill(heights)
+}
+
+fn Paging.fill(self, heights: [Int]) -> List<Page>? {
   require @headings < heights.size, heights.all(height => height >= 1)
   claim (result is none) == (room_under_headings(self, heights) < 2)
   claim if result is some(pages) { is_filled(self, heights, pages) }
@@ -114,7 +136,7 @@ fn fill_body(heights: [Int], room: Int, row: Size, first: Int) -> List<Part> {
   body
 }
 
-pub fn whole_rows(heights: [Int]) -> List<Part> {
+fn whole_rows(heights: [Int]) -> List<Part> {
   claim result.size == heights.size and are_whole_rows(heights, 0, result)
 
   List.filled_by(heights.size, row => Part { row, first: 0, end: heights[row] })

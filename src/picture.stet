@@ -4,6 +4,7 @@ part proofs/picture
 
 import ./grid { Cell, Grid, covers }
 import ./layout { is_valid }
+import ./paging { Page, Part }
 import ./wrapping { Line, is_wrapped }
 
 // Some text, and the width that it takes on the page.
@@ -43,8 +44,18 @@ pub spec fn row_height(wrapped: [List<Line>]) -> Int {
   max(row_height(wrapped[..wrapped.size - 1]), last.size)
 }
 
-pub spec fn row_picture(edges: [Int], row: [Cell], wrapped: [List<Line>]) -> List<Ink> {
-  range_list(0, row_height(wrapped)).map(depth => boxes(edges, row, wrapped, depth, row.size))
+pub spec fn heights_of(grid: Grid, wrapped: [List<Line>]) -> List<Int> {
+  range_list(0, grid.rows).map(row => row_height(in_row(grid, wrapped, row)))
+}
+
+pub spec fn part_picture(
+  edges: [Int],
+  row: [Cell],
+  wrapped: [List<Line>],
+  part: Part,
+) -> List<Ink> {
+  range_list(0, part.end - part.first)
+    .map(depth => boxes(edges, row, wrapped, part.first + depth, row.size))
 }
 
 pub spec fn is_border(edges: [Int], row: [Cell], position: Int) -> Bool {
@@ -61,23 +72,41 @@ pub spec fn rule_picture(page: Int, edges: [Int], above: [Cell], below: [Cell]) 
   }))
 }
 
-// The first `count` rows, with a rule above each and below the last.
-pub spec fn rows_picture(
+// The cells of one of the parts. There are none above the first or below the last.
+pub spec fn cells_at(grid: Grid, parts: [Part], at: Int) -> [Cell] {
+  part = parts.get(at) else return []
+  in_row(grid, grid.cells, part.row)
+}
+
+// The first `count` parts, with a rule above each and below the last.
+pub spec fn parts_picture(
   grid: Grid,
   page: Int,
   edges: [Int],
   wrapped: [List<Line>],
+  parts: [Part],
   count: Int,
 ) -> List<Ink> {
   decreases count
 
-  rule =
-    rule_picture(page, edges, in_row(grid, grid.cells, count - 1), in_row(grid, grid.cells, count))
-  if count <= 0 { return [rule] }
+  rule = rule_picture(page, edges, cells_at(grid, parts, count - 1), cells_at(grid, parts, count))
+  part = parts.get(count - 1) else return [rule]
 
-  rows_picture(grid, page, edges, wrapped, count - 1)
-    + row_picture(edges, in_row(grid, grid.cells, count - 1), in_row(grid, wrapped, count - 1))
+  parts_picture(grid, page, edges, wrapped, parts, count - 1)
+    + part_picture(edges, in_row(grid, grid.cells, part.row), in_row(grid, wrapped, part.row), part)
     + [rule]
+}
+
+// A page's number is on the right, if it fits. A form feed takes no width.
+pub spec fn number_picture(page: Int, number: Int, total: Int) -> Ink {
+  label = "Page {number} of {total}".bytes
+  line = if label.size <= page {
+    ascii(repeated_byte(' ', page - label.size) + label)
+  } else {
+    ascii(repeated_byte(' ', max(page, 0)))
+  }
+
+  if number == 1 { line } else { beside(Ink { text: "\u{c}".bytes, width: 0 }, line) }
 }
 
 // Given an item for each cell, returns those of one row. There are none outside the table.
@@ -86,9 +115,46 @@ pub spec fn in_row<T: Exact>(grid: Grid, items: [T], row: Int) -> [T] {
   items[grid.row_starts[row]..grid.row_starts[row + 1]]
 }
 
-pub spec fn picture(grid: Grid, page: Int, edges: [Int], wrapped: [List<Line>]) -> List<Ink> {
-  rows_picture(grid, page, edges, wrapped, grid.rows)
+// All that decides how a table looks. `page` is the width of each of the pages.
+pub spec data Plan {
+  grid: Grid,
+  page: Int,
+  edges: List<Int>,
+  wrapped: List<List<Line>>,
+  pages: List<Page>,
+  is_numbered: Bool,
 }
+
+// The layout is valid, the cells are wrapped to fit it, and the pages only have the grid's rows.
+pub spec fn is_drawable(plan: Plan) -> Bool {
+  plan.page >= 0
+    and is_valid(plan.grid, plan.page, plan.edges)
+    and is_wrapped(plan.grid, plan.edges, plan.wrapped)
+    and every filled in plan.pages {
+      every part in filled.headings + filled.body { part.row < plan.grid.rows }
+    }
+}
+
+// Under its number, a page is a table of just its headings and its own rows.
+pub spec fn page_picture(plan: Plan, at: Int) -> List<Ink> {
+  filled = plan.pages.get(at) else return []
+  parts = filled.headings + filled.body
+  rows = parts_picture(plan.grid, plan.page, plan.edges, plan.wrapped, parts, parts.size)
+  if plan.is_numbered { [number_picture(plan.page, at + 1, plan.pages.size)] + rows } else { rows }
+}
+
+// The first `count` pages.
+pub spec fn pages_picture(plan: Plan, count: Int) -> List<Ink> {
+  decreases count
+
+  if count <= 0 {
+    []
+  } else {
+    pages_picture(plan, count - 1) + page_picture(plan, count - 1)
+  }
+}
+
+pub spec fn picture(plan: Plan) -> List<Ink> { pages_picture(plan, plan.pages.size) }
 
 pub spec fn shows(lines: [Text], inks: [Ink]) -> Bool {
   lines.size == inks.size and every at, line in lines { line.bytes == inks[at].text }
@@ -122,15 +188,10 @@ pub proof fn borders_line_up(
   if at > 0 { borders_line_up(edges, row, wrapped, depth, at - 1) }
 }
 
-// The columns and borders add up to the page on every line, rules and all.
-pub proof fn every_line_fills_the_page(
-  grid: Grid,
-  page: Size,
-  edges: [Int],
-  wrapped: [List<Line>],
-) {
-  require is_valid(grid, page, edges), is_wrapped(grid, edges, wrapped)
-  claim every line in picture(grid, page, edges, wrapped) { line.width == page }
+// The columns and borders add up to the page on every line, rules and page numbers and all.
+pub proof fn every_line_fills_the_page(plan: Plan) {
+  require is_drawable(plan)
+  claim every line in picture(plan) { line.width == plan.page }
 
-  rows_fill_the_page(grid, page, edges, wrapped, grid.rows)
+  pages_have_full_lines(plan, plan.pages.size)
 }

@@ -9,23 +9,42 @@ import ./layout {
 import ./model { Model }
 import ./old_layout { is_old_table }
 import ./old_module { OldModule, Wrappers }
-import ./picture { every_line_fills_the_page, picture, shows }
+import ./paging { Page, is_paginated, paginate }
+import ./picture { Plan, every_line_fills_the_page, heights_of, picture, shows }
 import ./search { Found }
 import ./wrapping { Line, is_answer, is_wrapped }
 
-pub data Drawn { layout: Layout, lines: List<Text>, wrapped: ProofOnly<List<List<Line>>> }
+pub data Drawn {
+  layout: Layout,
+  pages: List<Page>,
+  lines: List<Text>,
+  wrapped: ProofOnly<List<List<Line>>>,
+}
+
 pub type Baseline = valid(Drawn) | invalid(old_layout.Invalid)
 
 pub type Report { pub readonly chosen: Drawn, pub readonly baseline: Baseline, is_sure: Bool }
   // The chosen table is never taller than a valid old one.
   claim if @baseline is :valid(drawn) { @chosen.lines.size <= drawn.lines.size }
 
+spec fn plan_of(grid: Grid, drawn: Drawn) -> Plan {
+  Plan {
+    grid,
+    page: drawn.layout.page,
+    edges: drawn.layout.edges,
+    wrapped: drawn.wrapped,
+    pages: drawn.pages,
+    is_numbered: false,
+  }
+}
+
 // The lines show all of this grid's text in a valid layout, and each is as wide as the page.
 pub spec fn is_table(grid: Grid, page: Int, drawn: Drawn) -> Bool {
-  inks = picture(grid, page, drawn.layout.edges, drawn.wrapped)
+  inks = picture(plan_of(grid, drawn))
   drawn.layout.page == page
     and is_valid(grid, page, drawn.layout.edges)
     and is_wrapped(grid, drawn.layout.edges, drawn.wrapped)
+    and is_paginated(none, heights_of(grid, drawn.wrapped), drawn.pages)
     and shows(drawn.lines, inks)
     and every ink in inks { ink.width == page }
 }
@@ -106,8 +125,11 @@ fn draw(wrappers: Wrappers, grid: Grid, layout: Layout) -> Drawn {
   }
 
   wrapped = wrapping.wrap_cells(wrappers, grid, layout)
-  proof every_line_fills_the_page(grid, layout.page, layout.edges, wrapped)
-  Drawn { layout, lines: drawing.draw(grid, layout, wrapped), wrapped: proof_only(wrapped) }
+  pages = paginate(none, drawing.row_heights(grid, wrapped)) else panic("there are no headings")
+  lines = drawing.draw(grid, layout, wrapped, pages, is_numbered: false)
+  drawn = Drawn { layout, pages, lines, wrapped: proof_only(wrapped) }
+  proof every_line_fills_the_page(plan_of(grid, drawn))
+  drawn
 }
 
 // Gives both heights, on a line each.

@@ -1,30 +1,51 @@
 // The steps behind `every_line_fills_the_page`.
 part of picture
 
-proof fn rows_fill_the_page(
-  grid: Grid,
-  page: Size,
-  edges: [Int],
-  wrapped: [List<Line>],
-  count: Int,
-) {
-  require is_valid(grid, page, edges), is_wrapped(grid, edges, wrapped), 0 <= count <= grid.rows
-  claim every line in rows_picture(grid, page, edges, wrapped, count) { line.width == page }
+proof fn pages_have_full_lines(plan: Plan, count: Int) {
+  require is_drawable(plan), count <= plan.pages.size
+  claim every line in pages_picture(plan, count) { line.width == plan.page }
   decreases count
 
   if count > 0 {
-    rows_fill_the_page(grid, page, edges, wrapped, count - 1)
-    row_fills_the_page(edges, in_row(grid, grid.cells, count - 1), in_row(grid, wrapped, count - 1))
+    pages_have_full_lines(plan, count - 1)
+    parts = plan.pages[count - 1].headings + plan.pages[count - 1].body
+    parts_fill_the_page(plan.grid, plan.page, plan.edges, plan.wrapped, parts, parts.size)
   }
 }
 
-proof fn row_fills_the_page(edges: [Int], row: [Cell], wrapped: [List<Line>]) {
-  require fits(edges, row, wrapped)
-  claim every line in row_picture(edges, row, wrapped) { line.width == edges[edges.size - 1] + 1 }
+proof fn parts_fill_the_page(
+  grid: Grid,
+  page: Int,
+  edges: [Int],
+  wrapped: [List<Line>],
+  parts: [Part],
+  count: Int,
+) {
+  require page >= 0, is_valid(grid, page, edges), is_wrapped(grid, edges, wrapped)
+  require every part in parts { part.row < grid.rows }
+  claim every line in parts_picture(grid, page, edges, wrapped, parts, count) { line.width == page }
+  decreases count
 
-  prove every depth in 0..row_height(wrapped) {
-    boxes(edges, row, wrapped, depth, row.size).width == edges[edges.size - 1] + 1
+  if parts.get(count - 1) is some(part) {
+    parts_fill_the_page(grid, page, edges, wrapped, parts, count - 1)
+    part_fills_the_page(
+      edges,
+      in_row(grid, grid.cells, part.row),
+      in_row(grid, wrapped, part.row),
+      part,
+    )
+  }
+}
+
+proof fn part_fills_the_page(edges: [Int], row: [Cell], wrapped: [List<Line>], part: Part) {
+  require fits(edges, row, wrapped)
+  claim every line in part_picture(edges, row, wrapped, part) {
+    line.width == edges[edges.size - 1] + 1
+  }
+
+  prove every depth in 0..part.end - part.first {
+    boxes(edges, row, wrapped, part.first + depth, row.size).width == edges[edges.size - 1] + 1
   } by {
-    borders_line_up(edges, row, wrapped, depth, row.size - 1)
+    borders_line_up(edges, row, wrapped, part.first + depth, row.size - 1)
   }
 }
