@@ -141,3 +141,40 @@ fn whole_rows(heights: [Int]) -> List<Part> {
 
   List.filled_by(heights.size, row => Part { row, first: 0, end: heights[row] })
 }
+
+// What a table takes to print. `lines` counts rules, page numbers and repeated headings too.
+pub data Height { pages: Int, lines: Int }
+
+// Fewer pages come before fewer lines.
+pub Height is Ordered
+
+pub const endless = Height { pages: Int.max_value(), lines: Int.max_value() }
+
+pub fn Height.is_within(self, limit: Height) -> Bool {
+  @pages <= limit.pages and @lines <= limit.lines
+}
+
+// Counts what `paginate`'s pages would take, without making them. A taller row or heading never
+// saves a page or a line, which the trades and the search rely on.
+pub fn measure(paging: Paging?, heights: [Int]) -> Height? {
+  claim (result is not none) == leaves_room(paging, heights)
+
+  rules = paging else return Height { pages: 1, lines: heights.sum() + heights.size + 1 }
+  room = rules.room(heights)
+  if room < least_room { return none }
+
+  var pages = 0, body_lines = 0, left = 0
+  for height in heights[rules.headings..] {
+    if height < left {
+      body_lines += height + 1
+      left -= height + 1
+    } else {
+      parts = height.ceil_div(room - 1)
+      pages += parts
+      body_lines += height + parts
+      left = parts * (room - 1) - height
+    }
+  }
+
+  Height { pages, lines: pages * (rules.length - room) + body_lines }
+}

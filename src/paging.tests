@@ -1,4 +1,4 @@
-import ./samples { plain_pages }
+import ./samples { plain_measure, plain_pages }
 
 // Shows each page's parts as "row:first-end".
 fn filled(heights: [Int], length: PageLength, headings: Size) -> Text {
@@ -34,6 +34,8 @@ test "headings have to leave room for a line and its rule" {
 
 test "a page can have any length" {
   expect filled([1, 2, 3], Int.max_value(), 1) == "0:0-1 1:0-2 2:0-3"
+  expect measure(Paging { length: Int.max_value(), headings: 1 }, [1, 2, 3])
+    == Height { pages: 1, lines: 11 }
 }
 
 type RowHeight = Int where 1 <= it <= 12
@@ -49,6 +51,31 @@ test "pages are filled as the slow model fills them" (rows: RowHeights) {
       })))
 
       expect lines == plain_pages(heights, length, headings)
+    }
+  }
+}
+
+test "pages and lines are counted as the slow model counts them" (rows: RowHeights) {
+  heights = rows.map(height => Int(height))
+  for length in 4..20 {
+    for headings in 0..heights.size {
+      paging = Paging { length, headings }
+      expect measure(paging, heights) == plain_measure(paging, heights)
+    }
+  }
+}
+
+test "a taller row or heading never saves a page or a line" (rows: RowHeights) {
+  heights = rows.map(height => Int(height))
+  for length in 4..30 {
+    for headings in 0..min(heights.size, 3) {
+      paging = Paging { length, headings }
+      before = measure(paging, heights) else endless
+      for row in 0..heights.size {
+        var taller = copy heights
+        taller[row] += 1
+        expect before.is_within(measure(paging, taller) else endless)
+      }
     }
   }
 }

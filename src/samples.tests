@@ -5,6 +5,7 @@ import random
 import unicode
 import ./grid { Grid }
 import ./layout { PageWidth }
+import ./paging { Height, Paging }
 
 // Text is *marked* by hand, with a ~ wherever a word may be cut, and a _ for a space that's inside
 // a number.
@@ -292,4 +293,18 @@ pub fn plain_pages(heights: [Int], length: Int, headings: Int) -> List<List<Int?
   }
 
   pages + [page]
+}
+
+pub fn plain_measure(paging: Paging?, heights: [Int]) -> Height? {
+  rules = paging else return Height { pages: 1, lines: 1 + heights.sum(height => height + 1) }
+  pages = try plain_pages(heights, rules.length, rules.headings)
+  top = 2 + heights[..rules.headings].sum(height => height + 1)
+  Height { pages: pages.size, lines: pages.sum(page => top + page.size) }
+}
+
+// Returns pages that are short enough for rows to be divided, and often for headings to fill them.
+pub fn short_pages(seed: Int, rows: Int) -> Paging {
+  var rng = random.new(1_000_000 + seed)
+  headings = rng.below(min(rows, 4))
+  Paging { length: 4 + 2 * headings + rng.below(6 + 3 * headings), headings }
 }
