@@ -1,25 +1,26 @@
-// Chooses among the valid layouts that are no taller than a valid old one: by score, and then by
-// height. `old_edges` is none if the old layout isn't valid.
+// Chooses among the valid layouts that take no more pages or lines than a valid old one: by score,
+// then by pages, and then by lines. `old_edges` is none if the old layout isn't valid.
 import ./model { Model }
 import ./search { Found, leftmost_edges }
 import ./trading { cost_of }
 
 // With `shortest`, the score is ignored.
 pub fn choose(
-  model: Model,
+  take model: Model,
   leftmost: [Int],
   old_edges: List<Int>?,
   effort: Int,
   shortest: Bool,
 ) -> Found {
-  found = shortest_below(model, leftmost, old_edges, effort, Int.max_value())
+  if old_edges is some(edges) { model.limit = cost_of(model, edges).height }
+
+  found = shortest_allowed(model, leftmost, old_edges, effort)
   if shortest { found } else { raise_score(model, found, old_edges, effort) }
 }
 
 // Given the shortest layout, returns the shortest of those that have the highest score.
 fn raise_score(model: Model, take best: Found, old_edges: List<Int>?, effort: Int) -> Found {
   last = best.edges[model.columns]
-  too_tall = old_edges.map(edges => cost_of(model, edges).height + 1) else Int.max_value()
 
   // If a score is out of reach, so is any higher one. The highest that fits the page is usually
   // within reach, so that's tried first, and then those that are left are halved.
@@ -34,9 +35,9 @@ fn raise_score(model: Model, take best: Found, old_edges: List<Int>?, effort: In
     }
 
     start = if old_edges is some(edges) and model.score(edges) >= target { old_edges } else { none }
-    found = shortest_below(strict, leftmost, start, effort, too_tall)
+    found = shortest_allowed(strict, leftmost, start, effort)
     reached = model.score(found.edges)
-    if reached >= target and cost_of(model, found.edges).height < too_tall {
+    if reached >= target and model.allows(cost_of(model, found.edges).height) {
       targets.retain(score => score > reached)
       best = found
     } else {
@@ -50,20 +51,14 @@ fn raise_score(model: Model, take best: Found, old_edges: List<Int>?, effort: In
   Found { edges: best.edges, is_sure: best.is_sure and is_highest }
 }
 
-// The answer is only below that height if the search found one that is.
-fn shortest_below(
-  model: Model,
-  leftmost: [Int],
-  old_edges: List<Int>?,
-  effort: Int,
-  below: Int,
-) -> Found {
+// The answer is only allowed if the search found one that is.
+fn shortest_allowed(model: Model, leftmost: [Int], old_edges: List<Int>?, effort: Int) -> Found {
   var starts: List<List<Int>> = [trading.spread(model, leftmost)]
   if old_edges is some(edges) { starts.push(edges) }
 
   traded = starts.map(start => trading.trade(model, start))
   best = traded.min_by(edges => cost_of(model, edges)) else panic("there's a start")
-  found = search.shorten(model, best, effort, below)
+  found = search.shorten(model, best, effort)
 
   // The search only looks at height, so more trades put the width that it left over to use.
   Found { ..found, edges: trading.trade(model, found.edges) }

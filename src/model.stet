@@ -3,6 +3,7 @@
 import ./grid { Cell, Grid }
 import ./layout { PageWidth, gutter }
 import ./old_module { Wrappers }
+import ./paging { Height, Paging, endless }
 import ./scoring { Scores, top_score }
 
 // From this width on, until the next step, a cell takes this many lines.
@@ -43,9 +44,21 @@ fn Shape.with_least_score(self, score: Int) -> Shape {
   Shape { ..self, steps: [first_step] + @steps.filter(step => step.width > least), barred }
 }
 
-pub data Model { rows: Size, columns: Size, shapes: List<Shape> }
+// A layout is only allowed if its headings leave room, and its height is within `limit`.
+pub data Model {
+  rows: Size,
+  columns: Size,
+  shapes: List<Shape>,
+  paging: Paging?,
+  limit: Height = endless,
+}
 
-pub fn Model.learn(wrappers: Wrappers, grid: Grid, page: PageWidth) -> Model {
+pub fn Model.learn(
+  wrappers: Wrappers,
+  grid: Grid,
+  page: PageWidth,
+  paging: Paging? = none,
+) -> Model {
   var shapes = List<Shape>()
   for at, cell in grid.cells {
     narrowest = max(cell.content.narrowest, 1)
@@ -61,8 +74,10 @@ pub fn Model.learn(wrappers: Wrappers, grid: Grid, page: PageWidth) -> Model {
     })
   }
 
-  Model { rows: grid.rows, columns: grid.columns, shapes }
+  Model { rows: grid.rows, columns: grid.columns, shapes, paging }
 }
+
+pub fn Model.allows(self, height: Height) -> Bool { height != endless and height.is_within(@limit) }
 
 // A layout scores what its worst cell does.
 pub fn Model.score(self, edges: [Int]) -> Int {
@@ -84,6 +99,8 @@ pub fn Model.with_least_score(self, score: Int) -> Model {
     rows: @rows,
     columns: @columns,
     shapes: @shapes.map(shape => shape.with_least_score(score)),
+    paging: @paging,
+    limit: @limit,
   }
 }
 

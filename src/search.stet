@@ -3,6 +3,7 @@
 // the edges from left to right.
 import ./layout { gutter, least_step }
 import ./model { Model, Shape }
+import ./paging { Height, endless, measure }
 
 // The number of layouts grows exponentially with the columns, so a search gives up after looking at
 // this many cells, which takes about a second. It's a count so that every machine prints the same.
@@ -11,20 +12,13 @@ pub const usual_effort = 100_000_000
 // `is_sure` is false if the search gave up.
 pub data Found { edges: List<Int>, is_sure: Bool }
 
-// Given valid edges, returns them, or valid ones that give no cell a barred width and whose height
-// is less than `below`. Those are shorter too, unless the given ones had a barred width.
-pub fn shorten(
-  model: Model,
-  take best: List<Int>,
-  effort: Int = usual_effort,
-  below: Int = Int.max_value(),
-) -> Found {
+// Given valid edges, returns them, or allowed ones that give no cell a barred width. Those are
+// shorter too, unless the given ones weren't allowed or had a barred width.
+pub fn shorten(model: Model, take best: List<Int>, effort: Int = usual_effort) -> Found {
   ending = shapes_by_end(model)
   rightmost = rightmost_edges(model, ending, best[model.columns])
-  var best_height = below, effort_left = effort
-  if not has_barred(model.shapes, best) {
-    best_height = min(below, least_height(model, best, best))
-  }
+  var best_height = endless, effort_left = effort
+  if not has_barred(model.shapes, best) { best_height = least_height(model, best, best) }
 
   // More width can be worse for a cell that has barred widths, so its edges are tried everywhere.
   var is_awkward = List.filled(model.columns + 1, false)
@@ -114,14 +108,16 @@ fn rightmost_edges(model: Model, ending: [List<Shape>], last: Int) -> List<Int> 
 }
 
 // No layout within these ranges is shorter, since this gives every cell the most room it could get.
-fn least_height(model: Model, lows: [Int], highs: [Int]) -> Int {
+// The height is endless if even that wouldn't be allowed.
+fn least_height(model: Model, lows: [Int], highs: [Int]) -> Height {
   var row_heights = List.filled(model.rows, 0)
   for shape in model.shapes {
     lines = shape.lines_at(highs[shape.end] - lows[shape.first] - gutter)
     row_heights[shape.row] = max(row_heights[shape.row], lines)
   }
 
-  row_heights.sum()
+  height = measure(model.paging, row_heights) else endless
+  if model.allows(height) { height } else { endless }
 }
 
 // An edge need only be tried at `low`, and where a cell that ends at it loses a line. From anywhere

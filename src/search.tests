@@ -1,6 +1,7 @@
 import ./grid { Grid }
 import ./layout { Layout, PageWidth, edges_of }
-import ./samples { Sample, crowded, crowded_with_oddities }
+import ./paging { Paging }
+import ./samples { Sample, crowded, crowded_with_oddities, short_pages }
 import ./trading { cost_of, trade }
 import ./wrapping
 
@@ -22,10 +23,10 @@ test "a search that gives up says so, and keeps the best that it has" {
   expect shorten(needs_two_givers(), stuck, effort: 10) == Found { edges: stuck, is_sure: false }
 }
 
-fn expect_shortest(sample: Sample, page: PageWidth) {
+fn expect_shortest(sample: Sample, page: PageWidth, paging: Paging? = none) {
   grid = sample.grid()
   leftmost = Layout.leftmost(grid, page) catch _ { return }
-  model = Model.learn(wrapping.load(grid), grid, page)
+  model = Model.learn(wrapping.load(grid), grid, page, paging)
   found = shorten(model, leftmost.edges)
 
   expect found.is_sure and Layout.checked(grid, page, found.edges) is not none
@@ -44,10 +45,20 @@ test "the same holds where the columns compete" {
   expect_shortest(sample, page)
 }
 
-test "a search can be told to look only below some height" {
+test "the same holds on pages" {
+  seed = each(0..300)
+  (sample, page) = crowded(seed)
+  expect_shortest(sample, page, short_pages(seed, sample.rows().size))
+}
+
+test "a search only looks within the limit" {
   stuck = edges_of([3, 3, 7])
-  expect shorten(needs_two_givers(), stuck, below: 1) == Found { edges: stuck, is_sure: true }
-  expect shorten(needs_two_givers(), stuck, below: 2).edges == edges_of([2, 2, 9])
+  var model = needs_two_givers()
+  model.limit = Height { pages: 1, lines: 2 }
+  expect shorten(model, stuck) == Found { edges: stuck, is_sure: true }
+
+  model.limit = Height { pages: 1, lines: 3 }
+  expect shorten(model, stuck).edges == edges_of([2, 2, 9])
 }
 
 test "given a least score, it finds the shortest layout that has it, if any does" {

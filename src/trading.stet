@@ -1,40 +1,56 @@
 // Shortens a table by moving width from one column to another, for as long as any trade helps.
 import ./layout { least_step }
 import ./model { Model, Shape }
+import ./paging { Height, endless, measure }
 
-// A layout can't be used while a cell has a barred width. After that, height comes first. The
-// others break ties, and lead a search across the layouts in which a row stays tall until several
-// of its cells have been widened.
+// A layout can't be used while a cell has a barred width, or while it has more lines than the
+// limit, even if they take fewer pages. After that, height comes first. The others break ties, and
+// lead a search across the layouts in which a row stays tall until several of its cells have been
+// widened.
 pub data Cost {
-  barred_cells: Int = 0,
-  height: Int = 0,
-  cells_with_cut_words: Int = 0,
-  cell_lines: Int = 0,
+  barred_cells: Int,
+  excess_lines: Int,
+  height: Height,
+  cells_with_cut_words: Int,
+  cell_lines: Int,
 }
 
 pub Cost is Ordered
 
 // Adds up a cost, a cell at a time.
-type Tally { row_heights: List<Int>, cost: Cost = Cost {} }
+type Tally {
+  row_heights: List<Int>,
+  barred_cells: Int = 0,
+  cells_with_cut_words: Int = 0,
+  cell_lines: Int = 0,
+}
 
 fn Tally.new(model: Model) -> Tally { Tally { row_heights: List.filled(model.rows, 0) } }
 
 fn Tally.add(edit self, shape: Shape, room: Int) {
   lines = shape.lines_at(room)
-  if lines > @row_heights[shape.row] {
-    @cost.height += lines - @row_heights[shape.row]
-    @row_heights[shape.row] = lines
-  }
+  @row_heights[shape.row] = max(@row_heights[shape.row], lines)
+  if shape.barred.has(room) { @barred_cells += 1 }
+  if room < shape.longest_word { @cells_with_cut_words += 1 }
+  @cell_lines += lines
+}
 
-  if shape.barred.has(room) { @cost.barred_cells += 1 }
-  if room < shape.longest_word { @cost.cells_with_cut_words += 1 }
-  @cost.cell_lines += lines
+// If the headings leave no room, no number of pages would be enough.
+fn Tally.cost(self, model: Model) -> Cost {
+  height = measure(model.paging, @row_heights) else endless
+  Cost {
+    barred_cells: @barred_cells,
+    excess_lines: max(height.lines - model.limit.lines, 0),
+    height,
+    cells_with_cut_words: @cells_with_cut_words,
+    cell_lines: @cell_lines,
+  }
 }
 
 pub fn cost_of(model: Model, edges: [Int]) -> Cost {
   var tally = Tally(model)
   for shape in model.shapes { tally.add(shape, shape.room(edges)) }
-  tally.cost
+  tally.cost(model)
 }
 
 // Shares the spare width of the leftmost layout evenly, as a place to start trading from.
@@ -154,7 +170,7 @@ fn best_amount(
       tally.add(shape, shape.room(edges) + pair.effect(shape) * amount)
     }
 
-    tally.cost
+    tally.cost(model)
   })
 
   if best > 0 { best } else { none }

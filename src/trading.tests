@@ -1,9 +1,12 @@
 import ./grid { Grid }
 import ./layout { Layout, PageWidth, edges_of }
-import ./samples { Sample, crowded, grid_of, wide_rows }
+import ./paging { Paging }
+import ./samples { Sample, crowded, grid_of, short_pages, wide_rows }
 import ./wrapping
 
-fn model_of(grid: Grid, page: PageWidth) -> Model { Model.learn(wrapping.load(grid), grid, page) }
+fn model_of(grid: Grid, page: PageWidth, paging: Paging? = none) -> Model {
+  Model.learn(wrapping.load(grid), grid, page, paging)
+}
 
 test "a wordy column takes width that its neighbor doesn't use" {
   model = model_of(Grid.read(`[["Ann", "paid the rent in full"]]`), 31)
@@ -30,10 +33,10 @@ test "spare width is spread evenly" {
   expect spread(model_of(grid, 29), Layout.leftmost(grid, 29).edges) == edges_of([5, 8, 6])
 }
 
-fn expect_no_better_trade(sample: Sample, page: PageWidth) {
+fn expect_no_better_trade(sample: Sample, page: PageWidth, paging: Paging? = none) {
   grid = sample.grid()
   leftmost = Layout.leftmost(grid, page) catch _ { return }
-  model = model_of(grid, page)
+  model = model_of(grid, page, paging)
   start = spread(model, leftmost.edges)
   expect Layout.checked(grid, page, start) is not none
 
@@ -64,6 +67,12 @@ test "trading ends at valid widths that no trade between two columns beats" (
 test "the same holds where the columns compete" {
   (sample, page) = crowded(each(0..300))
   expect_no_better_trade(sample, page)
+}
+
+test "the same holds on pages" {
+  seed = each(0..300)
+  (sample, page) = crowded(seed)
+  expect_no_better_trade(sample, page, short_pages(seed, sample.rows().size))
 }
 
 test "the same holds among many columns, where a row has tall cells that a trade leaves alone" {
