@@ -91,14 +91,6 @@ fn tallest(wrapped: [List<Line>]) -> Int {
   wrapped.map(lines => lines.size).max() else 0
 }
 
-// Counts the lines that would be drawn, rules and all, if each cell had this many.
-pub fn height(grid: Grid, line_counts: [Size]) -> Int {
-  var heights = List.filled(grid.rows, 0)
-  for at, cell in grid.cells { heights[cell.row] = max(heights[cell.row], line_counts[at]) }
-
-  heights.sum() + grid.rows + 1
-}
-
 // A number goes on the right, and other text on the left.
 fn padded(layout: Layout, cell: Cell, lines: [Line], depth: Int) -> Text {
   claim result.bytes == box(layout.edges, cell, lines, depth).text

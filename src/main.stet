@@ -1,4 +1,4 @@
-// fit [FILE] [--width N] [--shortest] [--whole-words]
+// fit [FILE] [--width N] [--page-length N [--headings K]] [--shortest] [--whole-words]
 //
 // Prints a table with column widths that make it short. Its height and the old module's go to
 // standard error.
@@ -7,18 +7,26 @@ import io
 import system
 import ./grid { BadTable, Grid }
 import ./layout { PageWidth, TooWide }
-import ./report { Report }
+import ./paging { PageLength, Paging }
+import ./report { NoRoom, Report }
 import ./wrapping { BadWrapping }
 
 // Prints a JSON table at the page's width, in few lines, and cuts words only as a last resort.
 data Options {
   file: cli.FileOrDash?,
-  width: PageWidth = 80,  // the page's width, in characters
-  shortest: Bool,         // cut words wherever that saves a line
-  whole_words: Bool,      // refuse a table rather than cut a word
-}
+  width: PageWidth = 80,     // the page's width, in characters
+  page_length: PageLength?,  // print numbered pages of at most this many lines
+  headings: Size?,           // repeat this many of the first rows on every page
+  shortest: Bool,            // cut words wherever that saves a line
+  whole_words: Bool,         // refuse a table rather than cut a word
+} where headings is none or page_length is not none, "--headings needs --page-length"
 
-Options is cli.Cli { file as "FILE", width as "-w --width N" }
+Options is cli.Cli {
+  file as "FILE",
+  width as "-w --width N",
+  page_length as "--page-length N",
+  headings as "--headings K"
+}
 
 data Stop { exit_code: u8, message: Text }
 
@@ -29,6 +37,19 @@ fn read_grid(file: cli.FileOrDash?, whole_words: Bool) -> Grid {
       BadTable(bad) => Stop { exit_code: 2, message: "bad table: {bad.message}" }
     }
   }
+}
+
+fn paging_for(options: Options, grid: Grid) -> Paging? {
+  length = try options.page_length
+  headings = options.headings else 0
+  if headings >= grid.rows {
+    fail Stop {
+      exit_code: 2,
+      message: "--headings {headings} leaves no other row, as the table has only {grid.rows}",
+    }
+  }
+
+  Paging { length, headings }
 }
 
 spec fn listing(lines: [Text]) -> [u8] { lines.flat_map(line => "{line}\n".bytes) }
@@ -44,9 +65,11 @@ fn print_lines(lines: [Text]) {
 fn run(options: Options) {
   // What's printed is the report on the table that was read, with the options that were given.
   claim if succeeds {
-    any Report.make(grid, page, _, shortest) returned report {
+    any Report.make(grid, page, _, shortest, paging) returned report {
       page == options.width
         and shortest == options.shortest
+        and paging?.length == options.page_length
+        and (paging?.headings else 0) == (options.headings else 0)
         and any read_grid(_, whole_words) returned read {
           whole_words == options.whole_words and identical(read, grid)
         }
@@ -60,12 +83,14 @@ fn run(options: Options) {
   claim never uses Stdout except [print_lines]
 
   grid = read_grid(options.file, options.whole_words)
-  report = Report.make(grid, options.width, shortest: options.shortest) catch e {
+  paging = paging_for(options, grid)
+  report = Report.make(grid, options.width, shortest: options.shortest, paging: paging) catch e {
     fail match e {
       TooWide(refusal) => Stop {
         exit_code: 1,
         message: "the table can't fit a page {options.width} wide: {refusal.reason}",
       }
+      NoRoom(refusal) => Stop { exit_code: 1, message: refusal.reason() }
       BadWrapping(_) => Stop { exit_code: 3, message: "the Python wrapper gave a wrong answer" }
     }
   }

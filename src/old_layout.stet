@@ -1,12 +1,12 @@
 // The widths that the old module would choose, and whether they can be used.
-import ./drawing
 import ./grid { Cell, Grid, covers }
 import ./layout { PageWidth, edges_of, room }
 import ./old_module { OldModule }
+import ./paging { Height, Paging, measure }
 import ./picture { in_row }
 
 // `height` is none if the widths can't be drawn at all.
-pub data Invalid { widths: List<Int>, height: Int?, reason: Text }
+pub data Invalid { widths: List<Int>, height: Height?, reason: Text }
 
 // The old module has no spanning cells, so it sees their columns as empty.
 pub spec fn is_old_row(row: [Cell], entries: [Text]) -> Bool {
@@ -50,7 +50,7 @@ fn old_row(row: [Cell], columns: Size) -> List<Text> {
 }
 
 // Says what's wrong with widths that `Layout.checked` has rejected.
-pub fn explain_invalid(grid: Grid, page: PageWidth, widths: [Int]) -> Invalid {
+pub fn explain_invalid(grid: Grid, page: PageWidth, paging: Paging?, widths: [Int]) -> Invalid {
   claim result.widths == widths
 
   edges = edges_of(widths)
@@ -70,9 +70,14 @@ pub fn explain_invalid(grid: Grid, page: PageWidth, widths: [Int]) -> Invalid {
     grid.cells.map(cell => room(edges, cell)),
   )
 
+  var row_heights = List.filled(grid.rows, 0)
+  for at, cell in grid.cells {
+    row_heights[cell.row] = max(row_heights[cell.row], line_counts[at])
+  }
+
   Invalid {
     widths,
-    height: drawing.height(grid, line_counts),
+    height: measure(paging, row_heights),
     reason: "it splits {cramped.describe_widest()}",
   }
 }

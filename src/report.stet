@@ -1,4 +1,4 @@
-// Chooses between the old layout and a new one, by the lines that each really prints.
+// Chooses between the old layout and a new one, by the pages and lines that each really prints.
 import ./choosing
 import ./drawing
 import ./grid { Grid }
@@ -9,7 +9,7 @@ import ./layout {
 import ./model { Model }
 import ./old_layout { is_old_table }
 import ./old_module { OldModule, Wrappers }
-import ./paging { Page, is_paginated, paginate }
+import ./paging { Height, Page, Paging, is_paginated, leaves_room, paginate }
 import ./picture { Plan, every_line_fills_the_page, heights_of, picture, shows }
 import ./search { Found }
 import ./wrapping { Line, is_answer, is_wrapped }
@@ -21,40 +21,73 @@ pub data Drawn {
   wrapped: ProofOnly<List<List<Line>>>,
 }
 
-pub type Baseline = valid(Drawn) | invalid(old_layout.Invalid)
+// An old layout is `crowded` if its only fault is that its headings leave no room.
+pub data Crowded { layout: Layout, wrapped: ProofOnly<List<List<Line>>> }
+pub type Baseline = valid(Drawn) | crowded(Crowded) | invalid(old_layout.Invalid)
 
-pub type Report { pub readonly chosen: Drawn, pub readonly baseline: Baseline, is_sure: Bool }
-  // The chosen table is never taller than a valid old one.
+pub type Report {
+  pub readonly chosen: Drawn,
+  pub readonly baseline: Baseline,
+  pub readonly is_paged: Bool,
+  is_sure: Bool,
+}
+  // The chosen table never takes more lines or more pages than a valid old one.
   claim if @baseline is :valid(drawn) { @chosen.lines.size <= drawn.lines.size }
+  claim if @baseline is :valid(drawn) { @chosen.pages.size <= drawn.pages.size }
 
-spec fn plan_of(grid: Grid, drawn: Drawn) -> Plan {
+// No layout was found whose headings leave room for a row. `is_sure` is false if the search gave
+// up.
+pub data NoRoom { is_sure: Bool }
+
+pub fn NoRoom.reason(self) -> Text {
+  tried = if @is_sure {
+    "at any widths"
+  } else {
+    "at any widths that were tried before the search gave up"
+  }
+
+  "the headings leave no room on a page for a line of a row and its rule, {tried}"
+}
+
+spec fn plan_of(grid: Grid, paging: Paging?, drawn: Drawn) -> Plan {
   Plan {
     grid,
     page: drawn.layout.page,
     edges: drawn.layout.edges,
     wrapped: drawn.wrapped,
     pages: drawn.pages,
-    is_numbered: false,
+    is_numbered: paging is not none,
   }
 }
 
-// The lines show all of this grid's text in a valid layout, and each is as wide as the page.
-pub spec fn is_table(grid: Grid, page: Int, drawn: Drawn) -> Bool {
-  inks = picture(plan_of(grid, drawn))
+// The lines show all of this grid's text in a valid layout, on pages that are filled by the rules,
+// and each is as wide as the page.
+pub spec fn is_table(grid: Grid, page: Int, paging: Paging?, drawn: Drawn) -> Bool {
+  inks = picture(plan_of(grid, paging, drawn))
   drawn.layout.page == page
     and is_valid(grid, page, drawn.layout.edges)
     and is_wrapped(grid, drawn.layout.edges, drawn.wrapped)
-    and is_paginated(none, heights_of(grid, drawn.wrapped), drawn.pages)
+    and is_paginated(paging, heights_of(grid, drawn.wrapped), drawn.pages)
     and shows(drawn.lines, inks)
     and every ink in inks { ink.width == page }
 }
 
-// The baseline has these widths, and is valid exactly when they are.
-pub spec fn is_baseline(grid: Grid, page: Int, widths: [Int], baseline: Baseline) -> Bool {
+// The baseline has these widths, and is valid exactly when they are and its headings leave room.
+pub spec fn is_baseline(
+  grid: Grid,
+  page: Int,
+  paging: Paging?,
+  widths: [Int],
+  baseline: Baseline,
+) -> Bool {
   match baseline {
     :valid(drawn) => are_valid_widths(grid, page, widths)
-      and is_table(grid, page, drawn)
+      and is_table(grid, page, paging, drawn)
       and has_widths(drawn.layout.edges, widths)
+    :crowded(crowded) => are_valid_widths(grid, page, widths)
+      and is_wrapped(grid, crowded.layout.edges, crowded.wrapped)
+      and not leaves_room(paging, heights_of(grid, crowded.wrapped))
+      and has_widths(crowded.layout.edges, widths)
     :invalid(fault) => not are_valid_widths(grid, page, widths) and fault.widths == widths
   }
 }
@@ -64,8 +97,11 @@ pub fn Report.make(
   page: PageWidth,
   effort: Int = search.usual_effort,
   shortest: Bool = false,
+  paging: Paging? = none,
 ) -> Report {
-  claim if succeeds { is_table(grid, page, result.chosen) }
+  require if paging is some(rules) { rules.headings < grid.rows }
+  claim if succeeds { is_table(grid, page, paging, result.chosen) }
+  claim if succeeds { result.is_paged == (paging is not none) }
 
   // The baseline is the old module's one answer for this table and page.
   claim OldModule.share_widths.calls.size <= 1
@@ -73,7 +109,7 @@ pub fn Report.make(
     any OldModule.share_widths(rows, asked) returned widths {
       is_old_table(grid, rows)
         and asked == page
-        and is_baseline(grid, page, widths, result.baseline)
+        and is_baseline(grid, page, paging, widths, result.baseline)
     }
   }
 
@@ -84,75 +120,114 @@ pub fn Report.make(
     }
   }
 
+  claim if succeeds and result.baseline is :crowded(crowded) {
+    any OldModule.lines(_, rooms) returned answers {
+      is_answer(grid, crowded.layout.edges, crowded.wrapped, rooms, answers)
+    }
+  }
+
+  claim if fails NoRoom(_) { paging is not none }
   claim if fails TooWide(_) {
     every other: List<Int> { not is_valid(grid, page, other) }
   }
 
   leftmost = Layout.leftmost(grid, page)
   wrappers = wrapping.load(grid)
-  baseline = judge(wrappers, grid, page, old_layout.shared_widths(grid, page))
-  model = Model.learn(wrappers, grid, page)
+  baseline = judge(wrappers, grid, page, paging, old_layout.shared_widths(grid, page))
+  model = Model.learn(wrappers, grid, page, paging)
 
   old_edges = if baseline is :valid(drawn) { some(drawn.layout.edges) } else { none }
   Found { edges, is_sure } = choosing.choose(model, leftmost.edges, old_edges, effort, shortest)
   layout = Layout.checked(grid, page, edges) else panic("a search only visits valid layouts")
 
-  // The model only guides the search. What decides is the number of lines that were drawn.
-  proposed = draw(wrappers, grid, layout)
-  if baseline is :valid(drawn) and drawn.lines.size < proposed.lines.size {
-    return Report { chosen: drawn, baseline, is_sure }
+  // The model only guides the search. What decides is the pages and lines that were drawn.
+  proposed = draw(grid, layout, paging, wrapping.wrap_cells(wrappers, grid, layout))
+  is_paged = paging is not none
+  if baseline is :valid(drawn) {
+    is_allowed = proposed is some(other) and other.height().is_within(drawn.height())
+    if not is_allowed { return Report { chosen: drawn, baseline, is_paged, is_sure } }
   }
 
-  Report { chosen: proposed, baseline, is_sure }
+  chosen = proposed else fail NoRoom { is_sure }
+  Report { chosen, baseline, is_paged, is_sure }
 }
 
-fn judge(wrappers: Wrappers, grid: Grid, page: PageWidth, widths: [Int]) -> Baseline {
+fn judge(
+  wrappers: Wrappers,
+  grid: Grid,
+  page: PageWidth,
+  paging: Paging?,
+  widths: [Int],
+) -> Baseline {
   // A valid old layout is never passed off as an invalid one.
-  claim if succeeds { is_baseline(grid, page, widths, result) }
+  claim if succeeds { is_baseline(grid, page, paging, widths, result) }
 
   edges = edges_of(widths)
   proof widths_and_edges_agree(grid, page, edges, widths)
   layout = Layout.checked(grid, page, edges)
-    else return :invalid(old_layout.explain_invalid(grid, page, widths))
-
-  :valid(draw(wrappers, grid, layout))
-}
-
-fn draw(wrappers: Wrappers, grid: Grid, layout: Layout) -> Drawn {
-  proved require is_valid(grid, layout.page, layout.edges)
-  claim if succeeds {
-    result.layout == layout and is_table(grid, layout.page, result)
-  }
+    else return :invalid(old_layout.explain_invalid(grid, page, paging, widths))
 
   wrapped = wrapping.wrap_cells(wrappers, grid, layout)
-  pages = paginate(none, drawing.row_heights(grid, wrapped)) else panic("there are no headings")
-  lines = drawing.draw(grid, layout, wrapped, pages, is_numbered: false)
+  drawn = draw(grid, layout, paging, wrapped)
+    else return :crowded(Crowded { layout, wrapped: proof_only(wrapped) })
+
+  :valid(drawn)
+}
+
+// Returns none if the headings leave no room.
+fn draw(grid: Grid, layout: Layout, paging: Paging?, wrapped: [List<Line>]) -> Drawn? {
+  proved require is_valid(grid, layout.page, layout.edges), is_wrapped(grid, layout.edges, wrapped)
+  claim (result is not none) == leaves_room(paging, heights_of(grid, wrapped))
+  claim if result is some(drawn) {
+    drawn.layout == layout
+      and drawn.wrapped == wrapped
+      and is_table(grid, layout.page, paging, drawn)
+  }
+
+  pages = try paginate(paging, drawing.row_heights(grid, wrapped))
+  lines = drawing.draw(grid, layout, wrapped, pages, is_numbered: paging is not none)
   drawn = Drawn { layout, pages, lines, wrapped: proof_only(wrapped) }
-  proof every_line_fills_the_page(plan_of(grid, drawn))
+  proof every_line_fills_the_page(plan_of(grid, paging, drawn))
   drawn
+}
+
+fn Drawn.height(self) -> Height { Height { pages: @pages.size, lines: @lines.size } }
+
+// The words for what was drawn.
+spec fn counted(drawn: Drawn, is_paged: Bool) -> Text {
+  if not is_paged { return "{drawn.lines.size} lines" }
+  if drawn.pages.size == 1 { return "{drawn.lines.size} lines on 1 page" }
+  "{drawn.lines.size} lines on {drawn.pages.size} pages"
 }
 
 // Gives both heights, on a line each.
 pub fn Report.summary(self) -> Text {
-  claim if @baseline is :valid(drawn) { result.starts_with("old: {drawn.lines.size} lines") }
+  claim if @baseline is :valid(drawn) { result.starts_with("old: {counted(drawn, @is_paged)},") }
   claim result.ends_with("\n{@new_line()}")
 
   before = match @baseline {
-    :valid(drawn) => describe(drawn.lines.size, drawn.layout.widths())
-    :invalid(fault) => "{describe(fault.height, fault.widths)}, but not valid: {fault.reason}"
+    :valid(drawn) => @describe(drawn.height(), drawn.layout.widths())
+    :crowded(crowded) => "{@describe(none, crowded.layout.widths())}, but not valid: its headings leave no room for a row"
+    :invalid(fault) => "{@describe(fault.height, fault.widths)}, but not valid: {fault.reason}"
   }
 
   "old: {before}\n{@new_line()}"
 }
 
 fn Report.new_line(self) -> Text {
-  claim result.starts_with("new: {@chosen.lines.size} lines")
+  claim result.starts_with("new: {counted(@chosen, @is_paged)},")
 
   doubt = if @is_sure { "" } else { " (the best found, as there were too many to try)" }
-  "new: {describe(@chosen.lines.size, @chosen.layout.widths())}{doubt}"
+  "new: {@describe(@chosen.height(), @chosen.layout.widths())}{doubt}"
 }
 
-fn describe(height: Int?, widths: [Int]) -> Text {
-  lines = if height is some(count) { "{count} lines" } else { "no height" }
-  "{lines}, widths {widths.map(width => "{width}").join(" ")}"
+fn Report.describe(self, height: Height?, widths: [Int]) -> Text {
+  amount = match height {
+    none => "no height"
+    some(Height { lines, .. }) if not @is_paged => "{lines} lines"
+    some(Height { lines, pages: 1 }) => "{lines} lines on 1 page"
+    some(Height { lines, pages }) => "{lines} lines on {pages} pages"
+  }
+
+  "{amount}, widths {widths.map(width => "{width}").join(" ")}"
 }
