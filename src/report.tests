@@ -1,11 +1,13 @@
 import unicode
 import ./old_module { OldModule }
 import ./samples {
-  Placed, Sample, crowded, crowded_with_numbers, crowded_with_oddities, grid_of, plain_score,
-  plain_wrap, unmarked, wide_rows,
+  Placed, Sample, crowded, crowded_with_numbers, crowded_with_oddities, grid_of, plain_measure,
+  plain_pages, plain_score, plain_wrap, short_pages, unmarked, wide_rows,
 }
 
-fn summary(source: Str, page: PageWidth) -> Text { Report.make(Grid.read(source), page).summary() }
+fn summary(source: Str, page: PageWidth, paging: Paging? = none) -> Text {
+  Report.make(Grid.read(source), page, paging: paging).summary()
+}
 
 test "both heights are shown" {
   expect summary(`[["ab cd", "ef gh"]]`, 17) == "old: 3 lines, widths 5 5\nnew: 3 lines, widths 5 5"
@@ -60,12 +62,49 @@ test "a search that gives up is owned up to on the new line" {
   ]
 }
 
+test "with pages, both heights give them" {
+  expect summary(`[[1250, "aa bb cc dd ee ff"]]`, 17, Paging { length: 6, headings: 0 }).lines()
+    == [
+      `old: 10 lines on 2 pages, widths 1 9, but not valid: it splits "1250" (row 1, column 1)`,
+      "new: 6 lines on 1 page, widths 5 5",
+    ]
+}
+
+const jobs = `[["Job no", "Work"], [1, "Cleared a drain"]]`
+
+test "an old layout whose headings leave no room has no height" {
+  expect summary(jobs, 25, Paging { length: 6, headings: 1 }).lines() == [
+    "old: no height, widths 5 13, but not valid: its headings leave no room for a row",
+    "new: 12 lines on 2 pages, widths 9 9",
+  ]
+}
+
+test "if the model is wrong, a valid old layout is printed rather than be refused" {
+  // The first heading is said to take one line at any width, so its column is traded away.
+  OldModule.count_lines.answer_next(1)
+  OldModule.count_lines.answer_next(1)
+  expect summary(`[["aaa bbb ccc ddd eee fff", ""], ["", "g h i j k l m n o p"]]`, 29, Paging {
+    length: 8,
+    headings: 1,
+  }) == "old: 8 lines on 1 page, widths 13 9\nnew: 8 lines on 1 page, widths 13 9"
+}
+
 // The rest checks whole reports against a slow model, which shares no code with the command.
 
-fn plain_height(rows: [List<Placed>], widths: [Int]) -> Int {
-  1 + rows.sum(
-    row => 1 + (row.map(cell => plain_wrap(cell.marked, cell.room(widths)).size).max() else 0)
+fn row_heights(rows: [List<Placed>], widths: [Int]) -> List<Int> {
+  rows.map(
+    row => row.map(cell => Int(plain_wrap(cell.marked, cell.room(widths)).size)).max() else 0
   )
+}
+
+fn plain_height(rows: [List<Placed>], widths: [Int], paging: Paging?) -> Height? {
+  plain_measure(paging, row_heights(rows, widths))
+}
+
+fn height_words(rows: [List<Placed>], widths: [Int], paging: Paging?) -> Text {
+  height = plain_height(rows, widths, paging) else return "no height"
+  if paging is none { return "{height.lines} lines" }
+  "{height.lines} lines on {height.pages} page{if height.pages == 1 { "" } else { "s" }}"
 }
 
 fn table_score(rows: [List<Placed>], widths: [Int]) -> Int {
@@ -74,19 +113,26 @@ fn table_score(rows: [List<Placed>], widths: [Int]) -> Int {
 }
 
 // The best layout has the least rank.
-fn rank(rows: [List<Placed>], widths: [Int], shortest: Bool) -> (Int, Int) {
-  (if shortest { 0 } else { -table_score(rows, widths) }, plain_height(rows, widths))
+fn rank(rows: [List<Placed>], widths: [Int], shortest: Bool, paging: Paging?) -> (Int, Int, Int) {
+  height = plain_height(rows, widths, paging) else panic("only valid widths are ranked")
+  (if shortest { 0 } else { -table_score(rows, widths) }, height.pages, height.lines)
 }
 
-// Lists the valid widths that are no taller than the old module's, if those are valid.
-fn allowed_widths(sample: Sample, page: Int) -> List<List<Int>> {
+// Lists the valid widths that take no more pages or lines than the old module's, if those are
+// valid.
+fn allowed_widths(sample: Sample, page: Int, paging: Paging?) -> List<List<Int>> {
+  rows = trimmed(sample.rows())
   valid = sample.valid_widths(page)
+    .filter(widths => paging is none or plain_height(rows, widths, paging) is not none)
   old_widths = plain_old_widths(sample, page)
   if not valid.has(old_widths) { return valid }
 
-  rows = trimmed(sample.rows())
-  old_height = plain_height(rows, old_widths)
-  valid.filter(widths => plain_height(rows, widths) <= old_height)
+  most = plain_height(rows, old_widths, paging) else panic("they're valid")
+  valid.filter(widths => {
+    plain_height(rows, widths, paging) is some(height)
+      and height.pages <= most.pages
+      and height.lines <= most.lines
+  })
 }
 
 fn plain_old_widths(sample: Sample, page: Int) -> List<Int> {
@@ -149,32 +195,73 @@ fn expect_cells(lines: [Text], rows: [List<Placed>], widths: [Int]) {
   }
 }
 
-fn expect_right_report(sample: Sample, page: PageWidth, shortest: Bool) {
-  valid = sample.valid_widths(page)
+// Reads the printed pages back, and puts their rows together again as one table.
+fn expect_table(lines: [Text], rows: [List<Placed>], page: Int, widths: [Int], paging: Paging?) {
+  expect lines.all(line => unicode.display_width(line.trim_prefix("\u{c}")) == page)
+  expect plain_height(rows, widths, paging)?.lines == lines.size
+  rules = paging else return expect_cells(lines, rows, widths)
+
+  expected = plain_pages(row_heights(rows, widths), rules.length, rules.headings)
+    else panic("it has a height")
+  printed = lines.join("\n")
+  pages = printed.split_text("\n\u{c}").map(text => text.lines())
+  expect pages.size == expected.size
+
+  top = pages[0].size - expected[0].size
+  var joined = pages[0][1..top].map(line => "{line}"), latest = 0
+  for at, sheet in pages {
+    label = "Page {at + 1} of {pages.size}"
+    expect sheet[0] == (if label.size <= page { label } else { "" }).pad_start(page)
+    expect sheet.size <= rules.length
+
+    // The rule under the headings also meets the borders of this page's first row.
+    expect sheet[1..top - 1] == pages[0][1..top - 1] and sheet[top - 1].starts_with("+")
+    expect sheet[top..].map(line => line.starts_with("+")) == expected[at].map(row => row is none)
+
+    for depth, line in sheet[top..] {
+      row = expected[at][depth] else continue
+      if row != latest { joined.push("+") }
+      joined.push(line)
+      latest = row
+    }
+  }
+
+  expect_cells(joined, rows, widths)
+}
+
+fn expect_right_report(sample: Sample, page: PageWidth, shortest: Bool, paging: Paging? = none) {
+  fitting = sample.valid_widths(page)
+  allowed = allowed_widths(sample, page, paging)
   rows = trimmed(sample.rows())
-  report = Report.make(sample.grid(), page, shortest: shortest) catch TooWide(_) {
-    expect valid.is_empty()
+  report = Report.make(sample.grid(), page, shortest: shortest, paging: paging) catch e {
+    match e {
+      TooWide(_) => expect fitting.is_empty()
+      NoRoom(refusal) => expect refusal.is_sure and allowed.is_empty() and not fitting.is_empty()
+      else => fail e
+    }
+
     return
   }
 
-  lines = report.chosen.lines
   widths = report.chosen.layout.widths()
-  expect valid.has(widths) and lines.all(line => unicode.display_width(line) == page)
-  expect_cells(lines, rows, widths)
-  allowed = allowed_widths(sample, page)
-  expect allowed.has(widths) and plain_height(rows, widths) == lines.size
-  expect allowed.map(other => rank(rows, other, shortest)).min() == rank(rows, widths, shortest)
+  expect allowed.has(widths)
+  expect_table(report.chosen.lines, rows, page, widths, paging)
+  expect allowed.map(other => rank(rows, other, shortest, paging)).min()
+    == rank(rows, widths, shortest, paging)
 
   [old_line, new_line] = report.summary().lines() else panic("a summary has two lines")
-  expect new_line == "new: {lines.size} lines, widths {listed(widths)}"
+  expect new_line == "new: {height_words(rows, widths, paging)}, widths {listed(widths)}"
 
   old_widths = plain_old_widths(sample, page)
-  if valid.has(old_widths) {
-    expect old_line == "old: {plain_height(rows, old_widths)} lines, widths {listed(old_widths)}"
+  if allowed.has(old_widths) {
+    expect old_line == "old: {height_words(rows, old_widths, paging)}, widths {listed(old_widths)}"
+  } else if fitting.has(old_widths) {
+    expect old_line
+      == "old: no height, widths {listed(old_widths)}, but not valid: its headings leave no room for a row"
   } else {
     is_drawable = old_widths.all(width => width >= 1)
     height = if is_drawable {
-      "{plain_height(as_characters(sample.rows()), old_widths)} lines"
+      height_words(as_characters(sample.rows()), old_widths, paging)
     } else {
       "no height"
     }
@@ -211,6 +298,21 @@ test "the same holds with wide spaces and very long words" {
   expect_right_report(sample, page, shortest: false)
 }
 
+test "the same holds on pages" (sample: Sample, page: SmallPage, shortest: Bool, seed: u16) {
+  expect_right_report(sample, page, shortest, short_pages(seed, sample.rows().size))
+}
+
+test "the same holds on pages where the columns compete" {
+  seed = each(0..400)
+  (sample, page) = match seed % 4 {
+    0 => crowded_with_numbers(seed, whole_words: seed % 8 == 0)
+    1 => crowded_with_oddities(seed)
+    else => crowded(seed)
+  }
+
+  expect_right_report(sample, page, each(false, true), short_pages(seed, sample.rows().size))
+}
+
 // A test of tables that were nearly all refused would show little.
 test "most crowded tables fit their pages, but not all" {
   whole_words = each(false, true)
@@ -228,16 +330,24 @@ test "wherever the search gives up, the table is right, and only the best goes w
   seed = each(0..130)
   (sample, page) = if seed < 100 { crowded(seed) } else { crowded_with_oddities(seed) }
   shortest = each(false, true)
-  allowed = allowed_widths(sample, page)
   rows = trimmed(sample.rows())
-  best = allowed.map(widths => rank(rows, widths, shortest)).min() else return
+  paging = each(none, some(short_pages(seed, rows.size)))
+  allowed = allowed_widths(sample, page, paging)
+  best = allowed.map(widths => rank(rows, widths, shortest, paging)).min() else return
 
   for effort in [0, 20, 40, 80, 160] {
-    report = Report.make(sample.grid(), page, effort, shortest)
+    report = Report.make(sample.grid(), page, effort, shortest, paging) catch NoRoom(refusal) {
+      expect refusal.reason().contains("gave up")
+        and not allowed.has(plain_old_widths(sample, page))
+      continue
+    }
+
     widths = report.chosen.layout.widths()
     expect allowed.has(widths)
-    expect_cells(report.chosen.lines, rows, widths)
-    if rank(rows, widths, shortest) != best { expect report.summary().contains("the best found") }
+    expect_table(report.chosen.lines, rows, page, widths, paging)
+    if rank(rows, widths, shortest, paging) != best {
+      expect report.summary().contains("the best found")
+    }
   }
 }
 
@@ -245,16 +355,15 @@ test "wherever the search gives up, the table is right, and only the best goes w
 test "a table of many columns is drawn rightly on the least page that fits it, and on wider ones" {
   rows = trimmed(wide_rows(each(0..100)))
   shortest = each(false, true)
+  paging = each(none, some(Paging { length: 12, headings: 0 }))
   grid = grid_of(rows)
   var least: PageWidth = 1
   while (Layout.leftmost(grid, least).page catch _ { 0 }) != least { least += 1 }
 
   for page in [least, least + 1, least + 7, least + 30] {
-    report = Report.make(grid, page, effort: 20_000, shortest: shortest)
+    report = Report.make(grid, page, effort: 20_000, shortest: shortest, paging: paging)
     widths = report.chosen.layout.widths()
     expect rows.all(row => row.all(cell => cell.least_room() <= cell.room(widths)))
-    expect report.chosen.lines.all(line => unicode.display_width(line) == page)
-    expect report.chosen.lines.size == plain_height(rows, widths)
-    expect_cells(report.chosen.lines, rows, widths)
+    expect_table(report.chosen.lines, rows, page, widths, paging)
   }
 }
