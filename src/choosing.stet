@@ -1,10 +1,13 @@
 // Chooses among the valid layouts that take no more pages or lines than a valid old one: by score,
 // then by pages, and then by lines. `old_edges` is none if the old layout isn't valid.
+import ./headings { make_room }
 import ./model { Model }
+import ./paging { endless }
 import ./search { Found, leftmost_edges }
 import ./trading { cost_of }
 
-// With `shortest`, the score is ignored.
+// With `shortest`, the score is ignored. If no layout is found whose headings leave room, the
+// answer is one whose headings don't.
 pub fn choose(
   take model: Model,
   leftmost: [Int],
@@ -15,7 +18,8 @@ pub fn choose(
   if old_edges is some(edges) { model.limit = cost_of(model, edges).height }
 
   found = shortest_allowed(model, leftmost, old_edges, effort)
-  if shortest { found } else { raise_score(model, found, old_edges, effort) }
+  if shortest or not model.allows(cost_of(model, found.edges).height) { return found }
+  raise_score(model, found, old_edges, effort)
 }
 
 // Given the shortest layout, returns the shortest of those that have the highest score.
@@ -55,6 +59,14 @@ fn raise_score(model: Model, take best: Found, old_edges: List<Int>?, effort: In
 fn shortest_allowed(model: Model, leftmost: [Int], old_edges: List<Int>?, effort: Int) -> Found {
   var starts: List<List<Int>> = [trading.spread(model, leftmost)]
   if old_edges is some(edges) { starts.push(edges) }
+
+  if model.paging is some(paging) and cost_of(model, starts[0]).height == endless {
+    match make_room(model, paging, leftmost[model.columns], effort) {
+      :found(edges) => starts.push(edges)
+      :impossible => return Found { edges: leftmost, is_sure: true }
+      :gave_up => {}
+    }
+  }
 
   traded = starts.map(start => trading.trade(model, start))
   best = traded.min_by(edges => cost_of(model, edges)) else panic("there's a start")

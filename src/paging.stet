@@ -84,6 +84,9 @@ fn Paging.room(self, heights: [Int]) -> Int {
   @length - 2 - heights[..@headings].sum() - @headings
 }
 
+// The lines of text that the headings may take between them, beyond one each, and still leave room.
+pub fn Paging.spare_heading_lines(self) -> Int { @length - 2 - 2 * @headings - least_room }
+
 // Returns none if the headings leave no room for a line and its rule.
 pub fn paginate(paging: Paging?, heights: [Int]) -> List<Page>? {
   claim (result is not none) == leaves_room(paging, heights)

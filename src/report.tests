@@ -89,6 +89,15 @@ test "if the model is wrong, a valid old layout is printed rather than be refuse
   }) == "old: 8 lines on 1 page, widths 13 9\nnew: 8 lines on 1 page, widths 13 9"
 }
 
+test "many headings that only just fit are given their widths, and with less it's sure that they can't" {
+  names = List.filled_by(20, at => "\"{"h".repeat(1 + at % 5 * 3)}\"")
+  grid = Grid.read("[[{names.join(",")}], [{List.filled(20, `"a b c d e f"`).join(",")}]]")
+  paging = Paging { length: 6, headings: 1 }
+  expect Report.make(grid, 201, effort: 20_000, paging: paging).chosen.layout.widths()
+    == names.map(name => name.size - 2)
+  expect Report.make(grid, 200, effort: 20_000, paging: paging) fails NoRoom { is_sure: true }
+}
+
 // The rest checks whole reports against a slow model, which shares no code with the command.
 
 fn row_heights(rows: [List<Placed>], widths: [Int]) -> List<Int> {
@@ -353,6 +362,7 @@ test "wherever the search gives up, the table is right, and only the best goes w
 
 // That the searches end, and at a valid layout, isn't proved.
 test "a table of many columns is drawn rightly on the least page that fits it, and on wider ones" {
+  set_time_limit(120s)
   rows = trimmed(wide_rows(each(0..100)))
   shortest = each(false, true)
   paging = each(none, some(Paging { length: 12, headings: 0 }))

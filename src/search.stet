@@ -88,7 +88,7 @@ fn least_position(ending: [Shape], edges: [Int], edge: Int) -> Int {
   position
 }
 
-fn shapes_by_end(model: Model) -> List<List<Shape>> {
+pub fn shapes_by_end(model: Model) -> List<List<Shape>> {
   var ending = List.filled(model.columns + 1, List<Shape>())
   for shape in model.shapes { ending[shape.end].push(shape) }
   ending

@@ -1,0 +1,36 @@
+import ./grid { Grid }
+import ./layout { edges_of }
+import ./samples { crowded }
+import ./search { usual_effort }
+import ./trading { cost_of }
+import ./wrapping
+
+test "a spare line goes to the heading that needs it" {
+  grid = Grid.read(`[["aa bb cc dd", ""], ["", 1234567], ["", ""]]`)
+  model = Model.learn(wrapping.load(grid), grid, 19)
+  paging = Paging { length: 9, headings: 2 }
+  expect make_room(model, paging, 18, usual_effort) == :found(edges_of([5, 7]))
+  expect make_room(model, Paging { ..paging, length: 8 }, 18, usual_effort) == :impossible
+  expect make_room(model, paging, 18, 10) == :gave_up
+}
+
+test "room is found exactly when some valid widths leave it" {
+  (sample, page) = crowded(each(0..150))
+  grid = sample.grid()
+  var model = Model.learn(wrapping.load(grid), grid, page)
+  valid = sample.valid_widths(page).map(widths => edges_of(widths))
+
+  for headings in 0..grid.rows {
+    for length in 4..20 {
+      paging = Paging { length, headings }
+      model.paging = paging
+      roomy = valid.filter(edges => model.allows(cost_of(model, edges).height))
+      outcome = make_room(model, paging, page - 1, usual_effort)
+      if outcome is :found(edges) {
+        expect roomy.has(edges)
+      } else {
+        expect outcome == :impossible and roomy.is_empty()
+      }
+    }
+  }
+}
