@@ -1,4 +1,5 @@
 // Puts rows on pages. It only knows their heights, which count lines of text and no rules.
+part proofs/paging
 
 pub type PageLength = Int where it >= 4, "must be at least 4"
 
@@ -55,9 +56,11 @@ pub spec fn are_pages(paging: Paging, heights: [Int], pages: [Page]) -> Bool {
   }
 }
 
-// That holds, and nothing is left for another page.
+// That holds, every row has a line, and nothing is left for another page.
 pub spec fn is_filled(paging: Paging, heights: [Int], pages: [Page]) -> Bool {
-  are_pages(paging, heights, pages) and next_line(paging, heights, pages) == (heights.size, 0)
+  are_pages(paging, heights, pages)
+    and heights.all(height => height >= 1)
+    and next_line(paging, heights, pages) == (heights.size, 0)
 }
 
 // Without paging, the whole table is on one page.
@@ -72,6 +75,42 @@ pub spec fn is_paginated(paging: Paging?, heights: [Int], pages: [Page]) -> Bool
 
 pub spec fn leaves_room(paging: Paging?, heights: [Int]) -> Bool {
   if paging is some(rules) { room_under_headings(rules, heights) >= 2 } else { true }
+}
+
+spec fn times_in(parts: [Part], row: Int, line: Int) -> Int {
+  parts.count(part => part.row == row and part.first <= line < part.end)
+}
+
+// No line of a row is lost or repeated at the end of a page.
+pub proof fn each_line_is_on_one_page(
+  paging: Paging,
+  heights: [Int],
+  pages: [Page],
+  row: Int,
+  line: Int,
+) {
+  require is_filled(paging, heights, pages),
+    paging.headings <= row < heights.size,
+    0 <= line < heights[row]
+  claim pages.sum(page => times_in(page.body, row, line)) == 1
+
+  paged_so_far(paging, heights, pages, row, line, pages.size)
+}
+
+// A row is divided only if it can't fit a page with just the number, the headings and their rules.
+pub proof fn only_tall_rows_are_divided(
+  paging: Paging,
+  heights: [Int],
+  pages: [Page],
+  at: Size,
+  place: Size,
+) {
+  require is_filled(paging, heights, pages), at < pages.size, place < pages[at].body.size
+
+  spec part = pages[at].body[place]
+  claim if part.first != 0 or part.end != heights[part.row] {
+    heights[..paging.headings].sum() + heights[part.row] + paging.headings + 3 > paging.length
+  }
 }
 
 // One line of a row, and its rule.

@@ -4,7 +4,7 @@ part proofs/picture
 
 import ./grid { Cell, Grid, covers }
 import ./layout { is_valid }
-import ./paging { Page, Part }
+import ./paging { Page, Paging, Part, is_filled, lines_of_first_rows, lines_taken }
 import ./wrapping { Line, is_wrapped }
 
 // Some text, and the width that it takes on the page.
@@ -194,4 +194,14 @@ pub proof fn every_line_fills_the_page(plan: Plan) {
   claim every line in picture(plan) { line.width == plan.page }
 
   pages_have_full_lines(plan, plan.pages.size)
+}
+
+// Nothing runs off the end of a sheet, counting its number, its headings and all its rules.
+pub proof fn no_page_is_too_long(plan: Plan, paging: Paging, at: Size) {
+  require is_filled(paging, heights_of(plan.grid, plan.wrapped), plan.pages), at < plan.pages.size
+  claim page_picture(plan, at).size <= paging.length
+
+  parts = plan.pages[at].headings + plan.pages[at].body
+  lines_of_first_rows(heights_of(plan.grid, plan.wrapped), plan.pages[at].headings)
+  size_of_parts(plan, parts, parts.size)
 }

@@ -1,4 +1,4 @@
-// The steps behind `every_line_fills_the_page`.
+// The steps behind the lemmas in picture.stet.
 part of picture
 
 proof fn pages_have_full_lines(plan: Plan, count: Int) {
@@ -48,4 +48,13 @@ proof fn part_fills_the_page(edges: [Int], row: [Cell], wrapped: [List<Line>], p
   } by {
     borders_line_up(edges, row, wrapped, part.first + depth, row.size - 1)
   }
+}
+
+proof fn size_of_parts(plan: Plan, parts: [Part], count: Int) {
+  require 0 <= count <= parts.size, every part in parts { part.first <= part.end }
+  claim parts_picture(plan.grid, plan.page, plan.edges, plan.wrapped, parts, count).size
+    == 1 + lines_taken(parts[..count])
+  decreases count
+
+  if count > 0 { size_of_parts(plan, parts, count - 1) }
 }

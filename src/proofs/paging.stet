@@ -1,0 +1,47 @@
+// The inductions behind the lemmas on pages.
+part of paging
+
+proof fn paged_so_far(
+  paging: Paging,
+  heights: [Int],
+  pages: [Page],
+  row: Int,
+  line: Int,
+  done: Int,
+) {
+  require is_filled(paging, heights, pages), 0 <= done <= pages.size
+  require paging.headings <= row < heights.size, 0 <= line < heights[row]
+
+  spec next = next_line(paging, heights, pages[..done])
+  claim pages[..done].sum(page => times_in(page.body, row, line))
+    == if row < next.0 or (row == next.0 and line < next.1) { 1 } else { 0 }
+
+  decreases done
+
+  if done > 0 {
+    paged_so_far(paging, heights, pages, row, line, done - 1)
+    body = pages[done - 1].body
+    in_body_so_far(heights, room_under_headings(paging, heights), body, row, line, body.size)
+  }
+}
+
+proof fn in_body_so_far(heights: [Int], room: Int, body: [Part], row: Int, line: Int, done: Int) {
+  require is_body(heights, room, body), 1 <= done <= body.size
+  require 0 <= row < heights.size, 0 <= line < heights[row]
+
+  spec opens = row == body[0].row and body[0].first <= line < body[0].end
+  claim times_in(body[..done], row, line)
+    == if opens or body[0].row < row < body[0].row + done { 1 } else { 0 }
+
+  decreases done
+
+  if done > 1 { in_body_so_far(heights, room, body, row, line, done - 1) }
+}
+
+pub proof fn lines_of_first_rows(heights: [Int], parts: [Part]) {
+  require are_whole_rows(heights, 0, parts)
+  claim lines_taken(parts) == heights.first_items(parts.size).sum() + parts.size
+  decreases parts.size
+
+  if parts.size > 0 { lines_of_first_rows(heights, parts[..parts.size - 1]) }
+}
