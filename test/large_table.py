@@ -27,37 +27,89 @@ def fit(page, *options):
     return subprocess.run(command, capture_output=True, text=True)
 
 
-def check_report(rows, *options):
-    """Checks what's printed for these rows, and returns the line that gives the new height."""
+def print_table(rows, *options):
     with open("table.json", "w") as file:
         json.dump(rows, file)
 
     run = fit(PAGE, *options)
     assert run.returncode == 0, run.stderr
+    return run
+
+
+def between_rules(table):
+    return re.split(r"^\+.*\n", table, flags=re.MULTILINE)[1:-1]
+
+
+def holds(row, printed, may_cut_words=False):
+    """Whether these lines have just this row's text, with each cell's between its own borders."""
+    boxes = zip(*(line.split("|")[1:-1] for line in printed.splitlines()), strict=True)
+    for cell, box in zip(row, boxes, strict=True):
+        text = str(cell["text"] if isinstance(cell, dict) else cell)
+        words = " ".join(box).split()
+        if "".join(words) != text.replace(" ", ""):
+            return False
+        assert all(word in words for word in text.split() if word[-1].isdigit()), (text, box)
+        assert may_cut_words or words == text.split(), (text, box)
+
+    return True
+
+
+def check_report(rows, *options):
+    """Checks what's printed for these rows, and returns the line that gives the new height."""
+    run = print_table(rows, *options)
     lines = run.stdout.splitlines()
     assert all(len(line) == PAGE for line in lines)
 
     old_height, new_height = map(int, re.findall(r"(\d+) lines", run.stderr))
     assert new_height == len(lines) < old_height, run.stderr
 
-    printed_rows = re.split(r"^\+.*\n", run.stdout, flags=re.MULTILINE)[1:-1]
-    for row, printed in zip(rows, printed_rows, strict=True):
-        boxes = zip(*(line.split("|")[1:-1] for line in printed.splitlines()), strict=True)
-        for cell, box in zip(row, boxes, strict=True):
-            text = str(cell["text"] if isinstance(cell, dict) else cell)
-            words = " ".join(box).split()
-            assert "".join(words) == text.replace(" ", ""), (text, box)
-            assert all(word in words for word in text.split() if word[-1].isdigit()), (text, box)
-            if "--shortest" not in options:
-                assert words == text.split(), (text, box)
+    for row, printed in zip(rows, between_rules(run.stdout), strict=True):
+        assert holds(row, printed, "--shortest" in options), (row, printed)
 
     return run.stderr.splitlines()[1]
+
+
+def check_pages(heading, rows, length):
+    """Checks the pages that are printed for these rows, and returns how many rows were divided."""
+    run = print_table([heading, *rows], "--page-length", str(length), "--headings", "1")
+    pages = run.stdout.split("\f")
+    before, after = re.findall(r"(\d+) lines on (\d+) pages", run.stderr)
+    assert int(after[0]) == run.stdout.count("\n") < int(before[0]), run.stderr
+    assert int(after[1]) == len(pages) < int(before[1]), run.stderr
+
+    parts = []
+    for number, page in enumerate(pages, 1):
+        lines = page.splitlines()
+        assert len(lines) <= length and all(len(line) == PAGE for line in lines), page
+        assert lines[0] == f"Page {number} of {len(pages)}".rjust(PAGE), page
+
+        top, *body = between_rules(page)
+        assert holds(heading, top) and body, page
+        parts += body
+
+    # Besides its rows' lines, a page has at least its number, its heading and three rules.
+    room = length - top.count("\n") - 4
+    remaining, divided = iter(parts), 0
+    for row in rows:
+        printed = first_part = next(remaining)
+        while not holds(row, printed):
+            printed += next(remaining)
+        assert (printed != first_part) == (printed.count("\n") > room), printed
+        divided += printed != first_part
+
+    assert next(remaining, None) is None
+    return divided
 
 
 # This table has room for all its words.
 long = [make_row(number) for number in range(3000)]
 assert "best found" not in check_report(long)
 assert "best found" not in check_report(long, "--shortest")
+
+# Each of its rows fits a sheet of paper, but many are too tall for a very short page.
+heading = ["No", "Site", "Work done", "Follow-up", "Cost"]
+assert check_pages(heading, long, 60) == 0
+assert check_pages(heading, long, 7) > 100
 
 # The width that a refusal asks for is the least that works.
 refusal = fit(30)
