@@ -40,8 +40,10 @@ The table goes to standard output, and the two heights, which count every printe
 error.
 
 - `--width N` sets the page's width, which is 80 by default.
-- `--shortest` cuts a word wherever that saves a line, which on a crowded page can leave a column
-  only a few letters wide.
+- `--page-length N` prints numbered pages of at most N lines, and `--headings K` repeats the first K
+  rows on each. See [Pages](#pages).
+- `--shortest` cuts a word wherever that saves a page or a line, which on a crowded page can leave a
+  column only a few letters wide.
 - `--whole-words` never cuts a word, and refuses a table that can't fit otherwise. `--shortest` makes
   no difference to it.
 
@@ -51,24 +53,74 @@ columns. A cell is a string, a number, `null`, or `{"text": …, "span": 2}` to 
     $ echo '[[{"text": "Rent", "span": 2}], ["May", 1250.00]]' | out/main --width 14
     fit: the table can't fit a page 14 wide: it needs a width of 15: 7 for "1250.00" (row 2, column 2), and 8 for the borders and any other columns
 
-It exits with 1 if the table can't fit, 2 for bad input or options, and 3 if the output couldn't be
-written or the wrapper gave a wrong answer.
+It exits with 1 if the table can't fit the width or its headings leave no room, 2 for bad input or
+options, and 3 if the output couldn't be written or the wrapper gave a wrong answer.
 
 10,000 rows of six columns take 10 to 25 seconds, most of it in Python, and 1,000 rows of 100 wordy
 columns take about two minutes. Each higher score that's tried repeats the trades and the search, so
 a crowded table can take longer than it does with `--shortest`. With many wordy columns or very many
 rows, a search gives up after a fixed amount of work, and the `new:` line then says "the best found".
 
+## Pages
+    $ out/main examples/repairs.json --page-length 20 --headings 2
+                                                                         Page 1 of 2
+    +------------------------------------------------------------------------------+
+    | Repairs at Mill Lane, first quarter                                          |
+    +--------+---------------------------+-----------------------------+-----------+
+    | Site   | Work done                 | Follow-up                   | Cost      |
+    +--------+---------------------------+-----------------------------+-----------+
+    | Boiler | Drained the heating loop, | None                        | $2,140.00 |
+    | room   | replaced the seized pump  |                             |           |
+    |        | and both valves, flushed  |                             |           |
+    |        | out ten years of sludge,  |                             |           |
+    |        | refilled with inhibitor   |                             |           |
+    |        | and bled every radiator   |                             |           |
+    |        | in the building           |                             |           |
+    +--------+---------------------------+-----------------------------+-----------+
+    | Roof   | Cleared the gutters       | Two slates are cracked, so  |   $180.00 |
+    |        |                           | book a roofer before winter |           |
+    +--------+---------------------------+-----------------------------+-----------+
+    | Flat 2 | Fitted a new front door   | Send spare keys to the      |    $95.50 |
+    |        | lock                      | agent and the tenant        |           |
+    +--------+---------------------------+-----------------------------+-----------+
+                                                                         Page 2 of 2
+    +------------------------------------------------------------------------------+
+    | Repairs at Mill Lane, first quarter                                          |
+    +--------+---------------------------+-----------------------------+-----------+
+    | Site   | Work done                 | Follow-up                   | Cost      |
+    +--------+---------------------------+-----------------------------+-----------+
+    | Car    | Repainted the bays        | Ask the council about the   |   $410.00 |
+    | park   |                           | blocked drain by the gate   |           |
+    +--------+---------------------------+-----------------------------+-----------+
+    | Total, before the insurer's share is taken off                   | $2,825.50 |
+    +------------------------------------------------------------------+-----------+
+    old: 47 lines on 3 pages, widths 3 47 15 2, but not valid: it splits "$2,140.00" (row 3, column 4)
+    new: 31 lines on 2 pages, widths 6 25 27 9
+
+Each page but the first begins with a form feed, which isn't shown here. A page's number, headings
+and rules all count towards its length, which is at least 4, and towards both heights. If the number
+is wider than the page, its line is left blank. Short pages aren't padded.
+
+Each page takes as many rows as fit, and a row that doesn't fit goes whole to the next. A row that's
+too tall for any page starts on a new one, and is divided between its lines. Headings are never
+divided.
+
+All pages have the same widths, which are chosen to save pages, so they may differ from those without
+`--page-length`. A layout is only valid if its headings leave room for one line of a row and its
+rule. If none does, the table is refused, and the reason says so if the search gave up. `--headings`
+needs `--page-length`, and has to leave at least one other row.
+
 ## When a word is cut
-1. A layout is *allowed* if it's valid, and is no taller than the old module's when that one is valid.
+1. A layout is *allowed* if it's valid, and takes no more pages and no more lines than the old
+   module's when that one is valid.
 2. Its *score* is the greatest width, up to 20, such that it cuts no word of that width or less. So
    if the narrowest word that it cuts is 8 wide, it scores 7. Wider words than 20, such as links or
    Chinese sentences, never lower the score.
 3. The allowed layout with the highest score is printed, and among those the one with the fewest
-   lines. `--shortest` ignores the score.
+   pages, and then the fewest lines. `--shortest` ignores the score.
 
 So a crowded page has its longest words cut first, and no table is refused because of a word. "The
-best found" means that a higher score or fewer lines may be possible.
+best found" means that a higher score, fewer pages or fewer lines may be possible.
 
 ## What stays on one line
 A number is never split, and a cell that's just one number is aligned right. NOTES.md says what
@@ -94,16 +146,19 @@ crashes.
 **Proved,** for every table and whatever Python returns:
 - What's printed is exactly the table that src/picture.stet describes: every line of every cell,
   between that cell's own borders, with each row as tall as its tallest cell.
+- With `--page-length`, each page has its number line, all the headings and as many rows as fit, and
+  no more lines than that length. Apart from the headings, each line of each row is printed exactly
+  once, in order. A row is divided only if it can't fit a page of its own at the chosen widths.
 - Every printed line adds up to the page's width. That counts each piece as wide as it is by itself,
-  and a border or a space of padding as 1.
+  a border or a space of padding as 1, and a form feed as 0.
 - A table is refused for its width only if no column widths, each at least 1, could fit its pieces.
 - The old module is asked once for its widths, given this page and the text of each cell that spans
-  no other column. They're called valid exactly when they fill the page, are each at least 1, and
-  have room for every piece.
-- If they're valid, the old table is drawn from the wrapper's own lines at those widths, and the
-  printed table has no more lines than that one.
-- The new height that's shown is the number of lines printed, and a valid old height is the number
-  in the old table.
+  no other column. They're called valid exactly when they fill the page, are each at least 1, have
+  room for every piece, and leave room under any headings for a line and its rule.
+- If they're valid, the old table is drawn from the wrapper's own lines at those widths, and put on
+  pages by the same rules. The printed table has no more lines and no more pages than that one.
+- The new height that's shown is the number of lines and pages printed, and a valid old height is
+  the number in the old table.
 
 **Checked on every run,** so that it stops before it would print a wrong table. The proofs above
 rest on these checks, and no report can skip them:
@@ -120,8 +175,9 @@ rest on these checks, and no report can skip them:
 - That a line is as wide as its pieces add up to, even where characters can join their neighbors.
 - The old Python module and the calls into it, and the text that its wrapper is loaded with.
 - That the search ends, that it finds a valid layout, and that this has the highest score and then
-  the fewest lines unless the `new:` line says "the best found". So it's only tested that words are
-  cut as a last resort.
+  the fewest pages and lines unless the `new:` line says "the best found". So it's only tested that
+  words are cut as a last resort, and that a table is refused for its headings only if no widths
+  leave room or the search gave up.
 - The reasons for a refusal and for an invalid old layout, an invalid old layout's height, the
   widths that are shown, and the exit codes.
 
