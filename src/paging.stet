@@ -147,7 +147,6 @@ fn Paging.fill(self, heights: [Int]) -> List<Page>? {
   var pages = List<Page>(), row = @headings, first = 0
   while row < heights.size {
     invariant are_pages(self, heights, pages) and next_line(self, heights, pages) == (row, first)
-    invariant row < heights.size or (row == heights.size and first == 0)
 
     body = fill_body(heights, room, row, first)
     last = body[body.size - 1]
