@@ -1,7 +1,14 @@
 # Notes
 
 ## Open questions about the spec
-None.
+- What should `--keep-titles` do when a row fits a page by itself, but not under its title? Keeping
+  them together would break rule 8 or 9, so the rules win: the row goes whole to the next page, and
+  the title stays where it would be without the option. So does a title that leaves no room for even
+  one line of a row that's too tall for any page.
+- If only some of several titles fit on a page with their row, should they still all go together?
+  For now the nearest ones that fit go with the row, and the earlier ones stay.
+- Widths are chosen by what's printed. So widths at which a title can't be kept win if they save a
+  page or a line. Should keeping every title come first?
 
 ## Rules that must always hold
 1. The columns and borders add up to exactly my page's width, on every line. A page's number
@@ -18,6 +25,8 @@ None.
    rule 4.
 8. No page has more lines than `--page-length`, and every page has all the headings, undivided.
 9. A row is divided only if it can't fit a page of its own at the chosen widths.
+10. A page ends before a row that would fit on it only to keep a title with its row.
+11. Without `--keep-titles`, or in a table with no titles, titles play no part in any answer.
 
 ## Other rules
 - A number is digits, with the ASCII letters and all the punctuation and symbols that touch them, as
@@ -57,3 +66,6 @@ None.
   next page's line is blank.
 - `--headings 0` needs `--page-length` too. Headings that leave no other row are reported before a
   table that's too wide, and that before headings that leave no room.
+- A title that's too tall for any page is divided like any other row, and the titles before it go
+  with its first part. Its last part counts as a title, so a row that's too tall starts under it.
+- A cell across all the columns is a title even if it's empty or a number.
