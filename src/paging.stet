@@ -4,7 +4,10 @@ part proofs/paging
 pub type PageLength = Int where it >= 4, "must be at least 4"
 
 // A page has at most `length` lines, and the table's first `headings` rows are on each.
-pub data Paging { length: PageLength, headings: Size }
+// `titles` says of each row whether it's kept with the row after it, or is empty if none is.
+pub data Paging { length: PageLength, headings: Size, titles: List<Bool> = [] }
+
+pub spec fn is_title(paging: Paging, row: Int) -> Bool { paging.titles.get(row) == true }
 
 // A row's lines from `first` up to `end`. A rule goes under them.
 pub data Part { row: Size, first: Int, end: Int }
@@ -25,18 +28,46 @@ pub spec fn room_under_headings(paging: Paging, heights: [Int]) -> Int {
   paging.length - 2 - heights.first_items(paging.headings).sum() - paging.headings
 }
 
-// A page's body opens with as much as fits of what's left of a row, and then has all the whole rows
-// that fit. So a row that's too tall for any page only ever opens one.
-pub spec fn is_body(heights: [Int], room: Int, body: [Part]) -> Bool {
+// The lines that a row needs on the page where it starts, with their rules. A row that's too tall
+// for any page needs its first line, and a title also needs all that the row after it does.
+// `is_tall` says whether those lines end in a row that's too tall.
+pub spec fn need_of(paging: Paging, heights: [Int], row: Int) -> (Int, Bool) {
+  decreases heights.size - row
+
+  height = heights.get(row) else return (0, false)
+  if height + 1 > room_under_headings(paging, heights) { return (2, true) }
+  if not is_title(paging, row) { return (height + 1, false) }
+
+  (lines, is_tall) = need_of(paging, heights, row + 1)
+  (height + 1 + lines, is_tall)
+}
+
+// Whether a row starts on the page that has the rows before it from `top` on, and `left` more
+// lines. It does if it has what it needs there, but a row that's too tall starts only under its
+// titles. A title that needs more than any page has is placed like any other row.
+pub spec fn goes_on(paging: Paging, heights: [Int], top: Int, row: Int, left: Int) -> Bool {
+  height = heights.get(row) else return false
+  (lines, is_tall) = need_of(paging, heights, row)
+  if lines > room_under_headings(paging, heights) { return height + 1 <= left }
+  lines <= left and (not is_tall or every above in top..row { is_title(paging, above) })
+}
+
+// A page's body opens with what's left of a row, and then has all the rows that go on it. Each has
+// as many of its lines as fit.
+pub spec fn is_body(paging: Paging, heights: [Int], body: [Part]) -> Bool {
+  room = room_under_headings(paging, heights)
   opening = body.first() else return false
-  height = heights.get(opening.row) else return false
-  0 <= opening.first < opening.end
-    and opening.end == min(height, opening.first + room - 1)
-    and are_whole_rows(heights, opening.row + 1, body[1..])
-    and lines_taken(body) <= room
-    and if heights.get(opening.row + body.size) is some(next) {
-      lines_taken(body) + next + 1 > room
+  0 <= opening.first
+    and every at, part in body {
+      left = room - lines_taken(body[..at])
+      part.row == opening.row + at
+        and part.row < heights.size
+        and part.first < part.end
+        and part.end == min(heights[part.row], part.first + left - 1)
+        and (at == 0 or (part.first == 0 and goes_on(paging, heights, opening.row, part.row, left)))
     }
+    and lines_taken(body) <= room
+    and not goes_on(paging, heights, opening.row, opening.row + body.size, room - lines_taken(body))
 }
 
 // The row and the line of it that come after these pages.
@@ -51,7 +82,7 @@ pub spec fn are_pages(paging: Paging, heights: [Int], pages: [Page]) -> Bool {
   every at, page in pages {
     page.headings.size == paging.headings
       and are_whole_rows(heights, 0, page.headings)
-      and is_body(heights, room_under_headings(paging, heights), page.body)
+      and is_body(paging, heights, page.body)
       and next_line(paging, heights, pages[..at]) == (page.body[0].row, page.body[0].first)
   }
 }
@@ -123,6 +154,34 @@ fn Paging.room(self, heights: [Int]) -> Int {
   @length - 2 - heights[..@headings].sum() - @headings
 }
 
+// What a row needs on the page where it starts, as `need_of` describes it.
+data Need { lines: Int, is_tall: Bool }
+
+// Lists what each row needs, or nothing if no titles are kept.
+fn Paging.needs(self, heights: [Int], room: Int) -> List<Need> {
+  var needs = List.filled(@titles.size, Need { lines: least_room, is_tall: true })
+  for row in reverse 0..@titles.size {
+    if heights[row] >= room { continue }
+
+    after = if @titles[row] { needs[row + 1] } else { Need { lines: 0, is_tall: false } }
+    needs[row] = Need { lines: heights[row] + 1 + after.lines, is_tall: after.is_tall }
+  }
+
+  needs
+}
+
+// Whether a row starts on a page that has `left` of its `room`, and may have had only titles so
+// far.
+fn starts_here(height: Int, need: Need?, room: Int, left: Int, has_only_titles: Bool) -> Bool {
+  if need is some(kept) and kept.lines <= room {
+    kept.lines <= left and (has_only_titles or not kept.is_tall)
+  } else {
+    height < left
+  }
+}
+
+fn Paging.has_title_at(self, row: Size) -> Bool { not @titles.is_empty() and @titles[row] }
+
 // The lines of text that the headings may take between them, beyond one each, and still leave room.
 pub fn Paging.spare_heading_lines(self) -> Int { @length - 2 - 2 * @headings - least_room }
 
@@ -144,11 +203,12 @@ fn Paging.fill(self, heights: [Int]) -> List<Page>? {
   if room < least_room { return none }
 
   headings = whole_rows(heights[..@headings])
+  needs = @needs(heights, room)
   var pages = List<Page>(), row = @headings, first = 0
   while row < heights.size {
     invariant are_pages(self, heights, pages) and next_line(self, heights, pages) == (row, first)
 
-    body = fill_body(heights, room, row, first)
+    body = @fill_body(heights, needs, room, row, first)
     last = body[body.size - 1]
     (row, first) = if last.end == heights[last.row] {
       (last.row + 1, 0)
@@ -162,16 +222,27 @@ fn Paging.fill(self, heights: [Int]) -> List<Page>? {
   pages
 }
 
-fn fill_body(heights: [Int], room: Int, row: Size, first: Int) -> List<Part> {
+fn Paging.fill_body(
+  self,
+  heights: [Int],
+  needs: [Need],
+  room: Int,
+  row: Size,
+  first: Int,
+) -> List<Part> {
   require room >= least_room, row < heights.size, 0 <= first < heights[row]
-  claim is_body(heights, room, result) and result[0].row == row and result[0].first == first
+  claim is_body(self, heights, result) and result[0].row == row and result[0].first == first
 
   lines = min(heights[row] - first, room - 1)
   var body: List<Part> = [Part { row, first, end: first + lines }], left = room - lines - 1
+  var has_only_titles = @has_title_at(row)
   for next in row + 1..heights.size {
-    if heights[next] >= left { break }
-    body.push(Part { row: next, first: 0, end: heights[next] })
-    left -= heights[next] + 1
+    if not starts_here(heights[next], needs.get(next), room, left, has_only_titles) { break }
+
+    end = min(heights[next], left - 1)
+    body.push(Part { row: next, first: 0, end })
+    left -= end + 1
+    has_only_titles = has_only_titles and @has_title_at(next)
   }
 
   body

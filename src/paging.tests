@@ -1,8 +1,10 @@
 import ./samples { plain_measure, plain_pages }
 
 // Shows each page's parts as "row:first-end".
-fn filled(heights: [Int], length: PageLength, headings: Size) -> Text {
-  pages = Paging { length, headings }.fill(heights) else return "no room"
+fn filled(heights: [Int], length: PageLength, headings: Size, titles: [Int] = []) -> Text {
+  marks = List.filled_by(heights.size, row => titles.has(row))
+  paging = Paging { length, headings, titles: if titles.is_empty() { [] } else { marks } }
+  pages = paging.fill(heights) else return "no room"
   pages
     .map(
       page => (page.headings + page.body)
@@ -38,19 +40,55 @@ test "a page can have any length" {
     == Height { pages: 1, lines: 11 }
 }
 
+test "a title goes to the next page with its row, and so do several" {
+  expect filled([1, 1, 1, 2], 10, 1, titles: [2]) == "0:0-1 1:0-1 | 0:0-1 2:0-1 3:0-2"
+  expect filled([2, 1, 1, 1], 10, 0, titles: [1, 2]) == "0:0-2 | 1:0-1 2:0-1 3:0-1"
+  expect filled([1, 1, 1, 1], 10, 0, titles: [1, 2]) == "0:0-1 1:0-1 2:0-1 3:0-1"
+}
+
+test "a row that's too tall for any page starts right under its titles, on a new page" {
+  expect filled([1, 1, 6, 1], 8, 0, titles: [1]) == "0:0-1 | 1:0-1 2:0-3 | 2:3-6 3:0-1"
+  expect filled([1, 1, 6], 8, 0, titles: [0, 1]) == "0:0-1 1:0-1 2:0-1 | 2:1-6"
+}
+
+test "a title stays behind rather than have a row divided that fits a page by itself" {
+  expect filled([1, 1, 4, 1], 8, 0, titles: [1]) == "0:0-1 1:0-1 | 2:0-4 | 3:0-1"
+  expect filled([1, 4], 8, 0, titles: [0]) == "0:0-1 | 1:0-4"
+}
+
+test "so does one that would leave no room for a line of its row" {
+  expect filled([1, 2], 4, 0, titles: [0]) == "0:0-1 | 1:0-1 | 1:1-2"
+}
+
+test "of titles that don't all fit a page with their row, the nearest go with it" {
+  expect filled([1, 1, 1, 3], 8, 0, titles: [1, 2]) == "0:0-1 1:0-1 | 2:0-1 3:0-3"
+}
+
+test "a title that's too tall for any page is divided, and its last part is still a title" {
+  expect filled([1, 1, 6, 1], 8, 0, titles: [1, 2]) == "0:0-1 | 1:0-1 2:0-3 | 2:3-6 3:0-1"
+  expect filled([6, 6], 8, 0, titles: [0]) == "0:0-5 | 0:5-6 1:0-3 | 1:3-6"
+}
+
 type RowHeight = Int where 1 <= it <= 12
 type RowHeights = List<RowHeight> where 1 <= it.size <= 12
 
-test "pages are filled as the slow model fills them" (rows: RowHeights) {
+// Lists no titles, and then those of the rows whose bits are set.
+fn titles_to_try(bits: u16, headings: Size, rows: Size) -> List<List<Bool>> {
+  [[], List.filled_by(rows, row => headings <= row < rows - 1 and ((bits >> row) & 1) == 1)]
+}
+
+test "pages are filled as the slow model fills them" (rows: RowHeights, bits: u16) {
   heights = rows.map(height => Int(height))
   for length in 4..20 {
     for headings in 0..heights.size {
-      pages = Paging { length, headings }.fill(heights)
-      lines = pages.map(all => all.map(page => page.body.flat_map(part => {
-        List.filled(part.end - part.first, some(Int(part.row))) + [none]
-      })))
+      for titles in titles_to_try(bits, headings, heights.size) {
+        paging = Paging { length, headings, titles }
+        lines = paging.fill(heights).map(all => all.map(page => page.body.flat_map(part => {
+          List.filled(part.end - part.first, some(Int(part.row))) + [none]
+        })))
 
-      expect lines == plain_pages(heights, length, headings)
+        expect lines == plain_pages(paging, heights)
+      }
     }
   }
 }

@@ -210,8 +210,7 @@ fn expect_table(lines: [Text], rows: [List<Placed>], page: Int, widths: [Int], p
   expect plain_height(rows, widths, paging)?.lines == lines.size
   rules = paging else return expect_cells(lines, rows, widths)
 
-  expected = plain_pages(row_heights(rows, widths), rules.length, rules.headings)
-    else panic("it has a height")
+  expected = plain_pages(rules, row_heights(rows, widths)) else panic("it has a height")
   printed = lines.join("\n")
   pages = printed.split_text("\n\u{c}").map(text => text.lines())
   expect pages.size == expected.size

@@ -268,36 +268,68 @@ pub fn plain_score(marked: Str, room: Int) -> Int {
   score
 }
 
-// Follows the ticket's words a line at a time. A page lists the row of each line of text under its
+// Follows the tickets' words a line at a time. A page lists the row of each line of text under its
 // headings, and has none for each rule. There are no pages if the headings leave no room.
-pub fn plain_pages(heights: [Int], length: Int, headings: Int) -> List<List<Int?>>? {
-  top = 2 + heights[..headings].sum(height => height + 1)
-  if top + 2 > length { return none }
+pub fn plain_pages(paging: Paging, heights: [Int]) -> List<List<Int?>>? {
+  top = 2 + heights[..paging.headings].sum(height => height + 1)
+  if top + 2 > paging.length { return none }
 
-  var pages = List<List<Int?>>(), page = List<Int?>()
-  for row in headings..heights.size {
-    if not page.is_empty() and top + page.size + heights[row] + 1 > length {
+  titles =
+    Set.of(List.filled_by(paging.titles.size, row => Int(row)).filter(row => paging.titles[row]))
+  printer = Printer { heights, titles, room: paging.length - top }
+  var pages: List<List<Int?>> = [[]]
+  for row in paging.headings..heights.size {
+    if titles.has(row)
+        and not printer.keeps(pages[pages.size - 1], row)
+        and printer.keeps([], row) {
+      pages.push([])
+    }
+
+    printer.print(edit pages, row)
+  }
+
+  pages
+}
+
+type Printer { heights: List<Int>, titles: Set<Int>, room: Int }
+
+fn Printer.is_too_tall(self, row: Int) -> Bool { @heights[row] + 1 > @room }
+
+// Adds a row to the pages, without looking at the rows after it.
+fn Printer.print(self, edit pages: List<List<Int?>>, row: Int) {
+  var page = pages.pop() else panic("there's a page")
+  is_under_titles =
+    @is_too_tall(row) and page.all(line => line is not some(above) or @titles.has(above))
+  if not page.is_empty()
+      and page.size + (if is_under_titles { 1 } else { @heights[row] }) + 1 > @room {
+    pages.push(replace(edit page, []))
+  }
+
+  for _ in 0..@heights[row] {
+    if page.size + 2 > @room {
+      page.push(none)
       pages.push(replace(edit page, []))
     }
 
-    for _ in 0..heights[row] {
-      if top + page.size + 2 > length {
-        page.push(none)
-        pages.push(replace(edit page, []))
-      }
-
-      page.push(row)
-    }
-
-    page.push(none)
+    page.push(row)
   }
 
-  pages + [page]
+  pages.push(page + [none])
+}
+
+// Tries a title on this page, to see whether its row would start there too.
+fn Printer.keeps(self, page: [Int?], title: Int) -> Bool {
+  var pages: List<List<Int?>> = [page], row = title
+  loop {
+    @print(edit pages, row)
+    if not @titles.has(row) or @is_too_tall(row) { return pages[0].has(some(row)) }
+    row += 1
+  }
 }
 
 pub fn plain_measure(paging: Paging?, heights: [Int]) -> Height? {
   rules = paging else return Height { pages: 1, lines: 1 + heights.sum(height => height + 1) }
-  pages = try plain_pages(heights, rules.length, rules.headings)
+  pages = try plain_pages(rules, heights)
   top = 2 + heights[..rules.headings].sum(height => height + 1)
   Height { pages: pages.size, lines: pages.sum(page => top + page.size) }
 }

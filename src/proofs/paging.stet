@@ -21,21 +21,32 @@ proof fn paged_so_far(
   if done > 0 {
     paged_so_far(paging, heights, pages, row, line, done - 1)
     body = pages[done - 1].body
-    in_body_so_far(heights, room_under_headings(paging, heights), body, row, line, body.size)
+    in_body_so_far(paging, heights, body, row, line, body.size)
   }
 }
 
-proof fn in_body_so_far(heights: [Int], room: Int, body: [Part], row: Int, line: Int, done: Int) {
-  require is_body(heights, room, body), 1 <= done <= body.size
+proof fn in_body_so_far(
+  paging: Paging,
+  heights: [Int],
+  body: [Part],
+  row: Int,
+  line: Int,
+  done: Int,
+) {
+  require is_body(paging, heights, body), 1 <= done <= body.size
   require 0 <= row < heights.size, 0 <= line < heights[row]
 
   spec opens = row == body[0].row and body[0].first <= line < body[0].end
   claim times_in(body[..done], row, line)
-    == if opens or body[0].row < row < body[0].row + done { 1 } else { 0 }
+    == if opens or (body[0].row < row < body[0].row + done and line < body[row - body[0].row].end) {
+      1
+    } else {
+      0
+    }
 
   decreases done
 
-  if done > 1 { in_body_so_far(heights, room, body, row, line, done - 1) }
+  if done > 1 { in_body_so_far(paging, heights, body, row, line, done - 1) }
 }
 
 pub proof fn lines_of_first_rows(heights: [Int], parts: [Part]) {
