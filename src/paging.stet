@@ -266,8 +266,7 @@ pub fn Height.is_within(self, limit: Height) -> Bool {
   @pages <= limit.pages and @lines <= limit.lines
 }
 
-// Counts what `paginate`'s pages would take, without making them. A taller row or heading never
-// saves a page or a line, which the trades and the search rely on.
+// Counts what `paginate`'s pages would take, without making them.
 pub fn measure(paging: Paging?, heights: [Int]) -> Height? {
   claim (result is not none) == leaves_room(paging, heights)
 
@@ -275,17 +274,27 @@ pub fn measure(paging: Paging?, heights: [Int]) -> Height? {
   room = rules.room(heights)
   if room < least_room { return none }
 
-  var pages = 0, body_lines = 0, left = 0
-  for height in heights[rules.headings..] {
-    if height < left {
-      body_lines += height + 1
-      left -= height + 1
-    } else {
-      parts = height.ceil_div(room - 1)
-      pages += parts
-      body_lines += height + parts
-      left = parts * (room - 1) - height
+  needs = rules.needs(heights, room)
+  var pages = 0, body_lines = 0, left = 0, has_only_titles = false
+  for row in rules.headings..heights.size {
+    height = heights[row]
+    if not starts_here(height, needs.get(row), room, left, has_only_titles) {
+      pages += 1
+      left = room
+      has_only_titles = true
     }
+
+    body_lines += height + 1
+    left -= height + 1
+    if left < 0 {
+      // Each further part of a divided row takes a page and a rule.
+      parts = (-left).ceil_div(room - 1)
+      pages += parts
+      body_lines += parts
+      left += parts * (room - 1)
+    }
+
+    has_only_titles = has_only_titles and rules.has_title_at(row)
   }
 
   Height { pages, lines: pages * (rules.length - room) + body_lines }

@@ -93,17 +93,19 @@ test "pages are filled as the slow model fills them" (rows: RowHeights, bits: u1
   }
 }
 
-test "pages and lines are counted as the slow model counts them" (rows: RowHeights) {
+test "pages and lines are counted as the slow model counts them" (rows: RowHeights, bits: u16) {
   heights = rows.map(height => Int(height))
   for length in 4..20 {
     for headings in 0..heights.size {
-      paging = Paging { length, headings }
-      expect measure(paging, heights) == plain_measure(paging, heights)
+      for titles in titles_to_try(bits, headings, heights.size) {
+        paging = Paging { length, headings, titles }
+        expect measure(paging, heights) == plain_measure(paging, heights)
+      }
     }
   }
 }
 
-test "a taller row or heading never saves a page or a line" (rows: RowHeights) {
+test "without titles, a taller row or heading never saves a page or a line" (rows: RowHeights) {
   heights = rows.map(height => Int(height))
   for length in 4..30 {
     for headings in 0..min(heights.size, 3) {
