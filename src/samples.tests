@@ -340,3 +340,34 @@ pub fn short_pages(seed: Int, rows: Int) -> Paging {
   headings = rng.below(min(rows, 4))
   Paging { length: 4 + 2 * headings + rng.below(6 + 3 * headings), headings }
 }
+
+// Returns a table with titles among its rows, a page that it's crowded on, and pages so short that
+// some titles only just fit with their rows, or don't. The titles aren't kept yet.
+pub fn sectioned(seed: Int) -> (Sample, PageWidth, Paging) {
+  var rng = random.new(seed), entries = List<Entry>()
+  columns = if rng.below(3) == 0 { 3 } else { 2 }
+  rows = 16 / columns
+  for _ in 0..rows {
+    is_joined_to_next = rng.below(3) == 0
+    for _ in 0..columns {
+      words = List.filled_by(rng.below(5), _ => Word.phrase(Phrase.all[rng.below(Phrase.all.size)]))
+      entries.push(Entry { words, is_joined_to_next })
+    }
+  }
+
+  headings = rng.below(2)
+  paging = Paging { length: 6 + 3 * headings + rng.below(10), headings }
+  (Sample { columns, entries, whole_words: false }, 11 * columns + rng.below(10), paging)
+}
+
+// Marks the titles, by the ticket's words.
+pub fn keeping_titles(paging: Paging, rows: [List<Placed>]) -> Paging {
+  titles = List.filled_by(rows.size, row => {
+    row >= paging.headings
+      and row != rows.size - 1
+      and rows[row].size == 1
+      and rows[row][0].end >= 2
+  })
+
+  Paging { ..paging, titles }
+}

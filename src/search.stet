@@ -3,7 +3,7 @@
 // the edges from left to right.
 import ./layout { gutter, least_step }
 import ./model { Model, Shape }
-import ./paging { Height, endless, measure }
+import ./paging { Height, endless, least_measure, measure }
 
 // The number of layouts grows exponentially with the columns, so a search gives up after looking at
 // this many cells, which takes about a second. It's a count so that every machine prints the same.
@@ -13,15 +13,21 @@ pub const usual_effort = 100_000_000
 pub data Found { edges: List<Int>, is_sure: Bool }
 
 // Given valid edges, returns them, or allowed ones that give no cell a barred width. Those are
-// shorter too, unless the given ones weren't allowed or had a barred width.
-pub fn shorten(model: Model, take best: List<Int>, effort: Int = usual_effort) -> Found {
+// shorter too, unless the given ones weren't allowed or had a barred width. With `tries_all`,
+// every edge is tried everywhere.
+pub fn shorten(
+  model: Model,
+  take best: List<Int>,
+  effort: Int = usual_effort,
+  tries_all: Bool = false,
+) -> Found {
   ending = shapes_by_end(model)
   rightmost = rightmost_edges(model, ending, best[model.columns])
   var best_height = endless, effort_left = effort
-  if not has_barred(model.shapes, best) { best_height = least_height(model, best, best) }
+  if not has_barred(model.shapes, best) { best_height = allowed_height(model, best) }
 
   // More width can be worse for a cell that has barred widths, so its edges are tried everywhere.
-  var is_awkward = List.filled(model.columns + 1, false)
+  var is_awkward = List.filled(model.columns + 1, tries_all)
   for shape in model.shapes {
     if not shape.barred.is_empty() {
       is_awkward[shape.first] = true
@@ -31,6 +37,7 @@ pub fn shorten(model: Model, take best: List<Int>, effort: Int = usual_effort) -
 
   // An edge that has been placed is the same in both lists. For the rest they give its range.
   var lows = copy best, highs = copy best
+  var least_bound = endless
   var to_try: List<(Int, Int)> = [(0, 0)]
   while to_try.pop() is some((placed, position)) {
     effort_left -= model.shapes.size + model.columns
@@ -51,8 +58,13 @@ pub fn shorten(model: Model, take best: List<Int>, effort: Int = usual_effort) -
     next = placed + 1
     if next == model.columns {
       if has_barred(ending[next], highs) { continue }
-      best = highs
-      best_height = height
+
+      least_bound = min(least_bound, height)
+      reached = allowed_height(model, highs)
+      if reached < best_height {
+        best = highs
+        best_height = reached
+      }
     } else if is_awkward[next] {
       for option in lows[next]..=highs[next] { to_try.push((next, option)) }
     } else {
@@ -60,6 +72,12 @@ pub fn shorten(model: Model, take best: List<Int>, effort: Int = usual_effort) -
         to_try.push((next, option))
       }
     }
+  }
+
+  // The positions that were skipped only make rows taller. Where titles are kept that can save a
+  // page, but only if some layout here was taller than its bound.
+  if least_bound < best_height and not tries_all {
+    return shorten(model, best, effort_left, tries_all: true)
   }
 
   Found { edges: best, is_sure: true }
@@ -107,16 +125,26 @@ fn rightmost_edges(model: Model, ending: [List<Shape>], last: Int) -> List<Int> 
   edges
 }
 
-// No layout within these ranges is shorter, since this gives every cell the most room it could get.
-// The height is endless if even that wouldn't be allowed.
-fn least_height(model: Model, lows: [Int], highs: [Int]) -> Height {
+// Gives every cell the most room that it could get within these ranges.
+fn least_row_heights(model: Model, lows: [Int], highs: [Int]) -> List<Int> {
   var row_heights = List.filled(model.rows, 0)
   for shape in model.shapes {
     lines = shape.lines_at(highs[shape.end] - lows[shape.first] - gutter)
     row_heights[shape.row] = max(row_heights[shape.row], lines)
   }
 
-  height = measure(model.paging, row_heights) else endless
+  row_heights
+}
+
+// No layout within these ranges is shorter. The height is endless if even it wouldn't be allowed.
+fn least_height(model: Model, lows: [Int], highs: [Int]) -> Height {
+  height = least_measure(model.paging, least_row_heights(model, lows, highs)) else endless
+  if model.allows(height) { height } else { endless }
+}
+
+// A layout's own height, or endless if it isn't allowed.
+fn allowed_height(model: Model, edges: [Int]) -> Height {
+  height = measure(model.paging, least_row_heights(model, edges, edges)) else endless
   if model.allows(height) { height } else { endless }
 }
 

@@ -1,7 +1,7 @@
 import ./grid { Grid }
 import ./layout { Layout, PageWidth, edges_of }
 import ./paging { Paging }
-import ./samples { Sample, crowded, crowded_with_oddities, short_pages }
+import ./samples { Sample, crowded, crowded_with_oddities, keeping_titles, sectioned, short_pages }
 import ./trading { cost_of, trade }
 import ./wrapping
 
@@ -49,6 +49,22 @@ test "the same holds on pages" {
   seed = each(0..300)
   (sample, page) = crowded(seed)
   expect_shortest(sample, page, short_pages(seed, sample.rows().size))
+}
+
+test "the same holds where titles are kept" {
+  (sample, page, paging) = sectioned(each(0..1000))
+  expect_shortest(sample, page, keeping_titles(paging, sample.rows()))
+}
+
+test "a narrower column is found if its taller row leaves a title behind, and so saves a page" {
+  grid =
+    Grid.read(`[["a\nb", ""], [{"text": "A\nB", "span": 2}], ["", "c\nd\ne\nff gg"], ["h", ""]]`)
+  paging = Paging { length: 10, headings: 0, titles: [false, true, false, false] }
+  model = Model.learn(wrapping.load(grid), grid, 13, paging)
+  expect cost_of(model, edges_of([1, 5])).height.pages == 3
+
+  found = shorten(model, edges_of([1, 5]))
+  expect found.is_sure and cost_of(model, found.edges).height.pages == 2
 }
 
 test "a search only looks within the limit" {
