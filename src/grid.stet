@@ -51,6 +51,21 @@ pub fn Grid.row(self, row: Size) -> [Cell] {
   if row == @rows { @cells[..0] } else { @cells[@row_starts[row]..@row_starts[row + 1]] }
 }
 
+// A title is one cell across two or more columns, below the headings and above the last row.
+pub spec fn is_title_row(grid: Grid, headings: Size, row: Int) -> Bool {
+  headings <= row < grid.rows - 1
+    and grid.columns >= 2
+    and grid.row_starts[row + 1] == grid.row_starts[row] + 1
+}
+
+// Says of each row whether it's a title.
+pub fn Grid.titles(self, headings: Size) -> List<Bool> {
+  claim result.size == @rows
+    and every row, is_title in result { is_title == is_title_row(self, headings, row) }
+
+  List.filled_by(@rows, row => headings <= row < @rows - 1 and @columns > 1 and @row(row).size == 1)
+}
+
 pub data BadTable { message: Text }
 
 // A table is a list of rows, each of which is a list of cells.

@@ -40,3 +40,12 @@ test "damaged input is read or refused, and never panics" (position: u16, new_by
   grid = Grid.read(source) catch _ { return }
   expect grid.cells.sum(cell => cell.end - cell.first) == grid.rows * grid.columns
 }
+
+test "a title is one cell across several columns, and is neither a heading nor the last row" {
+  across = `[{"text": "Block B", "span": 3}]`
+  subtotal = `[{"text": "Subtotal", "span": 2}, 192]`
+  grid = Grid.read("[{across}, {across}, [1, 2, 3], {subtotal}, {across}, {across}]")
+  expect grid.titles(0) == [true, true, false, false, true, false]
+  expect grid.titles(1) == [false, true, false, false, true, false]
+  expect Grid.read("[[1], [2]]").titles(0) == [false, false]
+}

@@ -1,13 +1,14 @@
-// fit [FILE] [--width N] [--page-length N [--headings K]] [--shortest] [--whole-words]
+// fit [FILE] [--width N] [--page-length N [--headings K] [--keep-titles]]
+//     [--shortest] [--whole-words]
 //
 // Prints a table with column widths that make it short. Its height and the old module's go to
 // standard error.
 import cli
 import io
 import system
-import ./grid { BadTable, Grid }
+import ./grid { BadTable, Grid, is_title_row }
 import ./layout { PageWidth, TooWide }
-import ./paging { PageLength, Paging }
+import ./paging { PageLength, Paging, is_title }
 import ./report { NoRoom, Report }
 import ./wrapping { BadWrapping }
 
@@ -17,9 +18,12 @@ data Options {
   width: PageWidth = 80,     // the page's width, in characters
   page_length: PageLength?,  // print numbered pages of at most this many lines
   headings: Size?,           // repeat this many of the first rows on every page
+  keep_titles: Bool,         // keep each section's title with the row after it
   shortest: Bool,            // cut words wherever that saves a line
   whole_words: Bool,         // refuse a table rather than cut a word
-} where headings is none or page_length is not none, "--headings needs --page-length"
+}
+  where headings is none or page_length is not none, "--headings needs --page-length",
+    not keep_titles or page_length is not none, "--keep-titles needs --page-length"
 
 Options is cli.Cli {
   file as "FILE",
@@ -49,7 +53,15 @@ fn paging_for(options: Options, grid: Grid) -> Paging? {
     }
   }
 
-  Paging { length, headings }
+  Paging { length, headings, titles: if options.keep_titles { grid.titles(headings) } else { [] } }
+}
+
+// The rows that are kept with the next are just the table's titles, and only with --keep-titles.
+spec fn has_titles_asked_for(options: Options, grid: Grid, paging: Paging?) -> Bool {
+  rules = paging else return true
+  every row: Int {
+    is_title(rules, row) == (options.keep_titles and is_title_row(grid, rules.headings, row))
+  }
 }
 
 spec fn listing(lines: [Text]) -> [u8] { lines.flat_map(line => "{line}\n".bytes) }
@@ -70,6 +82,7 @@ fn run(options: Options) {
         and shortest == options.shortest
         and paging?.length == options.page_length
         and (paging?.headings else 0) == (options.headings else 0)
+        and has_titles_asked_for(options, grid, paging)
         and any read_grid(_, whole_words) returned read {
           whole_words == options.whole_words and identical(read, grid)
         }

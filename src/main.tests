@@ -452,6 +452,227 @@ test "a table is refused if no widths leave room under its headings" with scenar
   })
 }
 
+test "with --keep-titles, a title goes to the next page with its row" with scenarios {
+  input = `[["Site", "Cost"], [{"text": "Block A", "span": 2}], ["Roof", "$180.00"], [{"text": "Block B", "span": 2}], ["Flat 2", "$95.50"], ["Gate", "$12.00"]]`
+  with_tool(() => {
+    ran = run_command("--width 20 --page-length 10 --headings 1 --keep-titles", input: input)
+    expect ran.exit_code == 0 and ran.stderr.lines().has("new: 18 lines on 2 pages, widths 6 7")
+    expect ran.stdout == """
+               Page 1 of 2
+      +--------+---------+
+      | Site   | Cost    |
+      +--------+---------+
+      | Block A          |
+      +--------+---------+
+      | Roof   | $180.00 |
+      +--------+---------+
+      \u{c}         Page 2 of 2
+      +--------+---------+
+      | Site   | Cost    |
+      +--------+---------+
+      | Block B          |
+      +--------+---------+
+      | Flat 2 |  $95.50 |
+      +--------+---------+
+      | Gate   |  $12.00 |
+      +--------+---------+
+
+      """
+  })
+}
+
+test "without it, the title stays at the foot of the page" with scenarios {
+  input = `[["Site", "Cost"], [{"text": "Block A", "span": 2}], ["Roof", "$180.00"], [{"text": "Block B", "span": 2}], ["Flat 2", "$95.50"], ["Gate", "$12.00"]]`
+  with_tool(() => {
+    ran = run_command("--width 20 --page-length 10 --headings 1", input: input)
+    expect ran.exit_code == 0 and ran.stderr.lines().has("new: 18 lines on 2 pages, widths 6 7")
+    expect ran.stdout == """
+               Page 1 of 2
+      +--------+---------+
+      | Site   | Cost    |
+      +--------+---------+
+      | Block A          |
+      +--------+---------+
+      | Roof   | $180.00 |
+      +--------+---------+
+      | Block B          |
+      +------------------+
+      \u{c}         Page 2 of 2
+      +--------+---------+
+      | Site   | Cost    |
+      +--------+---------+
+      | Flat 2 |  $95.50 |
+      +--------+---------+
+      | Gate   |  $12.00 |
+      +--------+---------+
+
+      """
+  })
+}
+
+test "several titles in a row go together" with scenarios {
+  input = `[["Roof", "$180.00"], ["Gate", "$12.00"], [{"text": "Mill Lane", "span": 2}], [{"text": "Block B", "span": 2}], ["Flat 2", "$95.50"], ["Drain", "$40.00"]]`
+  with_tool(() => {
+    ran = run_command("--width 20 --page-length 10 --keep-titles", input: input)
+    expect ran.exit_code == 0 and ran.stderr.lines().has("new: 16 lines on 2 pages, widths 6 7")
+    expect ran.stdout == """
+               Page 1 of 2
+      +--------+---------+
+      | Roof   | $180.00 |
+      +--------+---------+
+      | Gate   |  $12.00 |
+      +--------+---------+
+      \u{c}         Page 2 of 2
+      +------------------+
+      | Mill Lane        |
+      +------------------+
+      | Block B          |
+      +--------+---------+
+      | Flat 2 |  $95.50 |
+      +--------+---------+
+      | Drain  |  $40.00 |
+      +--------+---------+
+
+      """
+  })
+}
+
+test "a row that's too tall for a page starts right under its title" with scenarios {
+  input = `[["Site", "Work"], ["Roof", "Done"], [{"text": "Block B", "span": 2}], ["Boiler", "Drain\nFlush\nRefill\nBleed\nTest\nSign"], ["Gate", "Oiled"]]`
+  with_tool(() => {
+    ran = run_command("--width 19 --page-length 10 --headings 1 --keep-titles", input: input)
+    expect ran.exit_code == 0 and ran.stderr.lines().has("new: 26 lines on 3 pages, widths 6 6")
+    expect ran.stdout == """
+              Page 1 of 3
+      +--------+--------+
+      | Site   | Work   |
+      +--------+--------+
+      | Roof   | Done   |
+      +--------+--------+
+      \u{c}        Page 2 of 3
+      +--------+--------+
+      | Site   | Work   |
+      +--------+--------+
+      | Block B         |
+      +--------+--------+
+      | Boiler | Drain  |
+      |        | Flush  |
+      |        | Refill |
+      +--------+--------+
+      \u{c}        Page 3 of 3
+      +--------+--------+
+      | Site   | Work   |
+      +--------+--------+
+      |        | Bleed  |
+      |        | Test   |
+      |        | Sign   |
+      +--------+--------+
+      | Gate   | Oiled  |
+      +--------+--------+
+
+      """
+  })
+}
+
+test "a subtotal isn't a title, and nor is the last row" with scenarios {
+  input = `[["Roof", "May", "$180"], ["Gate", "May", "$12"], [{"text": "Subtotal", "span": 2}, "$192"], ["Lock", "June", "$40"], ["Tap", "June", "$9"], ["Bell", "June", "$5"], [{"text": "All paid", "span": 3}]]`
+  with_tool(() => {
+    ran = run_command("--width 22 --page-length 8 --keep-titles", input: input)
+    expect ran.exit_code == 0 and ran.stderr.lines().has("new: 20 lines on 3 pages, widths 4 4 4")
+    expect ran.stdout == """
+                 Page 1 of 3
+      +------+------+------+
+      | Roof | May  | $180 |
+      +------+------+------+
+      | Gate | May  |  $12 |
+      +------+------+------+
+      | Subtotal    | $192 |
+      +-------------+------+
+      \u{c}           Page 2 of 3
+      +------+------+------+
+      | Lock | June |  $40 |
+      +------+------+------+
+      | Tap  | June |   $9 |
+      +------+------+------+
+      | Bell | June |   $5 |
+      +------+------+------+
+      \u{c}           Page 3 of 3
+      +--------------------+
+      | All paid           |
+      +--------------------+
+
+      """
+  })
+}
+
+test "a table of one column has no titles" with scenarios {
+  input = `[["Roof"], ["Gate"], ["Lock"]]`
+  with_tool(() => {
+    ran = run_command("--width 12 --page-length 6 --keep-titles", input: input)
+    expect ran.exit_code == 0 and ran.stderr.lines().has("new: 10 lines on 2 pages, widths 8")
+    expect ran.stdout == """
+       Page 1 of 2
+      +----------+
+      | Roof     |
+      +----------+
+      | Gate     |
+      +----------+
+      \u{c} Page 2 of 2
+      +----------+
+      | Lock     |
+      +----------+
+
+      """
+  })
+}
+
+test "widths are chosen, and the old table is counted, with the titles kept" with scenarios {
+  input = `[["Work done", "Still to do"], ["Call the tenant to set a date", "New lock"], ["Repainted the bays and the gate", "Send keys to the agent"], [{"text": "Block B", "span": 2}], ["Order more paint", "Fixed the leak"], ["None", "Order more paint"], ["Order more paint", "Book a roofer"]]`
+  with_tool(() => {
+    ran = run_command("--width 33 --page-length 14 --headings 1 --keep-titles", input: input)
+    expect ran.exit_code == 0 and ran.stderr.lines().has("old: 33 lines on 3 pages, widths 16 10")
+    expect ran.stdout == """
+                            Page 1 of 2
+      +------------+------------------+
+      | Work done  | Still to do      |
+      +------------+------------------+
+      | Call the   | New lock         |
+      | tenant to  |                  |
+      | set a date |                  |
+      +------------+------------------+
+      | Repainted  | Send keys to the |
+      | the bays   | agent            |
+      | and the    |                  |
+      | gate       |                  |
+      +------------+------------------+
+      \u{c}                      Page 2 of 2
+      +------------+------------------+
+      | Work done  | Still to do      |
+      +------------+------------------+
+      | Block B                       |
+      +------------+------------------+
+      | Order more | Fixed the leak   |
+      | paint      |                  |
+      +------------+------------------+
+      | None       | Order more paint |
+      +------------+------------------+
+      | Order more | Book a roofer    |
+      | paint      |                  |
+      +------------+------------------+
+
+      """
+  })
+}
+
+test "a row that fits a page by itself isn't divided to stay with its title" with scenarios {
+  input = `[["Roof", "Done"], [{"text": "Block B", "span": 2}], ["Boiler", "Drain\nFlush\nRefill\nBleed"]]`
+  with_tool(() => {
+    ran = run_command("--width 19 --page-length 8 --keep-titles", input: input)
+    expect ran.stderr.lines().has("new: 13 lines on 2 pages, widths 6 6")
+    expect ran == run_command("--width 19 --page-length 8", input: input)
+  })
+}
+
 test "bad options for pages exit with 2" with scenarios {
   (options, reason) = each(
     ("--page-length 3", "at least 4"),
@@ -459,6 +680,7 @@ test "bad options for pages exit with 2" with scenarios {
     ("--page-length 9 --headings -1", "--headings"),
     ("--headings 1", "--headings needs --page-length"),
     ("--headings 0", "--headings needs --page-length"),
+    ("--keep-titles", "--keep-titles needs --page-length"),
     ("--page-length 9 --headings 1", "leaves no other row"),
     ("--page-length 9 --headings 2 --width 5", "leaves no other row"),
   )

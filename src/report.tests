@@ -1,8 +1,8 @@
 import unicode
 import ./old_module { OldModule }
 import ./samples {
-  Placed, Sample, crowded, crowded_with_numbers, crowded_with_oddities, grid_of, plain_measure,
-  plain_pages, plain_score, plain_wrap, short_pages, unmarked, wide_rows,
+  Placed, Sample, crowded, crowded_with_numbers, crowded_with_oddities, grid_of, keeping_titles,
+  sectioned, plain_measure, plain_pages, plain_score, plain_wrap, short_pages, unmarked, wide_rows,
 }
 
 fn summary(source: Str, page: PageWidth, paging: Paging? = none) -> Text {
@@ -321,6 +321,35 @@ test "the same holds on pages where the columns compete" {
   expect_right_report(sample, page, each(false, true), short_pages(seed, sample.rows().size))
 }
 
+test "the same holds where titles are kept" (
+  sample: Sample,
+  page: SmallPage,
+  shortest: Bool,
+  seed: u16,
+) {
+  rows = sample.rows()
+  expect_right_report(sample, page, shortest, keeping_titles(short_pages(seed, rows.size), rows))
+}
+
+test "the same holds where many titles are kept, or can't be" {
+  (sample, page, paging) = sectioned(each(0..300))
+  expect_right_report(sample, page, each(false, true), keeping_titles(paging, sample.rows()))
+}
+
+test "a table with no titles is printed the same whether or not they're kept" {
+  seed = each(0..100)
+  (sample, page) = crowded(seed)
+  grid = sample.grid()
+  paging = short_pages(seed, grid.rows)
+  kept = Paging { ..paging, titles: grid.titles(paging.headings) }
+  if kept.titles.has(true) { return }
+
+  effort = each(80, search.usual_effort)
+  report = Report.make(grid, page, effort, paging: paging) catch _ { return }
+  other = Report.make(grid, page, effort, paging: kept)
+  expect other.chosen.lines == report.chosen.lines and other.summary() == report.summary()
+}
+
 // A test of tables that were nearly all refused would show little.
 test "most crowded tables fit their pages, but not all" {
   whole_words = each(false, true)
@@ -338,8 +367,31 @@ test "wherever the search gives up, the table is right, and only the best goes w
   seed = each(0..130)
   (sample, page) = if seed < 100 { crowded(seed) } else { crowded_with_oddities(seed) }
   shortest = each(false, true)
+  expect_right_wherever_it_gives_up(
+    sample,
+    page,
+    shortest,
+    each(none, some(short_pages(seed, sample.rows().size))),
+  )
+}
+
+test "that's so where titles are kept too" {
+  (sample, page, paging) = sectioned(each(0..100))
+  expect_right_wherever_it_gives_up(
+    sample,
+    page,
+    each(false, true),
+    keeping_titles(paging, sample.rows()),
+  )
+}
+
+fn expect_right_wherever_it_gives_up(
+  sample: Sample,
+  page: PageWidth,
+  shortest: Bool,
+  paging: Paging?,
+) {
   rows = trimmed(sample.rows())
-  paging = each(none, some(short_pages(seed, rows.size)))
   allowed = allowed_widths(sample, page, paging)
   best = allowed.map(widths => rank(rows, widths, shortest, paging)).min() else return
 
