@@ -28,14 +28,27 @@ pub spec fn room_under_headings(paging: Paging, heights: [Int]) -> Int {
   paging.length - 2 - heights.first_items(paging.headings).sum() - paging.headings
 }
 
+pub spec fn is_too_tall(paging: Paging, heights: [Int], row: Int) -> Bool {
+  heights.get(row) is some(height) and height + 1 > room_under_headings(paging, heights)
+}
+
+// The rows from `title` up to `row` are titles that fit a page, and `row` is the first that isn't.
+pub spec fn leads_to(paging: Paging, heights: [Int], title: Int, row: Int) -> Bool {
+  (is_too_tall(paging, heights, row) or not is_title(paging, row)) and every above in title..row {
+    is_title(paging, above) and not is_too_tall(paging, heights, above)
+  }
+}
+
 // The lines that a row needs on the page where it starts, with their rules. A row that's too tall
 // for any page needs its first line, and a title also needs all that the row after it does.
 // `is_tall` says whether those lines end in a row that's too tall.
 pub spec fn need_of(paging: Paging, heights: [Int], row: Int) -> (Int, Bool) {
+  claim if 0 <= row < heights.size and heights.all(height => height >= 1) { result.0 >= 2 }
+  claim if heights.all(height => height >= 1) { result.0 >= 0 }
   decreases heights.size - row
 
   height = heights.get(row) else return (0, false)
-  if height + 1 > room_under_headings(paging, heights) { return (2, true) }
+  if is_too_tall(paging, heights, row) { return (2, true) }
   if not is_title(paging, row) { return (height + 1, false) }
 
   (lines, is_tall) = need_of(paging, heights, row + 1)
@@ -144,6 +157,70 @@ pub proof fn only_tall_rows_are_divided(
   }
 }
 
+// A row that's too tall for any page starts on a new one, or else under nothing but titles.
+pub proof fn tall_rows_start_under_titles(
+  paging: Paging,
+  heights: [Int],
+  body: [Part],
+  place: Size,
+) {
+  require is_body(paging, heights, body), place < body.size
+  claim if is_too_tall(paging, heights, body[place].row) {
+    every above in body[..place] { is_title(paging, above.row) }
+  }
+}
+
+// A title is printed above its row, with any titles between them, whenever one page could hold them
+// all and the row, or the first line of a row that's too tall for any page.
+pub proof fn titles_stay_with_their_row(
+  paging: Paging,
+  heights: [Int],
+  body: [Part],
+  place: Size,
+  row: Size,
+) {
+  require is_body(paging, heights, body), heights.all(height => height >= 1), place < body.size
+
+  spec title = body[place].row
+
+  require title < row < heights.size, leads_to(paging, heights, title, row)
+
+  spec lines = if is_too_tall(paging, heights, row) { 1 } else { heights[row] }
+  claim if heights[title..row].sum() + lines + row - title + 1
+      <= room_under_headings(paging, heights) {
+    body.get(place + row - title) is some(part) and part.row == row and part.first == 0
+  }
+
+  need_adds_up(paging, heights, title, row)
+  if need_of(paging, heights, title).0 <= room_under_headings(paging, heights) {
+    is_followed_to(paging, heights, body, place, row)
+  }
+}
+
+// A page ends before a row that would fit on it only if that's a title, whose row then starts on
+// the same page as it does.
+pub proof fn only_titles_end_a_page_early(paging: Paging, heights: [Int], pages: [Page], at: Size) {
+  require is_filled(paging, heights, pages), at + 1 < pages.size
+  require not is_title(paging, heights.size - 1)
+
+  spec next = pages[at + 1].body
+  claim if lines_taken(pages[at].body) + heights[next[0].row] + 1
+      <= room_under_headings(paging, heights) {
+    is_title(paging, next[0].row)
+      and any part in next { leads_to(paging, heights, next[0].row, part.row) }
+  }
+
+  title = next[0].row
+  room = room_under_headings(paging, heights)
+  if lines_taken(pages[at].body) + heights[title] + 1 <= room {
+    prove title == pages[at].body[0].row + pages[at].body.size
+    prove is_title(paging, title) and need_of(paging, heights, title).0 <= room
+    row = row_of(paging, heights, title)
+    is_followed_to(paging, heights, next, 0, row)
+    prove next[row - title].row == row
+  }
+}
+
 // One line of a row, and its rule.
 const least_room = 2
 
@@ -157,10 +234,27 @@ fn Paging.room(self, heights: [Int]) -> Int {
 // What a row needs on the page where it starts, as `need_of` describes it.
 data Need { lines: Int, is_tall: Bool }
 
+// The needs are those of all the rows, or there are none because no row is a title.
+spec fn are_needs(paging: Paging, heights: [Int], needs: [Need]) -> Bool {
+  needs.size == paging.titles.size
+    and (needs.is_empty() or needs.size == heights.size)
+    and every row, need in needs { need_of(paging, heights, row) == (need.lines, need.is_tall) }
+}
+
 // Lists what each row needs, or nothing if no titles are kept.
 fn Paging.needs(self, heights: [Int], room: Int) -> List<Need> {
+  require @titles.is_empty() or @titles.size == heights.size
+  proved require room == room_under_headings(self, heights)
+  claim are_needs(self, heights, result)
+
   var needs = List.filled(@titles.size, Need { lines: least_room, is_tall: true })
   for row in reverse 0..@titles.size {
+    invariant needs.size == @titles.size
+    invariant every above in 0..row { needs[above] == Need { lines: least_room, is_tall: true } }
+    invariant every below in row..needs.size {
+      need_of(self, heights, below) == (needs[below].lines, needs[below].is_tall)
+    }
+
     if heights[row] >= room { continue }
 
     after = if @titles[row] { needs[row + 1] } else { Need { lines: 0, is_tall: false } }
@@ -231,12 +325,17 @@ fn Paging.fill_body(
   first: Int,
 ) -> List<Part> {
   require room >= least_room, row < heights.size, 0 <= first < heights[row]
+  proved require room == room_under_headings(self, heights), are_needs(self, heights, needs)
+  proved require heights.all(height => height >= 1)
   claim is_body(self, heights, result) and result[0].row == row and result[0].first == first
 
   lines = min(heights[row] - first, room - 1)
   var body: List<Part> = [Part { row, first, end: first + lines }], left = room - lines - 1
   var has_only_titles = @has_title_at(row)
   for next in row + 1..heights.size {
+    invariant body.size == next - row and left == room - lines_taken(body) and left >= 0
+    invariant has_only_titles == every above in row..next { is_title(self, above) }
+
     if not starts_here(heights[next], needs.get(next), room, left, has_only_titles) { break }
 
     end = min(heights[next], left - 1)

@@ -56,3 +56,44 @@ pub proof fn lines_of_first_rows(heights: [Int], parts: [Part]) {
 
   if parts.size > 0 { lines_of_first_rows(heights, parts[..parts.size - 1]) }
 }
+
+proof fn need_adds_up(paging: Paging, heights: [Int], title: Int, row: Int) {
+  require 0 <= title <= row < heights.size, leads_to(paging, heights, title, row)
+
+  spec lines = if is_too_tall(paging, heights, row) { 1 } else { heights[row] }
+  claim need_of(paging, heights, title).0 == heights[title..row].sum() + lines + row - title + 1
+
+  decreases row - title
+
+  if title < row { need_adds_up(paging, heights, title + 1, row) }
+}
+
+// Once a title that can be kept is on a page, so is each row as far as its own.
+proof fn is_followed_to(paging: Paging, heights: [Int], body: [Part], place: Int, row: Int) {
+  require is_body(paging, heights, body), heights.all(height => height >= 1), 0 <= place < body.size
+
+  spec title = body[place].row
+
+  require title <= row < heights.size, leads_to(paging, heights, title, row)
+  require need_of(paging, heights, title).0 <= room_under_headings(paging, heights)
+
+  claim place + row - title < body.size
+
+  decreases row - title
+
+  if title < row { is_followed_to(paging, heights, body, place + 1, row) }
+}
+
+spec fn row_of(paging: Paging, heights: [Int], title: Int) -> Int {
+  claim if 0 <= title < heights.size and not is_title(paging, heights.size - 1) {
+    title <= result < heights.size and leads_to(paging, heights, title, result)
+  }
+
+  decreases heights.size - title
+
+  if title >= heights.size or is_too_tall(paging, heights, title) or not is_title(paging, title) {
+    return title
+  }
+
+  row_of(paging, heights, title + 1)
+}
