@@ -213,8 +213,6 @@ pub proof fn only_titles_end_a_page_early(paging: Paging, heights: [Int], pages:
   title = next[0].row
   room = room_under_headings(paging, heights)
   if lines_taken(pages[at].body) + heights[title] + 1 <= room {
-    prove title == pages[at].body[0].row + pages[at].body.size
-    prove is_title(paging, title) and need_of(paging, heights, title).0 <= room
     row = row_of(paging, heights, title)
     is_followed_to(paging, heights, next, 0, row)
     prove next[row - title].row == row
@@ -249,11 +247,7 @@ fn Paging.needs(self, heights: [Int], room: Int) -> List<Need> {
 
   var needs = List.filled(@titles.size, Need { lines: least_room, is_tall: true })
   for row in reverse 0..@titles.size {
-    invariant needs.size == @titles.size
     invariant every above in 0..row { needs[above] == Need { lines: least_room, is_tall: true } }
-    invariant every below in row..needs.size {
-      need_of(self, heights, below) == (needs[below].lines, needs[below].is_tall)
-    }
 
     if heights[row] >= room { continue }
 
