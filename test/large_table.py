@@ -69,9 +69,9 @@ def check_report(rows, *options):
     return run.stderr.splitlines()[1]
 
 
-def check_pages(heading, rows, length):
+def check_pages(heading, rows, length, *options):
     """Checks the pages that are printed for these rows, and returns how many rows were divided."""
-    run = print_table([heading, *rows], "--page-length", str(length), "--headings", "1")
+    run = print_table([heading, *rows], "--page-length", str(length), "--headings", "1", *options)
     pages = run.stdout.split("\f")
     before, after = re.findall(r"(\d+) lines on (\d+) pages", run.stderr)
     assert int(after[0]) == run.stdout.count("\n") < int(before[0]), run.stderr
@@ -101,6 +101,13 @@ def check_pages(heading, rows, length):
     return divided
 
 
+def titles_left_behind(length, *options):
+    """Lists the height of the row after each title that ends a page, in the latest table."""
+    run = fit(PAGE, "--page-length", str(length), "--headings", "1", *options)
+    bodies = [between_rules(page)[1:] for page in run.stdout.split("\f")]
+    return [after[0].count("\n") for body, after in zip(bodies, bodies[1:]) if "Block" in body[-1]]
+
+
 # This table has room for all its words.
 long = [make_row(number) for number in range(3000)]
 assert "best found" not in check_report(long)
@@ -110,6 +117,15 @@ assert "best found" not in check_report(long, "--shortest")
 heading = ["No", "Site", "Work done", "Follow-up", "Cost"]
 assert check_pages(heading, long, 60) == 0
 assert check_pages(heading, long, 7) > 100
+
+# In sections, titles are left at the foot of a sheet unless they're kept.
+sections = [[{"text": f"Block {at}", "span": 5}] if at % 8 == 0 else row for at, row in enumerate(long)]
+assert check_pages(heading, sections, 60, "--keep-titles") == 0
+assert titles_left_behind(60) and not titles_left_behind(60, "--keep-titles")
+
+# A page of 8 has room for a row of 3 lines, but under a title only for a row of 1.
+assert check_pages(heading, sections[:500], 8, "--keep-titles") > 0
+assert set(titles_left_behind(8, "--keep-titles")) == {2, 3}
 
 # The width that a refusal asks for is the least that works.
 refusal = fit(30)
