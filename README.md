@@ -42,6 +42,7 @@ error.
 - `--width N` sets the page's width, which is 80 by default.
 - `--page-length N` prints numbered pages of at most N lines, and `--headings K` repeats the first K
   rows on each. See [Pages](#pages).
+- `--keep-titles` keeps a section's title on the page of the row after it. See [Titles](#titles).
 - `--shortest` cuts a word wherever that saves a page or a line, which on a crowded page can leave a
   column only a few letters wide.
 - `--whole-words` never cuts a word, and refuses a table that can't fit otherwise. `--shortest` makes
@@ -110,6 +111,46 @@ All pages have the same widths, which are chosen to save pages, so they may diff
 rule. If none does, the table is refused, and the reason says so if the search gave up. `--headings`
 needs `--page-length`, and has to leave at least one other row.
 
+### Titles
+A *title* is a row below the headings that's one cell across all the columns, in a table of two or
+more. The last row is never a title, and nor is a row with several cells, such as a subtotal.
+
+With `--keep-titles`, which needs `--page-length`, a title goes to the next page when the row after
+it does, and several titles in a row go together. Without it, `Block B` would end this first page:
+
+    $ echo '[["Site", "Cost"], [{"text": "Block A", "span": 2}], ["Roof", "$180.00"],
+        [{"text": "Block B", "span": 2}], ["Flat 2", "$95.50"], ["Gate", "$12.00"]]' |
+      out/main --width 20 --page-length 10 --headings 1 --keep-titles
+             Page 1 of 2
+    +--------+---------+
+    | Site   | Cost    |
+    +--------+---------+
+    | Block A          |
+    +--------+---------+
+    | Roof   | $180.00 |
+    +--------+---------+
+             Page 2 of 2
+    +--------+---------+
+    | Site   | Cost    |
+    +--------+---------+
+    | Block B          |
+    +--------+---------+
+    | Flat 2 |  $95.50 |
+    +--------+---------+
+    | Gate   |  $12.00 |
+    +--------+---------+
+    old: 18 lines on 2 pages, widths 6 7
+    new: 18 lines on 2 pages, widths 6 7
+
+A row that's too tall for any page starts right under its titles, on a page that has only them and
+the headings. Titles aren't repeated on later pages. The old table is put on pages in the same way,
+and widths are chosen by what's printed, so they may differ from those without the option.
+
+A title stays behind if no page could hold both it and its row, since a row that fits a page by
+itself is never divided. For a row that's too tall for any page, its first line is enough. Of several
+titles, the nearest that fit go with the row. Where a row and its titles take over half a page, the
+search has more to try, so it's likelier to give up and say "the best found".
+
 ## When a word is cut
 1. A layout is *allowed* if it's valid, and takes no more pages and no more lines than the old
    module's when that one is valid.
@@ -146,9 +187,13 @@ crashes.
 **Proved,** for every table and whatever Python returns:
 - What's printed is exactly the table that src/picture.stet describes: every line of every cell,
   between that cell's own borders, with each row as tall as its tallest cell.
-- With `--page-length`, each page has its number line, all the headings and as many rows as fit, and
-  no more lines than that length. Apart from the headings, each line of each row is printed exactly
-  once, in order. A row is divided only if it can't fit a page of its own at the chosen widths.
+- With `--page-length`, each page has its number line and all the headings, and no more lines than
+  that length. Apart from the headings, each line of each row is printed exactly once, in order. A
+  row is divided only if it can't fit a page of its own at the chosen widths, and then starts on a
+  new page or under nothing but titles.
+- Each page has as many rows as fit, except that with `--keep-titles` it may end before a title,
+  whose row then starts on the next page with it. With that option, a title is on the page where its
+  row starts whenever one page could hold them both, and any titles between them.
 - Every printed line adds up to the page's width. That counts each piece as wide as it is by itself,
   a border or a space of padding as 1, and a form feed as 0.
 - A table is refused for its width only if no column widths, each at least 1, could fit its pieces.
