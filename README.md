@@ -146,10 +146,11 @@ A row that's too tall for any page starts right under its titles, on a page that
 the headings. Titles aren't repeated on later pages. The old table is put on pages in the same way,
 and widths are chosen by what's printed, so they may differ from those without the option.
 
-A title stays behind if no page could hold both it and its row, since a row that fits a page by
-itself is never divided. For a row that's too tall for any page, its first line is enough. Of several
-titles, the nearest that fit go with the row. Where a row and its titles take over half a page, the
-search has more to try, so it's likelier to give up and say "the best found".
+A title stays behind if no page could hold both it and its row at the chosen widths, since a row that
+fits a page by itself is never divided. Those widths are chosen to save pages and lines, even if
+others would have kept the title. For a row that's too tall for any page, its first line is enough.
+Of several titles, the nearest that fit go with the row. Where a row and its titles take over half a
+page, the search has more to try, so it's likelier to give up and say "the best found".
 
 ## When a word is cut
 1. A layout is *allowed* if it's valid, and takes no more pages and no more lines than the old
@@ -182,26 +183,30 @@ counts as one. Where text could be read either way, these rules decide:
 A cell's text is first divided into *pieces*: whole numbers, single characters (or whole words, with
 `--whole-words`), spaces and line breaks. The proofs start from those pieces, and end at the bytes on
 standard output. They say what holds if a table is printed or refused, and not that a run never
-crashes.
+crashes. In the rules for pages, what fits is judged at the chosen widths, so other widths might have
+kept a row whole, or a title with its row.
 
 **Proved,** for every table and whatever Python returns:
 - What's printed is exactly the table that src/picture.stet describes: every line of every cell,
   between that cell's own borders, with each row as tall as its tallest cell.
 - With `--page-length`, each page has its number line and all the headings, and no more lines than
   that length. Apart from the headings, each line of each row is printed exactly once, in order. A
-  row is divided only if it can't fit a page of its own at the chosen widths, and then starts on a
-  new page or under nothing but titles.
-- Each page has as many rows as fit, except that with `--keep-titles` it may end before a title,
-  whose row then starts on the next page with it. With that option, a title is on the page where its
-  row starts whenever one page could hold them both, and any titles between them.
+  row is divided only if it can't fit a page of its own, and then starts on a new page or under
+  nothing but titles.
+- Each page has as many rows as fit. The one exception is that `--keep-titles` may move titles to the
+  next page, and their row then starts there too.
+- With `--keep-titles`, a title is on the page where its row starts, as long as one page can hold the
+  title, the row and any titles between them.
 - Every printed line adds up to the page's width. That counts each piece as wide as it is by itself,
   a border or a space of padding as 1, and a form feed as 0.
 - A table is refused for its width only if no column widths, each at least 1, could fit its pieces.
 - The old module is asked once for its widths, given this page and the text of each cell that spans
-  no other column. They're called valid exactly when they fill the page, are each at least 1, have
+  no other column. They count as valid exactly when they fill the page, are each at least 1, have
   room for every piece, and leave room under any headings for a line and its rule.
-- If they're valid, the old table is drawn from the wrapper's own lines at those widths, and put on
-  pages by the same rules. The printed table has no more lines and no more pages than that one.
+- If they're valid, the printed table has no more lines and no more pages than the *old table*. That
+  has the old widths and the wrapper's own lines, and is put on pages by the same rules. It keeps
+  pieces whole and counts a Chinese character as 2, which the old module by itself doesn't, so it can
+  be taller than what that module would print.
 - The new height that's shown is the number of lines and pages printed, and a valid old height is
   the number in the old table.
 
@@ -223,8 +228,9 @@ rest on these checks, and no report can skip them:
   the fewest pages and lines unless the `new:` line says "the best found". So it's only tested that
   words are cut as a last resort, and that a table is refused for its headings only if no widths
   leave room or the search gave up.
-- The reasons for a refusal and for an invalid old layout, an invalid old layout's height, the
-  widths that are shown, and the exit codes.
+- That the `old:` line says "not valid" just when it should, and an invalid old layout's height.
+- The reasons for a refusal and for an invalid old layout, the widths that are shown, and the exit
+  codes.
 
 On tables of up to four columns, with and without each option, reports and reasons are compared with
 a slow model that tries every layout. Wider and longer tables are checked against the rules, but not
