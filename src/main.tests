@@ -88,6 +88,113 @@ test "a reference isn't cut so that it looks negative" with scenarios {
   })
 }
 
+test "a refund keeps its minus sign, whatever its currency" with scenarios {
+  with_tool(() => {
+    ran = run_command("--width 20", input: `[["Tax", "-S/1,250.00"]]`)
+    expect ran.exit_code == 0 and ran.stderr.lines().has("new: 4 lines, widths 2 11")
+    expect ran.stdout == """
+      +----+-------------+
+      | Ta | -S/1,250.00 |
+      | x  |             |
+      +----+-------------+
+
+      """
+  })
+}
+
+test "its currency may have four letters, in any script, and any no-break space" with scenarios {
+  input = `[["Refund", "-CHF\u202f1250.00"], ["Fee", "-руб.95.50"], ["Tax", "-FCFA\u00a01,250"]]`
+  with_tool(() => {
+    ran = run_command("--width 22", input: input)
+    expect ran.exit_code == 0 and ran.stderr.lines().has("new: 8 lines, widths 3 12")
+    expect ran.stdout == """
+      +-----+--------------+
+      | Ref | -CHF\u{202f}1250.00 |
+      | und |              |
+      +-----+--------------+
+      | Fee |   -руб.95.50 |
+      +-----+--------------+
+      | Tax |  -FCFA\u{a0}1,250 |
+      +-----+--------------+
+
+      """
+  })
+}
+
+test "a table is refused rather than part a number from its sign, currency or exponent"
+    with scenarios {
+  (number, page, needed) = each(
+    ("-U.S.$1,250.00", 16, 18),
+    ("1.250,00\u{a0}EUR", 15, 16),
+    ("1.250,00\u{a0}DKK-", 13, 17),
+    ("Счёт-1042", 9, 13),
+    ("INV–1042", 9, 12),
+    ("１．５Ｅ－０５", 12, 18),
+  )
+
+  with_tool(() => {
+    ran = run_command("--width {page}", input: "[[\"{number}\"]]")
+    expect ran.exit_code == 1 and ran.stdout == ""
+    expect ran.stderr.contains("needs a width of {needed}: {needed - 4} for \"{number}\"")
+  })
+}
+
+test "an old layout that cuts an amount from its sign isn't valid" with scenarios {
+  with_tool(() => {
+    expect run_command("--width 20", input: `[["Tax", "-S/1,250.00"], ["Refund", ""]]`).stderr
+      .contains(`widths 4 9, but not valid: it splits "-S/1,250.00" (row 1, column 2)`)
+  })
+}
+
+test "an amount with its currency after it is aligned right, but other words aren't"
+    with scenarios {
+  input = `[["1.250,00\u00a0EUR"], ["95,50\u00a0EUR"], ["95,50\u00a0€"], ["1 250\u00a0zł"], ["1,250円"], ["3京5000兆"], ["合計1,250円"], ["2-bed"], ["Müller-5"]]`
+  with_tool(() => {
+    ran = run_command("--width 20", input: input)
+    expect ran.exit_code == 0 and ran.stderr.lines().has("new: 19 lines, widths 16")
+    expect ran.stdout == """
+      +------------------+
+      |     1.250,00\u{a0}EUR |
+      +------------------+
+      |        95,50\u{a0}EUR |
+      +------------------+
+      |          95,50\u{a0}€ |
+      +------------------+
+      |         1 250\u{a0}zł |
+      +------------------+
+      |          1,250円 |
+      +------------------+
+      |        3京5000兆 |
+      +------------------+
+      | 合計1,250円      |
+      +------------------+
+      | 2-bed            |
+      +------------------+
+      | Müller-5         |
+      +------------------+
+
+      """
+  })
+}
+
+test "a word with a digit and four letters is whole, but one with five may be cut" with scenarios {
+  input = `[["Invoice", "Счёт-1042"], ["Refund", "-Soles/1,250"]]`
+  with_tool(() => {
+    ran = run_command("--width 20", input: input)
+    expect ran.exit_code == 0 and ran.stderr.lines().has("new: 7 lines, widths 4 9")
+    expect ran.stdout == """
+      +------+-----------+
+      | Invo | Счёт-1042 |
+      | ice  |           |
+      +------+-----------+
+      | Refu | -Soles    |
+      | nd   | /1,250    |
+      +------+-----------+
+
+      """
+  })
+}
+
 const repairs = `[["Owner", "Work done"], ["Kowalski", "Drained the loop, replaced the pump and bled every radiator"], ["Patel", "Cleared the gutters and booked a roofer"]]`
 
 test "words are kept whole, even if that takes more lines" with scenarios {
