@@ -1,3 +1,4 @@
+import random
 import unicode
 
 fn divided(text: Str) -> Text { Content(text).pieces.map(piece => piece.text[..]).join("|") }
@@ -38,6 +39,63 @@ test "an amount is one piece with its sign and its currency" {
   amount = "{open}{currency}{digits}{close}"
   expect divided("a {amount} b") == "a| |{amount}| |b"
   expect Content(amount).is_number
+}
+
+// A word's shape has a 0 for each digit, an a for each letter that's 1 wide, a W for each that's 2
+// wide, a - for each hyphen, and a . for anything else.
+table glyphs_for(shape: Char) -> Str {
+  '0'  => "0 7 ５ ٣ ७ ½ ²"
+  'a'  => "e S K ł ё е\u{308} Δ ر ש บ रु ﾙ ʼ"
+  'W'  => "円 京 万 원 ド Ｅ টা"
+  '-'  => "- \u{2010} \u{2011}"
+  else => ". , / $ € ( ) + % # _ − – － ’ \u{a0} \u{2007} \u{2009} \u{202f} 👍"
+}
+
+// Follows the ticket's words.
+fn is_number_shape(shape: Str) -> Bool {
+  (_, some(after_digits)) = shape.cut_last('0') else return false
+  shape.count("a") + 2 * shape.count("W") <= 4
+    and not after_digits.starts_with("-a")
+    and not after_digits.starts_with("-W")
+}
+
+// These letters are too wide for a number, and never join one.
+const label = "合計金額"
+
+// Divides a word as it would be at the end of a longer one.
+fn divided_after_label(word: Str) -> Text { divided(label + word).trim_prefix("合|計|金|額|") }
+
+test "a word with a digit and few letters is one number, and any other is divided as a long one is" {
+  size = each(1..=7)
+  var rng = random.new(size)
+  marks = "0aW-.".char_list()
+  for code in 0..marks.size.pow(size) {
+    shape = List.filled_by(size, at => marks[code / marks.size.pow(at) % marks.size])
+    word = shape
+      .map(mark => rng.choice(glyphs_for(mark).words().list()) else panic("it has some"))
+      .join("")
+    expected = if is_number_shape(shape.map(mark => "{mark}").join("")) {
+      word
+    } else {
+      divided_after_label(word)
+    }
+
+    expect divided("x {word}\u{3000}y") == "x| |{expected}|\u{3000}|y"
+    expect Content(word, whole_words: code % 2 == 0).is_number
+      == (shape.has('0') and expected == word)
+  }
+}
+
+test "any letter can name a currency, on either side of an amount, up to a width of 4" {
+  for code in 0..0x2_0000 {
+    letter = Char.of(u32(code)) else continue
+    if not unicode.is_letter(letter) { continue }
+
+    rest = "x".repeat(4 - unicode.char_width(letter))
+    expect Content("-{letter}{rest}/1 250").is_number
+    expect Content("1 250\u{a0}{rest}{letter}-").is_number
+    expect not Content("-{letter}{rest}x/1 250").is_number
+  }
 }
 
 test "a number is one piece whatever its exponent looks like" {

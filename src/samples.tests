@@ -16,24 +16,27 @@ pub table Phrase | marked: Str {
   phrase         | "a b c~d e"
   count          | "42"
   money          | "$1,250.75"
-  code           | "r~e~f~:0042"
+  code           | "o~r~d~e~r~:0042"
   chinese        | "仓~库"
   line_break     | "\n"
   padding        | "   "
 }
 
-// Any lead, digits and tail together make one number, which may be inside a longer word.
-pub table Lead  | marked: Str {
-  no_lead       | ""
-  minus         | "-"
-  point         | "."
-  bracket       | "(€"
-  dollars       | "-HK$"
-  rupees        | "Rs."
-  hex           | "0x"
-  reference     | "INV-"
-  label         | "n~o~#"
-  chinese_label | "计~"
+// Any lead, digits and tail together make one number, which may be inside a longer word. They're
+// marked as they would be in a word with many letters, and `letters` is the width of their own.
+pub table Lead  | marked: Str | letters: Int {
+  no_lead       | ""          | 0
+  minus         | "-"         | 0
+  point         | "."         | 0
+  bracket       | "(€"        | 0
+  dollars       | "-HK$"      | 2
+  rupees        | "Rs."       | 2
+  soles         | "-~S~/"     | 1
+  roubles       | "-~р~у~б~." | 3
+  hex           | "0x"        | 1
+  reference     | "INV-"      | 3
+  label         | "n~o~#"     | 2
+  chinese_label | "计~"       | 2
 }
 
 pub table Digits | marked: Str {
@@ -46,20 +49,22 @@ pub table Digits | marked: Str {
   wide           | "１２"
 }
 
-pub table Tail  | marked: Str {
-  no_tail       | ""
-  fraction      | ".5"
-  percent       | "%"
-  half          | "½"
-  unit          | "kg"
-  rate          | "/~k~g"
-  time          | ":30"
-  exponent      | "e-3"
-  bare_exponent | ".e+3"
-  fortran       | ".D-3"
-  month         | "-June-7"
-  myriads       | "万500"
-  yen           | "~円"
+pub table Tail  | marked: Str    | letters: Int {
+  no_tail       | ""             | 0
+  fraction      | ".5"           | 0
+  percent       | "%"            | 0
+  half          | "½"            | 0
+  unit          | "kg"           | 2
+  rate          | "/~k~g"        | 2
+  time          | ":30"          | 0
+  exponent      | "e-3"          | 1
+  bare_exponent | ".e+3"         | 1
+  fortran       | ".D-3"         | 1
+  month         | "-June-7"      | 4
+  myriads       | "万500"        | 2
+  yen           | "~円"          | 2
+  euros         | "\u{a0}~E~U~R" | 3
+  bedrooms      | "-~b~e~d"      | 3
 }
 
 // `Sample.rows` marks the wide spaces, since a line may break at one even if words are kept whole.
@@ -77,8 +82,18 @@ fn Word.marked(self) -> Text {
     :phrase(listed) => listed.marked
     :oddity(listed) => listed.marked
     // The 0 is an earlier digit in the first group's word.
-    :number(:hex, :spaced, tail) => "0x1 024{tail.marked}"
-    :number(lead, digits, tail) => "{lead.marked}{digits.marked}{tail.marked}"
+    :number(:hex, :spaced, tail) => "0x1 {marked_number(:no_lead, "024", tail)}"
+    :number(lead, digits, tail) => marked_number(lead, digits.marked, tail)
+  }
+}
+
+// With letters at most 4 wide, the whole word is the number, unless it's like 2-bed.
+fn marked_number(lead: Lead, digits: Str, tail: Tail) -> Text {
+  marked = "{lead.marked}{digits}{tail.marked}"
+  if lead.letters + tail.letters <= 4 and tail is not :bedrooms {
+    marked.replace("~", "")
+  } else {
+    marked
   }
 }
 
