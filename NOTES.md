@@ -13,7 +13,8 @@
 ## Rules that must always hold
 1. The columns and borders add up to exactly my page's width, on every line. A page's number
    line has that width too.
-2. No number is split across lines, including one that's grouped with spaces or is a reference.
+2. No number is split across lines, including one that's grouped with spaces, is a reference, or is
+   a word with a digit and few letters. A cell that's just one number is aligned right.
 3. All my text is printed, in order, in its own cell. Apart from the headings, each line of each row
    is printed exactly once.
 4. The table never takes more lines or more pages than the old module's, if that one was valid.
@@ -29,10 +30,14 @@
 11. Without `--keep-titles`, or in a table with no titles, titles play no part in any answer.
 
 ## Other rules
-- A number is digits, with the ASCII letters and all the punctuation and symbols that touch them, as
-  in `($1,234.50)`, `-3.5e-10`, `2027-01-06` and `1.5M`. Chinese, Japanese and Korean powers of ten
-  count too, as in `3万5000`. So do up to three letters inside a number (`1.e-05`) or naming its
-  currency (`-HK$5`, `Rs.5`), and README.md's groups and references. Other letters end a number.
+- In README.md's rule for words with few letters, a letter is as wide as it prints with its accents
+  and vowel signs, so `টাকা` counts 4. Unicode says what's a letter, which includes the `ʼ` of
+  `1ʼ250`, but not `'` or `’`. `½`, `²` and `Ⅳ` are digits.
+- In any other word, a number is digits, with the ASCII letters and all the punctuation and symbols
+  that touch them, as in `($1,234.50)`, `-3.5e-10`, `2027-01-06` and `1.5M`. Chinese, Japanese and
+  Korean powers of ten count too, as in `3万5000`. So do up to three letters inside a number
+  (`1.e-05`) or naming its currency (`-HK$5`, `Rs.5`), and README.md's groups and references. Other
+  letters end a number there.
 - A list without spaces, such as `1001,1002,1003` or `1001、1002`, or a long hash, is one number, and
   can get a table refused. `0xDEAD_BEEF` and spelled-out numbers are words.
 - The digits of a group are decimal ones, in any script. So `m² 100` is two numbers.
@@ -53,7 +58,7 @@
 - Every column is at least 1 wide, even if it's empty or only ever spanned.
 - Between layouts with the same score, pages and lines, trades prefer fewer cells with a cut word,
   and then fewer lines of text. The fewest cuts aren't promised.
-- A cell that's just one number is aligned right, and a JSON number is printed as it's written.
+- A JSON number is printed as it's written.
 - Line breaks inside a cell are kept. Runs of spaces and tabs become one space, and blanks at a
   cell's ends are dropped. There, line breaks, carriage returns and form feeds count as blanks.
 - A wide space, such as U+3000, ends a word or a number, and is printed as it is. The old wrapper

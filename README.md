@@ -168,16 +168,26 @@ best found" means that a higher score, fewer pages or fewer lines may be possibl
 A number is never split, and a cell that's just one number is aligned right. NOTES.md says what
 counts as one. Where text could be read either way, these rules decide:
 
+- **Words with few letters.** A word that has a digit, and whose letters are at most 4 wide in all,
+  is one number. The letters may be in any script and anywhere in the word, and a Chinese character
+  counts 2. So `-S/1,250.00`, `-руб.95.50`, `1,250円` and `Счёт-1042` are each whole and aligned
+  right, and can get a table refused. The exception is a word whose last digit is followed by a
+  hyphen (`-`, U+2010 or U+2011) and then a letter, such as `2-bed`. In that, or in a word with more
+  letters, only the numbers inside it are sure to stay whole. So `-Soles/1,250` can still be cut
+  after `-Soles`, which parts the amount from its sign, and `合計1,250円` on either side of `1,250`.
 - **Digits grouped with spaces.** Two to five groups with a space between each, as they're printed,
   are one number and one word. The first group has one to three digits, with no digit earlier in its
   word, and each later group has exactly three. Signs, currency and decimals stay with it, as in
   `-1 234 567,89`. `2027 100` and `101.5 102.5` are two numbers each. Six or more groups are a list,
   and may break at any space. So a short list such as `101 102 103` is kept whole, and can get a
   table refused, while a number of 16 digits or more needs no-break spaces to stay whole.
-- **References.** ASCII letters that are followed by a hyphen (`-`, U+2010 or U+2011) and then a
-  digit belong to that number, however many they are, as in `INV-1042` and `06-June-2027`. So a long
-  one can get a table refused, even inside a link. Only the letters right before that hyphen count:
-  `AB-CD-12` can be cut after `AB`, `Müller-5` after `ü`, and `INV-A12` before its hyphen.
+- **References.** ASCII letters that are followed by one of those hyphens and then a digit belong to
+  that number, however many they are, as in `ORDER-1042` and `06-August-2027`. So a long one can get
+  a table refused, even inside a link. Only the letters right before that hyphen count: `ABC-DE-12`
+  can be cut after `ABC`, `Müller-5` after `ü`, and `ORDER-A12` before its hyphen.
+
+Any other ordinary space may be a line break, as in `-R$ 1.234,50`, `1 1/2` and `10 000–20 000`.
+No-break spaces keep them whole.
 
 ## How sure it is
 A cell's text is first divided into *pieces*: whole numbers, single characters (or whole words, with

@@ -145,6 +145,19 @@ fn kind_of_grapheme(text: Str) -> Kind {
 
 data Character { text: Str, kind: Kind }
 
+fn Character.is_hyphen(self) -> Bool { @text is "-" | "\u{2010}" | "\u{2011}" }
+
+// A letter's vowel signs count towards its width, but a sign or a digit that it joins doesn't.
+fn Character.letter_width(self) -> Int {
+  @text.char_list().sum(c => {
+    if unicode.is_letter(c) or unicode.category(c) is :spacing_mark {
+      unicode.char_width(c)
+    } else {
+      0
+    }
+  })
+}
+
 fn characters(word: Str) -> List<Character> {
   for c in word.chars {
     if c.is_unsafe_to_print() { fail Unprintable { character: c } }
@@ -172,18 +185,34 @@ fn leads_to_digits(runs: [[Character]], at: Int) -> Bool {
 // INV-1042. Without them, the number would look negative.
 fn reference_size(runs: [[Character]], at: Int) -> Int {
   [letters, [sign], [digit, ..], ..] = runs[at..] else return 0
-  if sign.text is not "-" | "\u{2010}" | "\u{2011}" or digit.kind is not :digit { return 0 }
+  if not sign.is_hyphen() or digit.kind is not :digit { return 0 }
 
   other = letters.find_last_where(letter => letter.kind is not :affix or not letter.text.is_ascii())
   letters.size - 1 - (other else -1)
 }
 
-// A number is digits, with the affixes that touch them, and the signs around and between
-// those. Other letters are left out, since a sentence in Chinese or Thai is all one word.
+const most_letter_width = 4
+
+// A word with a digit and few letters is all one number, as -S/1,250 is, so that no currency has to
+// be known. The exception is a word like 2-bed.
+fn is_number_with_few_letters(word: [Character]) -> Bool {
+  last_digit = word.find_last_where(character => character.kind is :digit) else return false
+  if word[last_digit + 1..] is [sign, Character { kind: :affix | :other_letter, .. }, ..]
+      and sign.is_hyphen() {
+    return false
+  }
+
+  word.sum(character => character.letter_width()) <= most_letter_width
+}
+
+// In any other word, a number is digits, with the affixes that touch them, and the signs around and
+// between those. Other letters are left out, since a sentence in Chinese or Thai is all one word.
 fn divide_word(word: Str) -> List<Piece> {
+  all = characters(word)
+  if is_number_with_few_letters(all) { return [Piece.of(word)] }
+
   // Affixes that touch a digit count as digits, as in 1.5M, 3e10, 0xFF and 3万5000.
   var marked = List<Character>()
-  all = characters(word)
   runs = all.chunks_by(character => character.kind is :digit | :affix)
   for at, run in runs {
     is_numeric = has_digit(run) or leads_to_digits(runs, at)

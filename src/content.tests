@@ -3,6 +3,12 @@ import unicode
 
 fn divided(text: Str) -> Text { Content(text).pieces.map(piece => piece.text[..]).join("|") }
 
+// These letters are too wide for a number, and never join one.
+const label = "合計金額"
+
+// Divides a word as it would be at the end of a longer one.
+fn divided_after_label(word: Str) -> Text { divided(label + word).trim_prefix("合|計|金|額|") }
+
 test "a number is one piece, however it's written" {
   number = each(
     "7",
@@ -28,7 +34,7 @@ test "a number is one piece, however it's written" {
     ".5",
   )
 
-  expect divided(number) == number
+  expect divided(number) == number and divided_after_label(number) == number
   expect Content(number).is_number
 }
 
@@ -37,7 +43,7 @@ test "an amount is one piece with its sign and its currency" {
   currency = each("", "$", "€", "R$", "HK$", "CN¥", "Rs.", "R$\u{a0}", "CHF\u{a0}", "kr.\u{a0}")
   digits = each("5", "1,200.00", "1.200,00", "1’200", "1ʼ200", "1\u{202f}200", "1 200,00")
   amount = "{open}{currency}{digits}{close}"
-  expect divided("a {amount} b") == "a| |{amount}| |b"
+  expect divided("a {amount} b") == "a| |{amount}| |b" and divided_after_label(amount) == amount
   expect Content(amount).is_number
 }
 
@@ -58,12 +64,6 @@ fn is_number_shape(shape: Str) -> Bool {
     and not after_digits.starts_with("-a")
     and not after_digits.starts_with("-W")
 }
-
-// These letters are too wide for a number, and never join one.
-const label = "合計金額"
-
-// Divides a word as it would be at the end of a longer one.
-fn divided_after_label(word: Str) -> Text { divided(label + word).trim_prefix("合|計|金|額|") }
 
 test "a word with a digit and few letters is one number, and any other is divided as a long one is" {
   size = each(1..=7)
@@ -98,16 +98,21 @@ test "any letter can name a currency, on either side of an amount, up to a width
   }
 }
 
+test "a sign or a digit that joins a letter doesn't change the width of the letters" {
+  expect Content("5/abc\u{d4e}-").is_number
+  expect not Content(each("abcd/\u{d4e}5", "abcd/\u{e33}5")).is_number
+}
+
 test "a number is one piece whatever its exponent looks like" {
   mantissa = each("1", "1.", "1,", "-1.5", ".5", "0x1.", "0x1.8", "0x1.f")
   number = "{mantissa}{each("e", "E", "d", "D", "p")}{each("", "+", "-", "−")}05"
-  expect divided(number) == number
+  expect divided(number) == number and divided_after_label(number) == number
 }
 
 test "a number is one piece with the Chinese, Japanese or Korean powers of ten in it" {
   power = each("十百千万萬亿億兆십백천만억조".char_list())
   number = each("3{power}", "3{power}5000", "1.5{power}", "２千{power}", "1{power}2,000万")
-  expect divided("約{number}円") == "約|{number}|円"
+  expect divided("約{number}円です") == "約|{number}|円|で|す"
 }
 
 test "two to five groups of digits are one number and one word, and more are a list" {
@@ -146,48 +151,49 @@ test "ASCII letters before a hyphen and a digit belong to that number, however m
   letters = "aZ".repeat(15)[..each(1, 3, 4, 30)]
   hyphen = each("-", "\u{2010}", "\u{2011}")
   number = "{before}{letters}{hyphen}{each("7", "1042", "1042b", "1.5", "１２")}"
-  expect divided("a {number} b") == "a| |{number}| |b"
+  expect divided("a {number} b") == "a| |{number}| |b" and divided_after_label(number) == number
   expect Content(number).is_number
 }
 
 test "a reference may be grouped with spaces, unless its word has an earlier digit" {
-  expect divided("INV-1 042") == "INV-1 042"
+  expect divided("INV-1 042") == "INV-1 042" and divided_after_label("INV-1 042") == "INV-1 042"
   expect divided("06-a-1 042") == "06-a-1| |042"
 }
 
-test "no other letters join a number across a hyphen" {
-  expect divided("ab-cd-5") == "a|b|-cd-5"
-  expect divided("ab--5") == "a|b|--5"
-  expect divided("ab-.5") == "a|b|-.5"
-  expect divided("ab-c5") == "a|b|-c5"
-  expect divided("ab/5") == "a|b|/5"
-  expect divided("ab -5") == "a|b| |-5"
-  expect divided("ab-") == "a|b|-"
+test "in a long word, no other letters join a number across a hyphen" {
+  expect divided_after_label("ab-cd-5") == "a|b|-cd-5"
+  expect divided_after_label("ab--5") == "a|b|--5"
+  expect divided_after_label("ab-.5") == "a|b|-.5"
+  expect divided_after_label("ab-c5") == "a|b|-c5"
+  expect divided_after_label("ab/5") == "a|b|/5"
+  expect divided_after_label("ab -5") == "a|b| |-5"
+  expect divided_after_label("ab-") == "a|b|-"
 
   other = each("é", "e\u{301}", "я", "万")
-  expect divided("a{other}-5") == "a|{other}|-5"
-  expect divided("a{other}bc-5") == "a|{other}|bc-5"
+  expect divided_after_label("a{other}-5") == "a|{other}|-5"
+  expect divided_after_label("a{other}bc-5") == "a|{other}|bc-5"
 }
 
 test "a number stays whole inside a longer word" {
   expect divided("net:1,250.00/kg") == "n|e|t|:1,250.00/|k|g"
   expect divided("合計1,250円です") == "合|計|1,250|円|で|す"
-  expect not Content("net:1").is_number and not Content("-").is_number
+  expect not Content("total:1").is_number and not Content("-").is_number
 }
 
-test "letters that touch no digit only join a number from inside it, or as its currency or reference" {
-  expect divided("i.e+5") == "i|.|e|+5" and divided("i.e-5") == "i|.e-5"
-  expect divided("1.e-mail") == "1.|e|-|m|a|i|l"
-  expect divided("06-Jan-2027") == "06-Jan-2027"
-  expect divided("/2027/news/15") == "/2027/|n|e|w|s|/15"
-  expect divided("1円/a+5") == "1|円|/|a|+5" and divided("1円/a-5") == "1|円|/a-5"
-  expect divided("1-a円-5") == "1-|a|円|-5"
-  expect divided("cost$5") == "c|o|s|t|$5"
-  expect divided("万一") == "万|一"
+test "in a long word, other letters only join a number from inside, or as a currency or reference" {
+  expect divided_after_label("i.e+5") == "i|.|e|+5" and divided_after_label("i.e-5") == "i|.e-5"
+  expect divided_after_label("1.e-mail") == "1.|e|-|m|a|i|l"
+  expect divided_after_label("06-Jan-2027") == "06-Jan-2027"
+  expect divided_after_label("/2027/news/15") == "/2027/|n|e|w|s|/15"
+  expect divided_after_label("1円/a+5") == "1|円|/|a|+5"
+    and divided_after_label("1円/a-5") == "1|円|/a-5"
+  expect divided_after_label("1-a円-5") == "1-|a|円|-5"
+  expect divided_after_label("cost$5") == "c|o|s|t|$5"
+  expect divided_after_label("万一") == "万|一"
 }
 
 test "a letter that joins the digit after it doesn't take that digit out of its number" {
-  expect divided("\u{d4e}123") == "\u{d4e}123"
+  expect divided("\u{d4e}123") == "\u{d4e}123" and divided_after_label("\u{d4e}123") == "\u{d4e}123"
 }
 
 test "no character before or after two digits parts them" {
@@ -195,6 +201,7 @@ test "no character before or after two digits parts them" {
     other = Char.of(u32(code)) else continue
     if other.is_unsafe_to_print() or unicode.category(other) is :unassigned { continue }
     expect divided("{other}12{other}").contains("12")
+    expect divided_after_label("{other}12{other}").contains("12")
   }
 }
 
@@ -203,10 +210,10 @@ test "other words are divided into the characters that a reader sees" {
 }
 
 test "words can be kept whole, which doesn't make them numbers" {
-  content = Content("net:1 warehouse", whole_words: true)
-  expect content.pieces.map(piece => piece.text) == ["net:1", " ", "warehouse"]
+  content = Content("total:1 warehouse", whole_words: true)
+  expect content.pieces.map(piece => piece.text) == ["total:1", " ", "warehouse"]
   expect content.narrowest == 9
-  expect not Content(each("net:1", "net 1", "1 net", ""), whole_words: true).is_number
+  expect not Content(each("total:1", "net 1", "1 net", ""), whole_words: true).is_number
 }
 
 const all_spaces: List<Char> = List
