@@ -776,7 +776,69 @@ test "a row that fits a page by itself isn't divided to stay with its title" wit
   with_tool(() => {
     ran = run_command("--width 19 --page-length 8 --keep-titles", input: input)
     expect ran.stderr.lines().has("new: 13 lines on 2 pages, widths 6 6")
-    expect ran == run_command("--width 19 --page-length 8", input: input)
+
+    // Only the option has the title counted.
+    without = run_command("--width 19 --page-length 8", input: input)
+    expect ran == CommandResult { ..without, stderr: "{without.stderr}titles left behind: 1\n" }
+  })
+}
+
+test "a title that's left behind is counted, after the two heights" with scenarios {
+  input = `[[{"text": "Block B", "span": 2}], ["Gutter", "$180.00\n$12.00\n$95.50\n$40.00"]]`
+  with_tool(() => {
+    ran = run_command("--width 20 --page-length 8 --keep-titles", input: input)
+    expect ran.exit_code == 0 and ran.stderr == """
+      old: 11 lines on 2 pages, widths 6 7
+      new: 11 lines on 2 pages, widths 6 7
+      titles left behind: 1
+
+      """
+
+    expect ran.stdout == """
+               Page 1 of 2
+      +------------------+
+      | Block B          |
+      +------------------+
+      \u{c}         Page 2 of 2
+      +--------+---------+
+      | Gutter | $180.00 |
+      |        | $12.00  |
+      |        | $95.50  |
+      |        | $40.00  |
+      +--------+---------+
+
+      """
+  })
+}
+
+test "of several titles, just those on an earlier page than their row are counted" with scenarios {
+  input = `[[{"text": "Mill Lane", "span": 2}], [{"text": "Block A", "span": 2}], [{"text": "Outside", "span": 2}], ["Gutter", "$180.00\n$12.00\n$95.50"], [{"text": "Block B", "span": 2}], ["Gate", "$12.00"]]`
+  with_tool(() => {
+    ran = run_command("--width 20 --page-length 8 --keep-titles", input: input)
+    expect ran.exit_code == 0 and ran.stderr.ends_with("\ntitles left behind: 2\n")
+    expect ran.stdout == """
+               Page 1 of 3
+      +------------------+
+      | Mill Lane        |
+      +------------------+
+      | Block A          |
+      +------------------+
+      \u{c}         Page 2 of 3
+      +------------------+
+      | Outside          |
+      +--------+---------+
+      | Gutter | $180.00 |
+      |        | $12.00  |
+      |        | $95.50  |
+      +--------+---------+
+      \u{c}         Page 3 of 3
+      +------------------+
+      | Block B          |
+      +--------+---------+
+      | Gate   |  $12.00 |
+      +--------+---------+
+
+      """
   })
 }
 
