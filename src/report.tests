@@ -2,7 +2,8 @@ import unicode
 import ./old_module { OldModule }
 import ./samples {
   Placed, Sample, crowded, crowded_with_numbers, crowded_with_oddities, grid_of, keeping_titles,
-  sectioned, plain_measure, plain_pages, plain_score, plain_wrap, short_pages, unmarked, wide_rows,
+  sectioned, plain_measure, plain_pages, plain_score, plain_titles_left_behind, plain_wrap,
+  short_pages, unmarked, wide_rows,
 }
 
 fn summary(source: Str, page: PageWidth, paging: Paging? = none) -> Text {
@@ -237,6 +238,14 @@ fn expect_table(lines: [Text], rows: [List<Placed>], page: Int, widths: [Int], p
   expect_cells(joined, rows, widths)
 }
 
+// The summary has a third line just when the printed pages leave titles behind.
+fn expect_titles_counted(report: Report, rows: [List<Placed>], paging: Paging?) {
+  heights = row_heights(rows, report.chosen.layout.widths())
+  count = if paging is some(rules) { plain_titles_left_behind(rules, heights) } else { 0 }
+  after_heights = report.summary().lines()[2..].map(line => "{line}")
+  expect after_heights == if count == 0 { [] } else { ["titles left behind: {count}"] }
+}
+
 fn expect_right_report(sample: Sample, page: PageWidth, shortest: Bool, paging: Paging? = none) {
   fitting = sample.valid_widths(page)
   allowed = allowed_widths(sample, page, paging)
@@ -257,7 +266,8 @@ fn expect_right_report(sample: Sample, page: PageWidth, shortest: Bool, paging: 
   expect allowed.map(other => rank(rows, other, shortest, paging)).min()
     == rank(rows, widths, shortest, paging)
 
-  [old_line, new_line] = report.summary().lines() else panic("a summary has two lines")
+  expect_titles_counted(report, rows, paging)
+  [old_line, new_line, ..] = report.summary().lines() else panic("a summary has both heights")
   expect new_line == "new: {height_words(rows, widths, paging)}, widths {listed(widths)}"
 
   old_widths = plain_old_widths(sample, page)
@@ -405,6 +415,7 @@ fn expect_right_wherever_it_gives_up(
     widths = report.chosen.layout.widths()
     expect allowed.has(widths)
     expect_table(report.chosen.lines, rows, page, widths, paging)
+    expect_titles_counted(report, rows, paging)
     if rank(rows, widths, shortest, paging) != best {
       expect report.summary().contains("the best found")
     }

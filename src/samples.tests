@@ -342,6 +342,23 @@ fn Printer.keeps(self, page: [Int?], title: Int) -> Bool {
   }
 }
 
+// Counts the titles that end on an earlier page than the next row that isn't a title starts on.
+pub fn plain_titles_left_behind(paging: Paging, heights: [Int]) -> Int {
+  pages = plain_pages(paging, heights) else panic("the headings leave room")
+  var count = 0
+  for title, is_title in paging.titles {
+    if not is_title { continue }
+
+    var row = title + 1
+    while paging.titles[row] { row += 1 }
+    ends = pages.find_last_where(page => page.has(some(title))) else panic("it's printed")
+    starts = pages.find_where(page => page.has(some(row))) else panic("it's printed")
+    if ends < starts { count += 1 }
+  }
+
+  count
+}
+
 pub fn plain_measure(paging: Paging?, heights: [Int]) -> Height? {
   rules = paging else return Height { pages: 1, lines: 1 + heights.sum(height => height + 1) }
   pages = try plain_pages(rules, heights)
