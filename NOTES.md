@@ -1,14 +1,7 @@
 # Notes
 
 ## Open questions about the spec
-- What should `--keep-titles` do when a row fits a page by itself, but not under its title? Keeping
-  them together would break rule 8 or 9, so the rules win: the row goes whole to the next page, and
-  the title stays where it would be without the option. So does a title that leaves no room for even
-  one line of a row that's too tall for any page.
-- If only some of several titles fit on a page with their row, should they still all go together?
-  For now the nearest ones that fit go with the row, and the earlier ones stay.
-- Widths are chosen by what's printed. So widths at which a title can't be kept win if they save a
-  page or a line. Should keeping every title come first?
+None.
 
 ## Rules that must always hold
 1. The columns and borders add up to exactly my page's width, on every line. A page's number
@@ -28,6 +21,7 @@
 9. A row is divided only if it can't fit a page of its own at the chosen widths.
 10. A page ends before a row that would fit on it only to keep a title with its row.
 11. Without `--keep-titles`, or in a table with no titles, titles play no part in any answer.
+12. With `--keep-titles`, I'm told exactly how many titles were left behind on the printed pages.
 
 ## Other rules
 - In README.md's rule for words with few letters, a letter is as wide as it prints with its accents
@@ -73,4 +67,6 @@
   table that's too wide, and that before headings that leave no room.
 - A title that's too tall for any page is divided like any other row, and the titles before it go
   with its first part. Its last part counts as a title, so a row that's too tall starts under it.
+  It's left behind only if that last part is, but any titles right above it always are.
+- A title that can't be kept with its row is placed like any other row.
 - A cell across all the columns is a title even if it's empty or a number.

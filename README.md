@@ -61,6 +61,8 @@ options, and 3 if the output couldn't be written or the wrapper gave a wrong ans
 columns take about two minutes. Each higher score that's tried repeats the trades and the search, so
 a crowded table can take longer than it does with `--shortest`. With many wordy columns or very many
 rows, a search gives up after a fixed amount of work, and the `new:` line then says "the best found".
+On a wide table, that can be several percent longer than the best, and another option may happen to
+do better.
 
 ## Pages
     $ out/main examples/repairs.json --page-length 20 --headings 2
@@ -151,6 +153,16 @@ fits a page by itself is never divided. Those widths are chosen to save pages an
 others would have kept the title. For a row that's too tall for any page, its first line is enough.
 Of several titles, the nearest that fit go with the row. Where a row and its titles take over half a
 page, the search has more to try, so it's likelier to give up and say "the best found".
+
+A title is *left behind* if it ends on an earlier page than the one where its row starts, and its row
+is the next one that isn't a title. With `--keep-titles`, if the printed table has any, a third line
+on standard error counts them. The exit code is still 0.
+
+    $ echo '[[{"text": "Block B", "span": 2}], ["Roof", "a\nb\nc\nd"]]' |
+      out/main --width 20 --page-length 8 --keep-titles > report.txt
+    old: 11 lines on 2 pages, widths 11 2
+    new: 11 lines on 2 pages, widths 6 7
+    titles left behind: 1
 
 ## When a word is cut
 1. A layout is *allowed* if it's valid, and takes no more pages and no more lines than the old

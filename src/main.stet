@@ -2,7 +2,7 @@
 //     [--shortest] [--whole-words]
 //
 // Prints a table with column widths that make it short. Its height and the old module's go to
-// standard error.
+// standard error, with a count of any titles that couldn't be kept with their rows.
 import cli
 import io
 import system

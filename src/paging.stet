@@ -347,6 +347,21 @@ fn whole_rows(heights: [Int]) -> List<Part> {
   List.filled_by(heights.size, row => Part { row, first: 0, end: heights[row] })
 }
 
+// Counts the titles that end on an earlier page than the one where their row starts. Those have
+// only titles below them on their page.
+pub fn count_titles_left_behind(paging: Paging?, heights: [Int], pages: [Page]) -> Int {
+  rules = paging else return 0
+  var count = 0
+  for page in pages {
+    for part in reverse page.body {
+      if not rules.has_title_at(part.row) { break }
+      if part.end == heights[part.row] { count += 1 }
+    }
+  }
+
+  count
+}
+
 // What a table takes to print. `lines` counts rules, page numbers and repeated headings too.
 pub data Height { pages: Int, lines: Int }
 

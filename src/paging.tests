@@ -1,5 +1,5 @@
 import random
-import ./samples { plain_measure, plain_pages }
+import ./samples { plain_measure, plain_pages, plain_titles_left_behind }
 
 // Shows each page's parts as "row:first-end".
 fn filled(heights: [Int], length: PageLength, headings: Size, titles: [Int] = []) -> Text {
@@ -70,6 +70,13 @@ test "a title that's too tall for any page is divided, and its last part is stil
   expect filled([6, 6], 8, 0, titles: [0]) == "0:0-5 | 0:5-6 1:0-3 | 1:3-6"
 }
 
+test "a divided title counts as left behind by its last part, so a title above it is left behind" {
+  paging = Paging { length: 8, headings: 0, titles: [true, true, false] }
+  (heights, count) = each(([1, 6, 1], 1), ([1, 6, 2], 2), ([6, 1, 1], 0), ([1, 6, 6], 1))
+  pages = paging.fill(heights) else panic("there's room")
+  expect count_titles_left_behind(paging, heights, pages) == count
+}
+
 type RowHeight = Int where 1 <= it <= 12
 type RowHeights = List<RowHeight> where 1 <= it.size <= 12
 
@@ -101,6 +108,20 @@ test "pages and lines are counted as the slow model counts them" (rows: RowHeigh
       for titles in titles_to_try(bits, headings, heights.size) {
         paging = Paging { length, headings, titles }
         expect measure(paging, heights) == plain_measure(paging, heights)
+      }
+    }
+  }
+}
+
+test "titles left behind are counted as the slow model counts them" (rows: RowHeights, bits: u16) {
+  heights = rows.map(height => Int(height))
+  for length in 4..20 {
+    for headings in 0..heights.size {
+      for titles in titles_to_try(bits, headings, heights.size) {
+        paging = Paging { length, headings, titles }
+        pages = paging.fill(heights) else continue
+        expect count_titles_left_behind(paging, heights, pages)
+          == plain_titles_left_behind(paging, heights)
       }
     }
   }

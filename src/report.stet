@@ -9,7 +9,9 @@ import ./layout {
 import ./model { Model }
 import ./old_layout { is_old_table }
 import ./old_module { OldModule, Wrappers }
-import ./paging { Height, Page, Paging, is_paginated, leaves_room, paginate }
+import ./paging {
+  Height, Page, Paging, count_titles_left_behind, is_paginated, leaves_room, paginate,
+}
 import ./picture { Plan, every_line_fills_the_page, heights_of, picture, shows }
 import ./search { Found }
 import ./wrapping { Line, is_answer, is_wrapped }
@@ -18,6 +20,7 @@ pub data Drawn {
   layout: Layout,
   pages: List<Page>,
   lines: List<Text>,
+  titles_left_behind: Int,
   wrapped: ProofOnly<List<List<Line>>>,
 }
 
@@ -184,9 +187,11 @@ fn draw(grid: Grid, layout: Layout, paging: Paging?, wrapped: [List<Line>]) -> D
       and is_table(grid, layout.page, paging, drawn)
   }
 
-  pages = try paginate(paging, drawing.row_heights(grid, wrapped))
+  heights = drawing.row_heights(grid, wrapped)
+  pages = try paginate(paging, heights)
   lines = drawing.draw(grid, layout, wrapped, pages, is_numbered: paging is not none)
-  drawn = Drawn { layout, pages, lines, wrapped: proof_only(wrapped) }
+  titles_left_behind = count_titles_left_behind(paging, heights, pages)
+  drawn = Drawn { layout, pages, lines, titles_left_behind, wrapped: proof_only(wrapped) }
   proof every_line_fills_the_page(plan_of(grid, paging, drawn))
   drawn
 }
@@ -200,10 +205,14 @@ spec fn counted(drawn: Drawn, is_paged: Bool) -> Text {
   "{drawn.lines.size} lines on {drawn.pages.size} pages"
 }
 
-// Gives both heights, on a line each.
+// Gives both heights, on a line each, and then counts any titles that were left behind.
 pub fn Report.summary(self) -> Text {
   claim if @baseline is :valid(drawn) { result.starts_with("old: {counted(drawn, @is_paged)},") }
-  claim result.ends_with("\n{@new_line()}")
+  claim if @chosen.titles_left_behind == 0 {
+    result.ends_with("\n{@new_line()}")
+  } else {
+    result.ends_with("\n{@new_line()}\ntitles left behind: {@chosen.titles_left_behind}")
+  }
 
   before = match @baseline {
     :valid(drawn) => @describe(drawn.height(), drawn.layout.widths())
@@ -211,7 +220,9 @@ pub fn Report.summary(self) -> Text {
     :invalid(fault) => "{@describe(fault.height, fault.widths)}, but not valid: {fault.reason}"
   }
 
-  "old: {before}\n{@new_line()}"
+  count = @chosen.titles_left_behind
+  warning = if count == 0 { "" } else { "\ntitles left behind: {count}" }
+  "old: {before}\n{@new_line()}{warning}"
 }
 
 fn Report.new_line(self) -> Text {
