@@ -219,6 +219,8 @@ kept a row whole, or a title with its row.
   next page, and their row then starts there too.
 - With `--keep-titles`, a title is on the page where its row starts, as long as one page can hold the
   title, the row and any titles between them.
+- With `--keep-titles`, standard error ends with the exact number of titles left behind on the pages
+  that were printed. With none, or without the option, it ends with the `new:` line.
 - Every printed line adds up to the page's width. That counts each piece as wide as it is by itself,
   a border or a space of padding as 1, and a form feed as 0.
 - A table is refused for its width only if no column widths, each at least 1, could fit its pieces.

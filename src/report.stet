@@ -11,6 +11,7 @@ import ./old_layout { is_old_table }
 import ./old_module { OldModule, Wrappers }
 import ./paging {
   Height, Page, Paging, count_titles_left_behind, is_paginated, leaves_room, paginate,
+  titles_left_behind,
 }
 import ./picture { Plan, every_line_fills_the_page, heights_of, picture, shows }
 import ./search { Found }
@@ -64,13 +65,15 @@ spec fn plan_of(grid: Grid, paging: Paging?, drawn: Drawn) -> Plan {
 }
 
 // The lines show all of this grid's text in a valid layout, on pages that are filled by the rules,
-// and each is as wide as the page.
+// and each is as wide as the page. The titles left behind are counted on those same pages.
 pub spec fn is_table(grid: Grid, page: Int, paging: Paging?, drawn: Drawn) -> Bool {
   inks = picture(plan_of(grid, paging, drawn))
   drawn.layout.page == page
     and is_valid(grid, page, drawn.layout.edges)
     and is_wrapped(grid, drawn.layout.edges, drawn.wrapped)
     and is_paginated(paging, heights_of(grid, drawn.wrapped), drawn.pages)
+    and drawn.titles_left_behind
+      == titles_left_behind(paging, heights_of(grid, drawn.wrapped), drawn.pages)
     and shows(drawn.lines, inks)
     and every ink in inks { ink.width == page }
 }
@@ -190,8 +193,15 @@ fn draw(grid: Grid, layout: Layout, paging: Paging?, wrapped: [List<Line>]) -> D
   heights = drawing.row_heights(grid, wrapped)
   pages = try paginate(paging, heights)
   lines = drawing.draw(grid, layout, wrapped, pages, is_numbered: paging is not none)
-  titles_left_behind = count_titles_left_behind(paging, heights, pages)
-  drawn = Drawn { layout, pages, lines, titles_left_behind, wrapped: proof_only(wrapped) }
+  left_behind = count_titles_left_behind(paging, heights, pages)
+  drawn = Drawn {
+    layout,
+    pages,
+    lines,
+    titles_left_behind: left_behind,
+    wrapped: proof_only(wrapped),
+  }
+
   proof every_line_fills_the_page(plan_of(grid, paging, drawn))
   drawn
 }
