@@ -139,12 +139,7 @@ proof fn left_behind_at(paging: Paging, heights: [Int], pages: [Page], at: Size,
   page_of_line(paging, heights, pages, title, heights[title] - 1, at)
   page_of_line(paging, heights, pages, title, heights[title] - 1, at + 1)
   if row < heights.size { page_of_line(paging, heights, pages, row, 0, at + 1) }
-  prove page_of(pages, title, heights[title] - 1) == at
-  if row < body[0].row + body.size {
-    prove body[row - body[0].row].row == row
-  } else {
-    prove page_of(pages, row, 0) > at
-  }
+  if row < body[0].row + body.size { prove body[row - body[0].row].row == row }
 }
 
 proof fn opens_below_headings(paging: Paging, heights: [Int], pages: [Page], done: Int) {
