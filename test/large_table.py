@@ -102,10 +102,14 @@ def check_pages(heading, rows, length, *options):
 
 
 def titles_left_behind(length, *options):
-    """Lists the height of the row after each title that ends a page, in the latest table."""
+    """Lists the height of the row after each title that ends a page, in the latest table, and checks their count."""
     run = fit(PAGE, "--page-length", str(length), "--headings", "1", *options)
     bodies = [between_rules(page)[1:] for page in run.stdout.split("\f")]
-    return [after[0].count("\n") for body, after in zip(bodies, bodies[1:]) if "Block" in body[-1]]
+    heights = [after[0].count("\n") for body, after in zip(bodies, bodies[1:]) if "Block" in body[-1]]
+
+    is_told = heights and "--keep-titles" in options
+    assert run.stderr.splitlines()[2:] == ([f"titles left behind: {len(heights)}"] if is_told else [])
+    return heights
 
 
 # This table has room for all its words.
