@@ -42,7 +42,8 @@ error.
 - `--width N` sets the page's width, which is 80 by default.
 - `--page-length N` prints numbered pages of at most N lines, and `--headings K` repeats the first K
   rows on each. See [Pages](#pages).
-- `--keep-titles` keeps a section's title on the page of the row after it. See [Titles](#titles).
+- `--keep-titles` keeps a section's title on the page of the row after it, and counts those that are
+  left behind. See [Titles](#titles).
 - `--shortest` cuts a word wherever that saves a page or a line, which on a crowded page can leave a
   column only a few letters wide.
 - `--whole-words` never cuts a word, and refuses a table that can't fit otherwise. `--shortest` makes
@@ -177,8 +178,8 @@ So a crowded page has its longest words cut first, and no table is refused becau
 best found" means that a higher score, fewer pages or fewer lines may be possible.
 
 ## What stays on one line
-A number is never split, and a cell that's just one number is aligned right. NOTES.md says what
-counts as one. Where text could be read either way, these rules decide:
+A number is never split, and a cell that's just one number is aligned right. These rules say
+what counts as one, and NOTES.md has the details:
 
 - **Words with few letters.** A word that has a digit, and whose letters are at most 4 wide in all,
   is one number. The letters may be in any script and anywhere in the word, and a Chinese character
@@ -219,8 +220,8 @@ kept a row whole, or a title with its row.
   next page, and their row then starts there too.
 - With `--keep-titles`, a title is on the page where its row starts, as long as one page can hold the
   title, the row and any titles between them.
-- With `--keep-titles`, standard error ends with the exact number of titles left behind on the pages
-  that were printed. With none, or without the option, it ends with the `new:` line.
+- With `--keep-titles`, the heights are followed by the exact number of titles left behind on the
+  pages that were printed. With none, or without the option, there's no such line.
 - Every printed line adds up to the page's width. That counts each piece as wide as it is by itself,
   a border or a space of padding as 1, and a form feed as 0.
 - A table is refused for its width only if no column widths, each at least 1, could fit its pieces.
@@ -245,7 +246,8 @@ rest on these checks, and no report can skip them:
 **Only tested:**
 - Reading the options and the JSON, and dividing its text into pieces. So no piece is ever split or
   lost, but it's only tested that each number is one piece, that separate numbers are separate
-  pieces, and that the pieces have all of the input's text. NOTES.md says what counts as a number.
+  pieces, and that the pieces have all of the input's text. So is telling which cells are just one
+  number, and are therefore aligned right.
 - That a line is as wide as its pieces add up to, even where characters can join their neighbors.
 - The old Python module and the calls into it, and the text that its wrapper is loaded with.
 - That the search ends, that it finds a valid layout, and that this has the highest score and then
