@@ -8,6 +8,14 @@ fn with_tool(scene: fn()) {
   scenarios.run(main, autostart: false, files: [("rent", rent)], scene)
 }
 
+// Returns the table that's printed, and expects the command to succeed with this line in its
+// summary.
+fn printed(options: Str, input: Str, summary: Str) -> Text {
+  ran = run_command(options, input: input)
+  expect ran.exit_code == 0 and ran.stderr.lines().has(summary)
+  ran.stdout
+}
+
 test "a table is read from a file or from standard input" with scenarios {
   expected = CommandResult {
     stdout: "+-----+----------+\n| 950 | Rent for |\n|     | the flat |\n+-----+----------+\n",
@@ -90,9 +98,8 @@ test "a reference isn't cut so that it looks negative" with scenarios {
 
 test "a refund keeps its minus sign, whatever its currency" with scenarios {
   with_tool(() => {
-    ran = run_command("--width 20", input: `[["Tax", "-S/1,250.00"]]`)
-    expect ran.exit_code == 0 and ran.stderr.lines().has("new: 4 lines, widths 2 11")
-    expect ran.stdout == """
+    summary = "new: 4 lines, widths 2 11"
+    expect printed("--width 20", `[["Tax", "-S/1,250.00"]]`, summary) == """
       +----+-------------+
       | Ta | -S/1,250.00 |
       | x  |             |
@@ -105,9 +112,8 @@ test "a refund keeps its minus sign, whatever its currency" with scenarios {
 test "its currency may have four letters, in any script, and any no-break space" with scenarios {
   input = `[["Refund", "-CHF\u202f1250.00"], ["Fee", "-руб.95.50"], ["Tax", "-FCFA\u00a01,250"]]`
   with_tool(() => {
-    ran = run_command("--width 22", input: input)
-    expect ran.exit_code == 0 and ran.stderr.lines().has("new: 8 lines, widths 3 12")
-    expect ran.stdout == """
+    summary = "new: 8 lines, widths 3 12"
+    expect printed("--width 22", input, summary) == """
       +-----+--------------+
       | Ref | -CHF\u{202f}1250.00 |
       | und |              |
@@ -150,9 +156,8 @@ test "an amount with its currency after it is aligned right, but other words are
     with scenarios {
   input = `[["1.250,00\u00a0EUR"], ["95,50\u00a0EUR"], ["95,50\u00a0€"], ["1 250\u00a0zł"], ["1,250円"], ["3京5000兆"], ["合計1,250円"], ["2-bed"], ["Müller-5"]]`
   with_tool(() => {
-    ran = run_command("--width 20", input: input)
-    expect ran.exit_code == 0 and ran.stderr.lines().has("new: 19 lines, widths 16")
-    expect ran.stdout == """
+    summary = "new: 19 lines, widths 16"
+    expect printed("--width 20", input, summary) == """
       +------------------+
       |     1.250,00\u{a0}EUR |
       +------------------+
@@ -180,9 +185,8 @@ test "an amount with its currency after it is aligned right, but other words are
 test "a word with a digit and four letters is whole, but one with five may be cut" with scenarios {
   input = `[["Invoice", "Счёт-1042"], ["Refund", "-Soles/1,250"]]`
   with_tool(() => {
-    ran = run_command("--width 20", input: input)
-    expect ran.exit_code == 0 and ran.stderr.lines().has("new: 7 lines, widths 4 9")
-    expect ran.stdout == """
+    summary = "new: 7 lines, widths 4 9"
+    expect printed("--width 20", input, summary) == """
       +------+-----------+
       | Invo | Счёт-1042 |
       | ice  |           |
@@ -337,9 +341,8 @@ test "each page has its number and the headings, and a row that doesn't fit goes
     with scenarios {
   input = `[["Owner", "Work done"], ["Kowalski", "Cleared the gutters"], ["Patel", "New lock"], ["Brown", "Put in a new pump and two valves"], ["Okafor", "Book a roofer"]]`
   with_tool(() => {
-    ran = run_command("--width 26 --page-length 10 --headings 1", input: input)
-    expect ran.exit_code == 0 and ran.stderr.lines().has("new: 25 lines on 3 pages, widths 8 11")
-    expect ran.stdout == """
+    summary = "new: 25 lines on 3 pages, widths 8 11"
+    expect printed("--width 26 --page-length 10 --headings 1", input, summary) == """
                      Page 1 of 3
       +----------+-------------+
       | Owner    | Work done   |
@@ -373,9 +376,8 @@ test "each page has its number and the headings, and a row that doesn't fit goes
 test "headings can be several rows, and can span columns" with scenarios {
   input = `[[{"text": "Repairs", "span": 2}], ["Site", "Cost"], ["Roof", "$180.00"], ["Flat 2", "$95.50"], [{"text": "All paid", "span": 2}]]`
   with_tool(() => {
-    ran = run_command("--width 20 --page-length 10 --headings 2", input: input)
-    expect ran.exit_code == 0 and ran.stderr.lines().has("new: 18 lines on 2 pages, widths 6 7")
-    expect ran.stdout == """
+    summary = "new: 18 lines on 2 pages, widths 6 7"
+    expect printed("--width 20 --page-length 10 --headings 2", input, summary) == """
                Page 1 of 2
       +------------------+
       | Repairs          |
@@ -403,9 +405,8 @@ test "a row that's too tall for a page starts a new one, and is divided" with sc
   input =
     `[["Roof", "Done"], ["Boiler", "Drain\nFlush\nRefill\nBleed\nTest\nSign"], ["Gate", "Oiled"]]`
   with_tool(() => {
-    ran = run_command("--width 19 --page-length 7", input: input)
-    expect ran.exit_code == 0 and ran.stderr.lines().has("new: 18 lines on 3 pages, widths 6 6")
-    expect ran.stdout == """
+    summary = "new: 18 lines on 3 pages, widths 6 6"
+    expect printed("--width 19 --page-length 7", input, summary) == """
               Page 1 of 3
       +--------+--------+
       | Roof   | Done   |
@@ -432,9 +433,8 @@ test "a row that's too tall for a page starts a new one, and is divided" with sc
 test "widths are chosen to save pages" with scenarios {
   input = `[["Work done", "Still to do"], ["Repainted the bays and the gate", "Send keys to the agent"], ["Call the tenant to set a date", "Fixed the leak"], ["Fixed the leak", "Order more paint"], ["None", "Fixed the leak"]]`
   with_tool(() => {
-    ran = run_command("--width 30 --page-length 9 --headings 1", input: input)
-    expect ran.exit_code == 0 and ran.stderr.lines().has("new: 27 lines on 3 pages, widths 9 14")
-    expect ran.stdout == """
+    summary = "new: 27 lines on 3 pages, widths 9 14"
+    expect printed("--width 30 --page-length 9 --headings 1", input, summary) == """
                          Page 1 of 3
       +-----------+----------------+
       | Work done | Still to do    |
@@ -470,9 +470,8 @@ test "widths are chosen to save pages" with scenarios {
 test "a word is cut rather than take more pages or lines than a valid old layout" with scenarios {
   input = `[["Owner", "Work done"], ["Patel", "None"], ["Fitzgerald", "Send keys to the agent"]]`
   with_tool(() => {
-    ran = run_command("--width 20 --page-length 9 --headings 1", input: input)
-    expect ran.exit_code == 0 and ran.stderr.lines().has("old: 17 lines on 2 pages, widths 4 9")
-    expect ran.stdout == """
+    summary = "old: 17 lines on 2 pages, widths 4 9"
+    expect printed("--width 20 --page-length 9 --headings 1", input, summary) == """
                Page 1 of 2
       +------+-----------+
       | Owne | Work done |
@@ -498,9 +497,8 @@ test "a word is cut rather than take more pages or lines than a valid old layout
 test "rows are divided if that's what it takes to leave room under the headings" with scenarios {
   input = `[["Job no", "Work"], [1, "Fixed the leak"], [2, "Fitted a tap"], [3, "Cleared a drain"]]`
   with_tool(() => {
-    ran = run_command("--width 25 --page-length 6 --headings 1", input: input)
-    expect ran.exit_code == 0 and ran.stderr.lines().has("new: 30 lines on 5 pages, widths 6 12")
-    expect ran.stdout == """
+    summary = "new: 30 lines on 5 pages, widths 6 12"
+    expect printed("--width 25 --page-length 6 --headings 1", input, summary) == """
                     Page 1 of 5
       +--------+--------------+
       | Job no | Work         |
@@ -539,9 +537,8 @@ test "rows are divided if that's what it takes to leave room under the headings"
 test "a page that's too narrow for its number begins with spaces" with scenarios {
   input = `[["No"], [1], [22], [333]]`
   with_tool(() => {
-    ran = run_command("--width 8 --page-length 8 --headings 1", input: input)
-    expect ran.exit_code == 0 and ran.stderr.lines().has("new: 14 lines on 2 pages, widths 4")
-    expect ran.stdout
+    summary = "new: 14 lines on 2 pages, widths 4"
+    expect printed("--width 8 --page-length 8 --headings 1", input, summary)
       == "        \n+------+\n| No   |\n+------+\n|    1 |\n+------+\n|   22 |\n+------+\n\u{c}        \n+------+\n| No   |\n+------+\n|  333 |\n+------+\n"
   })
 }
@@ -562,9 +559,8 @@ test "a table is refused if no widths leave room under its headings" with scenar
 test "with --keep-titles, a title goes to the next page with its row" with scenarios {
   input = `[["Site", "Cost"], [{"text": "Block A", "span": 2}], ["Roof", "$180.00"], [{"text": "Block B", "span": 2}], ["Flat 2", "$95.50"], ["Gate", "$12.00"]]`
   with_tool(() => {
-    ran = run_command("--width 20 --page-length 10 --headings 1 --keep-titles", input: input)
-    expect ran.exit_code == 0 and ran.stderr.lines().has("new: 18 lines on 2 pages, widths 6 7")
-    expect ran.stdout == """
+    summary = "new: 18 lines on 2 pages, widths 6 7"
+    expect printed("--width 20 --page-length 10 --headings 1 --keep-titles", input, summary) == """
                Page 1 of 2
       +--------+---------+
       | Site   | Cost    |
@@ -591,9 +587,8 @@ test "with --keep-titles, a title goes to the next page with its row" with scena
 test "without it, the title stays at the foot of the page" with scenarios {
   input = `[["Site", "Cost"], [{"text": "Block A", "span": 2}], ["Roof", "$180.00"], [{"text": "Block B", "span": 2}], ["Flat 2", "$95.50"], ["Gate", "$12.00"]]`
   with_tool(() => {
-    ran = run_command("--width 20 --page-length 10 --headings 1", input: input)
-    expect ran.exit_code == 0 and ran.stderr.lines().has("new: 18 lines on 2 pages, widths 6 7")
-    expect ran.stdout == """
+    summary = "new: 18 lines on 2 pages, widths 6 7"
+    expect printed("--width 20 --page-length 10 --headings 1", input, summary) == """
                Page 1 of 2
       +--------+---------+
       | Site   | Cost    |
@@ -620,9 +615,8 @@ test "without it, the title stays at the foot of the page" with scenarios {
 test "several titles in a row go together" with scenarios {
   input = `[["Roof", "$180.00"], ["Gate", "$12.00"], [{"text": "Mill Lane", "span": 2}], [{"text": "Block B", "span": 2}], ["Flat 2", "$95.50"], ["Drain", "$40.00"]]`
   with_tool(() => {
-    ran = run_command("--width 20 --page-length 10 --keep-titles", input: input)
-    expect ran.exit_code == 0 and ran.stderr.lines().has("new: 16 lines on 2 pages, widths 6 7")
-    expect ran.stdout == """
+    summary = "new: 16 lines on 2 pages, widths 6 7"
+    expect printed("--width 20 --page-length 10 --keep-titles", input, summary) == """
                Page 1 of 2
       +--------+---------+
       | Roof   | $180.00 |
@@ -647,9 +641,8 @@ test "several titles in a row go together" with scenarios {
 test "a row that's too tall for a page starts right under its title" with scenarios {
   input = `[["Site", "Work"], ["Roof", "Done"], [{"text": "Block B", "span": 2}], ["Boiler", "Drain\nFlush\nRefill\nBleed\nTest\nSign"], ["Gate", "Oiled"]]`
   with_tool(() => {
-    ran = run_command("--width 19 --page-length 10 --headings 1 --keep-titles", input: input)
-    expect ran.exit_code == 0 and ran.stderr.lines().has("new: 26 lines on 3 pages, widths 6 6")
-    expect ran.stdout == """
+    summary = "new: 26 lines on 3 pages, widths 6 6"
+    expect printed("--width 19 --page-length 10 --headings 1 --keep-titles", input, summary) == """
               Page 1 of 3
       +--------+--------+
       | Site   | Work   |
@@ -684,9 +677,8 @@ test "a row that's too tall for a page starts right under its title" with scenar
 test "a subtotal isn't a title, and nor is the last row" with scenarios {
   input = `[["Roof", "May", "$180"], ["Gate", "May", "$12"], [{"text": "Subtotal", "span": 2}, "$192"], ["Lock", "June", "$40"], ["Tap", "June", "$9"], ["Bell", "June", "$5"], [{"text": "All paid", "span": 3}]]`
   with_tool(() => {
-    ran = run_command("--width 22 --page-length 8 --keep-titles", input: input)
-    expect ran.exit_code == 0 and ran.stderr.lines().has("new: 20 lines on 3 pages, widths 4 4 4")
-    expect ran.stdout == """
+    summary = "new: 20 lines on 3 pages, widths 4 4 4"
+    expect printed("--width 22 --page-length 8 --keep-titles", input, summary) == """
                  Page 1 of 3
       +------+------+------+
       | Roof | May  | $180 |
@@ -715,9 +707,8 @@ test "a subtotal isn't a title, and nor is the last row" with scenarios {
 test "a table of one column has no titles" with scenarios {
   input = `[["Roof"], ["Gate"], ["Lock"]]`
   with_tool(() => {
-    ran = run_command("--width 12 --page-length 6 --keep-titles", input: input)
-    expect ran.exit_code == 0 and ran.stderr.lines().has("new: 10 lines on 2 pages, widths 8")
-    expect ran.stdout == """
+    summary = "new: 10 lines on 2 pages, widths 8"
+    expect printed("--width 12 --page-length 6 --keep-titles", input, summary) == """
        Page 1 of 2
       +----------+
       | Roof     |
@@ -736,9 +727,8 @@ test "a table of one column has no titles" with scenarios {
 test "widths are chosen, and the old table is counted, with the titles kept" with scenarios {
   input = `[["Work done", "Still to do"], ["Call the tenant to set a date", "New lock"], ["Repainted the bays and the gate", "Send keys to the agent"], [{"text": "Block B", "span": 2}], ["Order more paint", "Fixed the leak"], ["None", "Order more paint"], ["Order more paint", "Book a roofer"]]`
   with_tool(() => {
-    ran = run_command("--width 33 --page-length 14 --headings 1 --keep-titles", input: input)
-    expect ran.exit_code == 0 and ran.stderr.lines().has("old: 33 lines on 3 pages, widths 16 10")
-    expect ran.stdout == """
+    summary = "old: 33 lines on 3 pages, widths 16 10"
+    expect printed("--width 33 --page-length 14 --headings 1 --keep-titles", input, summary) == """
                             Page 1 of 2
       +------------+------------------+
       | Work done  | Still to do      |
