@@ -50,6 +50,15 @@ test "bad input exits with 2" with scenarios {
   })
 }
 
+test "a character that would upset the printer is refused with its place" with scenarios {
+  with_tool(() => {
+    expect run_command("", input: `[["Roof", "Done"], ["Gate", "5\u001b[2J"]]`) == CommandResult {
+      exit_code: 2,
+      stderr: "fit: bad table: row 2, column 2: U+001B can't be printed\n",
+    }
+  })
+}
+
 test "nothing is printed if the wrapper splits a number" with scenarios {
   with_tool(() => {
     OldModule.lines.answer_next([["95", "0"], ["Rent for", "the flat"]])

@@ -1,5 +1,5 @@
 // The command keeps each number on one line, and aligns it right.
-import server/scenarios { CommandResult, run_command }
+import server/scenarios { CommandResult, run_command, write_file }
 import ../main { printed, with_tool }
 
 test "numbers with ideographic spaces between them can go on separate lines" with scenarios {
@@ -157,6 +157,66 @@ test "a word with a digit and four letters is whole, but one with five may be cu
       | Refu | -Soles    |
       | nd   | /1,250    |
       +------+-----------+
+
+      """
+  })
+}
+
+test "a JSON number is printed as it's written, and aligned right as an amount is" with scenarios {
+  with_tool(() => {
+    write_file(
+      "costs.json",
+      `[["Drained the heating loop, replaced the pump and bled a radiator.", 1.50], [null, "£1,250.50"]]`,
+    )
+    expect printed("costs.json", "", "new: 5 lines, widths 64 9") == """
+      +------------------------------------------------------------------+-----------+
+      | Drained the heating loop, replaced the pump and bled a radiator. |      1.50 |
+      +------------------------------------------------------------------+-----------+
+      |                                                                  | £1,250.50 |
+      +------------------------------------------------------------------+-----------+
+
+      """
+  })
+}
+
+test "a table is taller than an old one that splits a number" with scenarios {
+  input = `[[1250, "aaa bbb ccc d"]]`
+  with_tool(() => {
+    summary = `old: 4 lines, widths 2 7, but not valid: it splits "1250" (row 1, column 1)`
+    expect printed("-w 16", input, summary) == """
+      +------+-------+
+      | 1250 | aaa   |
+      |      | bbb   |
+      |      | ccc d |
+      +------+-------+
+
+      """
+  })
+}
+
+test "a word with many letters is cut around the number in it" with scenarios {
+  input = `[["balance:1,250.00"], ["ORDER-1042"], ["refunds=HK$1,250"], ["accuracy=1.e-05"], ["合計金額3万5000円"], ["12-bedroomed"]]`
+  with_tool(() => {
+    summary = "new: 18 lines, widths 10"
+    expect printed("--width 14", input, summary) == """
+      +------------+
+      | balance    |
+      | :1,250.00  |
+      +------------+
+      | ORDER-1042 |
+      +------------+
+      | refunds    |
+      | =HK$1,250  |
+      +------------+
+      | accuracy   |
+      | =1.e-05    |
+      +------------+
+      | 合計金額   |
+      | 3万5000円  |
+      +------------+
+      | 12-bedroom |
+      | ed         |
+      +------------+
 
       """
   })

@@ -277,3 +277,65 @@ test "of several titles, just those on an earlier page than their row are counte
       """
   })
 }
+
+test "a title of two lines is left behind if no page can hold it with its row" with scenarios {
+  input = `[["a\nb", "12"], [{"text": "Block\nB", "span": 2}], ["", "c\nd\ne\nf g"], ["h", ""]]`
+  with_tool(() => {
+    ran = run_command("--width 11 --page-length 10 --keep-titles", input: input)
+    expect ran.exit_code == 0
+    expect ran.stderr.ends_with("new: 18 lines on 2 pages, widths 2 2\ntitles left behind: 1\n")
+    expect ran.stdout == """
+      Page 1 of 2
+      +----+----+
+      | a  | 12 |
+      | b  |    |
+      +----+----+
+      | Block   |
+      | B       |
+      +---------+
+      \u{c}Page 2 of 2
+      +----+----+
+      |    | c  |
+      |    | d  |
+      |    | e  |
+      |    | f  |
+      |    | g  |
+      +----+----+
+      | h  |    |
+      +----+----+
+
+      """
+  })
+}
+
+test "a title above one that's too tall for any page counts as left behind" with scenarios {
+  input = `[["Gutter", "$180.00"], [{"text": "Mill Lane", "span": 2}], [{"text": "Block B\nFlat 1\nFlat 2\nFlat 3\nFlat 4\nFlat 5", "span": 2}], ["Gate", "$12.00"]]`
+  with_tool(() => {
+    ran = run_command("--width 20 --page-length 8 --keep-titles", input: input)
+    expect ran.exit_code == 0
+    expect ran.stderr.ends_with("new: 20 lines on 3 pages, widths 6 7\ntitles left behind: 1\n")
+    expect ran.stdout == """
+               Page 1 of 3
+      +--------+---------+
+      | Gutter | $180.00 |
+      +--------+---------+
+      \u{c}         Page 2 of 3
+      +------------------+
+      | Mill Lane        |
+      +------------------+
+      | Block B          |
+      | Flat 1           |
+      | Flat 2           |
+      +------------------+
+      \u{c}         Page 3 of 3
+      +------------------+
+      | Flat 3           |
+      | Flat 4           |
+      | Flat 5           |
+      +--------+---------+
+      | Gate   |  $12.00 |
+      +--------+---------+
+
+      """
+  })
+}

@@ -121,3 +121,45 @@ test "--whole-words gives up a line, or the table, before it cuts a word" with s
     expect run_command("-w 14 --whole-words", input: input).stderr.contains(`6 for "Boiler"`)
   })
 }
+
+test "--whole-words keeps a name whole that would otherwise be cut" with scenarios {
+  input = `[["Owner", "Work done"], ["Kowalski", "Drained the loop, replaced the pump and bled every radiator"], ["Patel", "Cleared the gutters and booked a roofer"]]`
+  with_tool(() => {
+    summary = "new: 18 lines, widths 8 9"
+    expect printed("--width 24 --whole-words", input, summary) == """
+      +----------+-----------+
+      | Owner    | Work done |
+      +----------+-----------+
+      | Kowalski | Drained   |
+      |          | the loop, |
+      |          | replaced  |
+      |          | the pump  |
+      |          | and bled  |
+      |          | every     |
+      |          | radiator  |
+      +----------+-----------+
+      | Patel    | Cleared   |
+      |          | the       |
+      |          | gutters   |
+      |          | and       |
+      |          | booked a  |
+      |          | roofer    |
+      +----------+-----------+
+
+      """
+  })
+}
+
+test "a width is avoided if the wrapper would cut a word next to a wide space" with scenarios {
+  input = `[["abc\u3000defg", "a b c d e"]]`
+  with_tool(() => {
+    summary = "new: 4 lines, widths 5 8"
+    expect printed("--width 20", input, summary) == """
+      +-------+----------+
+      | abc\u{3000} | a b c d  |
+      | defg  | e        |
+      +-------+----------+
+
+      """
+  })
+}
