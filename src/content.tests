@@ -57,7 +57,7 @@ table glyphs_for(shape: Char) -> Str {
   else => ". , / $ € ( ) + % # _ − – － ’ \u{a0} \u{2007} \u{2009} \u{202f} 👍"
 }
 
-// Follows the ticket's words.
+// A number has a digit and letters at most 4 wide, and no hyphen and letter after its last digit.
 fn is_number_shape(shape: Str) -> Bool {
   (_, some(after_digits)) = shape.cut_last('0') else return false
   shape.count("a") + 2 * shape.count("W") <= 4
