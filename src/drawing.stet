@@ -19,7 +19,15 @@ pub fn draw(
   is_numbered: Bool,
 ) -> List<Text> {
   require wrapped.size == grid.cells.size
-  spec plan = Plan { grid, page: layout.page, edges: layout.edges, wrapped, pages, is_numbered }
+  spec plan = Plan {
+    grid,
+    page_width: layout.page_width,
+    edges: layout.edges,
+    wrapped,
+    pages,
+    is_numbered,
+  }
+
   claim shows(result, picture(plan))
 
   var lines = List<Text>()
@@ -34,22 +42,25 @@ pub fn draw(
 }
 
 fn number_line(layout: Layout, number: Int, total: Int) -> Text {
-  claim result.bytes == number_picture(layout.page, number, total).text
+  claim result.bytes == number_picture(layout.page_width, number, total).text
 
   label = "Page {number} of {total}"
-  shown = if label.size <= layout.page { label } else { "" }
-  line = " ".repeat(layout.page - shown.size) + shown
+  shown = if label.size <= layout.page_width { label } else { "" }
+  line = " ".repeat(layout.page_width - shown.size) + shown
   if number == 1 { line } else { form_feed + line }
 }
 
 // There's a rule above and below every part.
 fn draw_parts(grid: Grid, layout: Layout, wrapped: [List<Line>], parts: [Part]) -> List<Text> {
   require wrapped.size == grid.cells.size
-  claim shows(result, parts_picture(grid, layout.page, layout.edges, wrapped, parts, parts.size))
+  claim shows(
+    result,
+    parts_picture(grid, layout.page_width, layout.edges, wrapped, parts, parts.size),
+  )
 
   var lines: List<Text> = [rule(layout, [], grid.row(parts[0].row))]
   for at, part in parts {
-    invariant shows(lines, parts_picture(grid, layout.page, layout.edges, wrapped, parts, at))
+    invariant shows(lines, parts_picture(grid, layout.page_width, layout.edges, wrapped, parts, at))
 
     row_lines = wrapped[grid.row_starts[part.row]..grid.row_starts[part.row + 1]]
     below = parts.get(at + 1)?.row else grid.rows
@@ -103,9 +114,9 @@ fn padded(layout: Layout, cell: Cell, lines: [Line], depth: Int) -> Text {
 
 // A rule has a + wherever a border meets it, from above or below.
 fn rule(layout: Layout, above: [Cell], below: [Cell]) -> Text {
-  claim result.bytes == rule_picture(layout.page, layout.edges, above, below).text
+  claim result.bytes == rule_picture(layout.page_width, layout.edges, above, below).text
 
-  var marks = List.filled(layout.page, u8('-'))
+  var marks = List.filled(layout.page_width, u8('-'))
   marks[0] = '+'
   for cell in above { marks[layout.edges[cell.end]] = '+' }
   for cell in below { marks[layout.edges[cell.end]] = '+' }

@@ -64,10 +64,10 @@ test "a page's number is left out if it's too wide" {
 
 type SmallPage = Int where 5 <= it <= 60
 
-test "every line is as wide as the page" (sample: Sample, page: SmallPage) {
+test "every line is as wide as the page" (sample: Sample, page_width: SmallPage) {
   grid = sample.grid()
-  layout = Layout.leftmost(grid, page) catch _ { return }
-  expect drawn(grid, layout).all(line => unicode.display_width(line) == page)
+  layout = Layout.leftmost(grid, page_width) catch _ { return }
+  expect drawn(grid, layout).all(line => unicode.display_width(line) == page_width)
 }
 
 // Characters that join their neighbors, or whose width depends on them.
@@ -91,12 +91,12 @@ table Odd        | text: Str {
 test "odd characters don't push a border out of line" (
   odd: List<Odd>,
   any_text: Text,
-  page: SmallPage,
+  page_width: SmallPage,
 ) {
   text = odd.map(character => character.text).join("") + each("", any_text)
   grid = Grid.read("[[{json.quote(text)}]]") catch _ { return }
-  layout = Layout.leftmost(grid, page) catch _ { return }
-  expect drawn(grid, layout).all(line => unicode.display_width(line) == page)
+  layout = Layout.leftmost(grid, page_width) catch _ { return }
+  expect drawn(grid, layout).all(line => unicode.display_width(line) == page_width)
 }
 
 // The proofs add up the widths of pieces, and can't see whether a terminal joins two of them.
@@ -109,12 +109,12 @@ test "nor does any run of three of them, however it's cut" {
   }))
 
   grid = Grid.read("[{rows.join(",")}]", whole_words)
-  var pages_drawn = 0
-  for page in 9..=30 {
-    layout = Layout.leftmost(grid, page) catch _ { continue }
-    for line in drawn(grid, layout) { expect unicode.display_width(line) == page }
-    pages_drawn += 1
+  var widths_drawn = 0
+  for page_width in 9..=30 {
+    layout = Layout.leftmost(grid, page_width) catch _ { continue }
+    for line in drawn(grid, layout) { expect unicode.display_width(line) == page_width }
+    widths_drawn += 1
   }
 
-  expect pages_drawn >= 10
+  expect widths_drawn >= 10
 }

@@ -15,17 +15,17 @@ test "a spare line goes to the heading that needs it" {
 }
 
 test "room is found exactly when some valid widths leave it" {
-  (sample, page) = crowded(each(0..150))
+  (sample, page_width) = crowded(each(0..150))
   grid = sample.grid()
-  var model = Model.learn(wrapping.load(grid), grid, page)
-  valid = sample.valid_widths(page).map(widths => edges_of(widths))
+  var model = Model.learn(wrapping.load(grid), grid, page_width)
+  valid = sample.valid_widths(page_width).map(widths => edges_of(widths))
 
   for headings in 0..grid.rows {
     for length in 4..20 {
       paging = Paging { length, headings }
       model.paging = paging
       roomy = valid.filter(edges => model.allows(cost_of(model, edges).height))
-      outcome = make_room(model, paging, page - 1, usual_effort)
+      outcome = make_room(model, paging, page_width - 1, usual_effort)
       if outcome is :found(edges) {
         expect roomy.has(edges)
       } else {

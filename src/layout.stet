@@ -26,14 +26,14 @@ pub spec fn splits_nothing(grid: Grid, edges: [Int]) -> Bool {
 }
 
 // That holds, and the last border is the page's last character.
-pub spec fn is_valid(grid: Grid, page: Int, edges: [Int]) -> Bool {
-  splits_nothing(grid, edges) and edges[grid.columns] == page - 1
+pub spec fn is_valid(grid: Grid, page_width: Int, edges: [Int]) -> Bool {
+  splits_nothing(grid, edges) and edges[grid.columns] == page_width - 1
 }
 
 // The same rule for column widths, which is how the old module gives a layout.
-pub spec fn are_valid_widths(grid: Grid, page: Int, widths: [Int]) -> Bool {
+pub spec fn are_valid_widths(grid: Grid, page_width: Int, widths: [Int]) -> Bool {
   widths.size == grid.columns
-    and widths.sum() + 3 * widths.size + 1 == page
+    and widths.sum() + 3 * widths.size + 1 == page_width
     and every width in widths { width >= 1 }
     and every cell in grid.cells {
       widths[cell.first..cell.end].sum() + 3 * (cell.end - cell.first - 1) >= cell.content.narrowest
@@ -46,9 +46,9 @@ pub spec fn has_widths(edges: [Int], widths: [Int]) -> Bool {
     and every column, width in widths { edges[column + 1] - edges[column] - 3 == width }
 }
 
-pub proof fn widths_and_edges_agree(grid: Grid, page: Int, edges: [Int], widths: [Int]) {
+pub proof fn widths_and_edges_agree(grid: Grid, page_width: Int, edges: [Int], widths: [Int]) {
   require has_widths(edges, widths)
-  claim are_valid_widths(grid, page, widths) == is_valid(grid, page, edges)
+  claim are_valid_widths(grid, page_width, widths) == is_valid(grid, page_width, edges)
 
   if widths.size == grid.columns {
     distance_between(edges, widths, 0, grid.columns)
@@ -70,15 +70,15 @@ proof fn distance_between(edges: [Int], widths: [Int], first: Int, end: Int) {
 }
 
 // Columns that fill a page exactly.
-pub type Layout { pub readonly page: PageWidth, pub readonly edges: List<Int> }
-  claim @edges.size >= 2 and @edges[0] == 0 and @edges[@edges.size - 1] == @page - 1
+pub type Layout { pub readonly page_width: PageWidth, pub readonly edges: List<Int> }
+  claim @edges.size >= 2 and @edges[0] == 0 and @edges[@edges.size - 1] == @page_width - 1
 
 // Returns none unless the edges are valid for this table and page.
-pub fn Layout.checked(grid: Grid, page: PageWidth, edges: [Int]) -> Layout? {
-  claim (result is not none) == is_valid(grid, page, edges)
-  claim if result is some(layout) { layout.page == page and layout.edges == edges }
+pub fn Layout.checked(grid: Grid, page_width: PageWidth, edges: [Int]) -> Layout? {
+  claim (result is not none) == is_valid(grid, page_width, edges)
+  claim if result is some(layout) { layout.page_width == page_width and layout.edges == edges }
 
-  if edges.size != grid.columns + 1 or edges[0] != 0 or edges[grid.columns] != page - 1 {
+  if edges.size != grid.columns + 1 or edges[0] != 0 or edges[grid.columns] != page_width - 1 {
     return none
   }
 
@@ -87,12 +87,12 @@ pub fn Layout.checked(grid: Grid, page: PageWidth, edges: [Int]) -> Layout? {
   }
 
   if grid.cells.any(cell => room(edges, cell) < cell.content.narrowest) { return none }
-  Layout { page, edges }
+  Layout { page_width, edges }
 }
 
 pub fn Layout.widths(self) -> List<Int> {
   // With "| " before each column, " " after it and a last "|", the widths add up to the page.
-  claim result.sum() + 3 * result.size + 1 == @page
+  claim result.sum() + 3 * result.size + 1 == @page_width
   claim has_widths(@edges, result)
 
   var widths = List<Int>()
@@ -163,27 +163,29 @@ pub data TooWide { reason: Text }
 
 // Returns the valid layout whose edges are furthest left, which has all spare width in its last
 // column.
-pub fn Layout.leftmost(grid: Grid, page: PageWidth) -> Layout {
-  claim if succeeds { result.page == page and is_valid(grid, page, result.edges) }
+pub fn Layout.leftmost(grid: Grid, page_width: PageWidth) -> Layout {
+  claim if succeeds {
+    result.page_width == page_width and is_valid(grid, page_width, result.edges)
+  }
 
   // A table is refused only if no widths at all would do.
   claim if fails {
-    every edges: List<Int> { not is_valid(grid, page, edges) }
+    every edges: List<Int> { not is_valid(grid, page_width, edges) }
   }
 
   // This comes first, since a span can ask for more columns than there's memory for.
   bare = grid.columns * least_step + 1
-  if bare > page {
+  if bare > page_width {
     fail TooWide {
       reason: "it needs a width of at least {bare}, for its borders and 1 in each column",
     }
   }
 
   var edges = leftmost_edges(grid)
-  if edges[grid.columns] >= page { fail TooWide { reason: explain_width(grid, edges) } }
+  if edges[grid.columns] >= page_width { fail TooWide { reason: explain_width(grid, edges) } }
 
-  edges[grid.columns] = page - 1
-  Layout { page, edges }
+  edges[grid.columns] = page_width - 1
+  Layout { page_width, edges }
 }
 
 // Walks back from the last of the leftmost edges, and names what holds each one where it is.

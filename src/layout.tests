@@ -1,7 +1,7 @@
 import ./samples { Sample, crowded_with_numbers }
 
-fn refusal(source: Str, page: PageWidth) -> Text {
-  _ = Layout.leftmost(Grid.read(source), page) catch TooWide(e) { return e.reason }
+fn refusal(source: Str, page_width: PageWidth) -> Text {
+  _ = Layout.leftmost(Grid.read(source), page_width) catch TooWide(e) { return e.reason }
   "it fits"
 }
 
@@ -42,10 +42,10 @@ type SmallPage = Int where 1 <= it <= 40
 
 test "a table is refused exactly when trying all widths finds none" (
   sample: Sample,
-  page: SmallPage,
+  page_width: SmallPage,
 ) {
-  valid = sample.valid_widths(page)
-  layout = Layout.leftmost(sample.grid(), page) catch _ {
+  valid = sample.valid_widths(page_width)
+  layout = Layout.leftmost(sample.grid(), page_width) catch _ {
     expect valid.is_empty()
     return
   }

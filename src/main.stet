@@ -77,8 +77,8 @@ fn print_lines(lines: [Text]) {
 fn run(options: Options) {
   // What's printed is the report on the table that was read, with the options that were given.
   claim if succeeds {
-    any Report.make(grid, page, _, shortest, paging) returned report {
-      page == options.width
+    any Report.make(grid, page_width, _, shortest, paging) returned report {
+      page_width == options.width
         and shortest == options.shortest
         and paging?.length == options.page_length
         and (paging?.headings else 0) == (options.headings else 0)

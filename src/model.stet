@@ -56,21 +56,21 @@ pub data Model {
 pub fn Model.learn(
   wrappers: Wrappers,
   grid: Grid,
-  page: PageWidth,
+  page_width: PageWidth,
   paging: Paging? = none,
 ) -> Model {
   var shapes = List<Shape>()
   for at, cell in grid.cells {
     narrowest = max(cell.content.narrowest, 1)
     unwrapped = cell.content.pieces.sum(piece => piece.width)
-    widest = max(narrowest, min(unwrapped, page))
+    widest = max(narrowest, min(unwrapped, page_width))
     shapes.push(Shape {
       row: cell.row,
       first: cell.first,
       end: cell.end,
       steps: find_steps(narrowest, widest, width => wrappers.count_lines(at, width)),
       longest_word: cell.content.longest_word,
-      scores: Scores(cell.content.pieces, page),
+      scores: Scores(cell.content.pieces, page_width),
     })
   }
 

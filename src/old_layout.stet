@@ -23,14 +23,14 @@ pub spec fn is_old_table(grid: Grid, rows: [List<Text>]) -> Bool {
   }
 }
 
-pub fn shared_widths(grid: Grid, page: PageWidth) -> List<Int> {
+pub fn shared_widths(grid: Grid, page_width: PageWidth) -> List<Int> {
   claim any OldModule.share_widths(rows, asked) returned widths {
-    is_old_table(grid, rows) and asked == page and widths == result
+    is_old_table(grid, rows) and asked == page_width and widths == result
   }
 
   OldModule.share_widths(
     List.filled_by(grid.rows, row => old_row(grid.row(row), grid.columns)),
-    page,
+    page_width,
   )
 }
 
@@ -50,11 +50,16 @@ fn old_row(row: [Cell], columns: Size) -> List<Text> {
 }
 
 // Says what's wrong with widths that `Layout.checked` has rejected.
-pub fn explain_invalid(grid: Grid, page: PageWidth, paging: Paging?, widths: [Int]) -> Invalid {
+pub fn explain_invalid(
+  grid: Grid,
+  page_width: PageWidth,
+  paging: Paging?,
+  widths: [Int],
+) -> Invalid {
   claim result.widths == widths
 
   edges = edges_of(widths)
-  if widths.size != grid.columns or edges[grid.columns] != page - 1 {
+  if widths.size != grid.columns or edges[grid.columns] != page_width - 1 {
     return Invalid { widths, height: none, reason: "it doesn't add up to the page" }
   }
 

@@ -2,8 +2,8 @@
 import report_table
 
 
-def share_widths(rows, page):
-    return report_table.share_widths(rows, page)
+def share_widths(rows, page_width):
+    return report_table.share_widths(rows, page_width)
 
 
 def count_plain_lines(texts, widths):

@@ -8,7 +8,7 @@ pub foreign type Wrappers
 
 pub port OldModule {
   // Returns a width for each column, in proportion to its longest entry. It may be 0 or less.
-  share_widths(rows: [List<Text>], page: Int) readonly -> List<Int>
+  share_widths(rows: [List<Text>], page_width: Int) readonly -> List<Int>
 
   // Counts each text's lines as the old module would by itself, cutting numbers like any word.
   count_plain_lines(texts: [Text], widths: [Int]) readonly -> List<Size>

@@ -62,8 +62,8 @@ pub spec fn is_border(edges: [Int], row: [Cell], position: Int) -> Bool {
   position == 0 or any cell in row { edges.get(cell.end) == position }
 }
 
-pub spec fn rule_picture(page: Int, edges: [Int], above: [Cell], below: [Cell]) -> Ink {
-  ascii(range_list(0, page).map(position => {
+pub spec fn rule_picture(page_width: Int, edges: [Int], above: [Cell], below: [Cell]) -> Ink {
+  ascii(range_list(0, page_width).map(position => {
     if is_border(edges, above, position) or is_border(edges, below, position) {
       u8('+')
     } else {
@@ -81,7 +81,7 @@ pub spec fn cells_at(grid: Grid, parts: [Part], at: Int) -> [Cell] {
 // The first `count` parts, with a rule above each and below the last.
 pub spec fn parts_picture(
   grid: Grid,
-  page: Int,
+  page_width: Int,
   edges: [Int],
   wrapped: [List<Line>],
   parts: [Part],
@@ -89,21 +89,22 @@ pub spec fn parts_picture(
 ) -> List<Ink> {
   decreases count
 
-  rule = rule_picture(page, edges, cells_at(grid, parts, count - 1), cells_at(grid, parts, count))
+  rule =
+    rule_picture(page_width, edges, cells_at(grid, parts, count - 1), cells_at(grid, parts, count))
   part = parts.get(count - 1) else return [rule]
 
-  parts_picture(grid, page, edges, wrapped, parts, count - 1)
+  parts_picture(grid, page_width, edges, wrapped, parts, count - 1)
     + part_picture(edges, in_row(grid, grid.cells, part.row), in_row(grid, wrapped, part.row), part)
     + [rule]
 }
 
 // A page's number is on the right, if it fits. A form feed takes no width.
-pub spec fn number_picture(page: Int, number: Int, total: Int) -> Ink {
+pub spec fn number_picture(page_width: Int, number: Int, total: Int) -> Ink {
   label = "Page {number} of {total}".bytes
-  line = if label.size <= page {
-    ascii(repeated_byte(' ', page - label.size) + label)
+  line = if label.size <= page_width {
+    ascii(repeated_byte(' ', page_width - label.size) + label)
   } else {
-    ascii(repeated_byte(' ', max(page, 0)))
+    ascii(repeated_byte(' ', max(page_width, 0)))
   }
 
   if number == 1 { line } else { beside(Ink { text: "\u{c}".bytes, width: 0 }, line) }
@@ -115,10 +116,10 @@ pub spec fn in_row<T: Exact>(grid: Grid, items: [T], row: Int) -> [T] {
   items[grid.row_starts[row]..grid.row_starts[row + 1]]
 }
 
-// All that decides how a table looks. `page` is the width of each of the pages.
+// All that decides how a table looks.
 pub spec data Plan {
   grid: Grid,
-  page: Int,
+  page_width: Int,
   edges: List<Int>,
   wrapped: List<List<Line>>,
   pages: List<Page>,
@@ -127,20 +128,24 @@ pub spec data Plan {
 
 // The layout is valid, the cells are wrapped to fit it, and the pages only have the grid's rows.
 pub spec fn is_drawable(plan: Plan) -> Bool {
-  plan.page >= 0
-    and is_valid(plan.grid, plan.page, plan.edges)
+  plan.page_width >= 0
+    and is_valid(plan.grid, plan.page_width, plan.edges)
     and is_wrapped(plan.grid, plan.edges, plan.wrapped)
-    and every filled in plan.pages {
-      every part in filled.headings + filled.body { part.row < plan.grid.rows }
+    and every page in plan.pages {
+      every part in page.headings + page.body { part.row < plan.grid.rows }
     }
 }
 
 // Under its number, a page is a table of just its headings and its own rows.
 pub spec fn page_picture(plan: Plan, at: Int) -> List<Ink> {
-  filled = plan.pages.get(at) else return []
-  parts = filled.headings + filled.body
-  rows = parts_picture(plan.grid, plan.page, plan.edges, plan.wrapped, parts, parts.size)
-  if plan.is_numbered { [number_picture(plan.page, at + 1, plan.pages.size)] + rows } else { rows }
+  page = plan.pages.get(at) else return []
+  parts = page.headings + page.body
+  rows = parts_picture(plan.grid, plan.page_width, plan.edges, plan.wrapped, parts, parts.size)
+  if plan.is_numbered {
+    [number_picture(plan.page_width, at + 1, plan.pages.size)] + rows
+  } else {
+    rows
+  }
 }
 
 // The first `count` pages.
@@ -191,7 +196,7 @@ pub proof fn borders_line_up(
 // The columns and borders add up to the page on every line, rules and page numbers and all.
 pub proof fn every_line_fills_the_page(plan: Plan) {
   require is_drawable(plan)
-  claim every line in picture(plan) { line.width == plan.page }
+  claim every line in picture(plan) { line.width == plan.page_width }
 
   pages_have_full_lines(plan, plan.pages.size)
 }

@@ -56,7 +56,7 @@ pub fn NoRoom.reason(self) -> Text {
 spec fn plan_of(grid: Grid, paging: Paging?, drawn: Drawn) -> Plan {
   Plan {
     grid,
-    page: drawn.layout.page,
+    page_width: drawn.layout.page_width,
     edges: drawn.layout.edges,
     wrapped: drawn.wrapped,
     pages: drawn.pages,
@@ -66,47 +66,47 @@ spec fn plan_of(grid: Grid, paging: Paging?, drawn: Drawn) -> Plan {
 
 // The lines show all of this grid's text in a valid layout, on pages that are filled by the rules,
 // and each is as wide as the page. The titles left behind are counted on those same pages.
-pub spec fn is_table(grid: Grid, page: Int, paging: Paging?, drawn: Drawn) -> Bool {
+pub spec fn is_table(grid: Grid, page_width: Int, paging: Paging?, drawn: Drawn) -> Bool {
   inks = picture(plan_of(grid, paging, drawn))
-  drawn.layout.page == page
-    and is_valid(grid, page, drawn.layout.edges)
+  drawn.layout.page_width == page_width
+    and is_valid(grid, page_width, drawn.layout.edges)
     and is_wrapped(grid, drawn.layout.edges, drawn.wrapped)
     and is_paginated(paging, heights_of(grid, drawn.wrapped), drawn.pages)
     and drawn.titles_left_behind
       == titles_left_behind(paging, heights_of(grid, drawn.wrapped), drawn.pages)
     and shows(drawn.lines, inks)
-    and every ink in inks { ink.width == page }
+    and every ink in inks { ink.width == page_width }
 }
 
 // The baseline has these widths, and is valid exactly when they are and its headings leave room.
 pub spec fn is_baseline(
   grid: Grid,
-  page: Int,
+  page_width: Int,
   paging: Paging?,
   widths: [Int],
   baseline: Baseline,
 ) -> Bool {
   match baseline {
-    :valid(drawn) => are_valid_widths(grid, page, widths)
-      and is_table(grid, page, paging, drawn)
+    :valid(drawn) => are_valid_widths(grid, page_width, widths)
+      and is_table(grid, page_width, paging, drawn)
       and has_widths(drawn.layout.edges, widths)
-    :crowded(crowded) => are_valid_widths(grid, page, widths)
+    :crowded(crowded) => are_valid_widths(grid, page_width, widths)
       and is_wrapped(grid, crowded.layout.edges, crowded.wrapped)
       and not leaves_room(paging, heights_of(grid, crowded.wrapped))
       and has_widths(crowded.layout.edges, widths)
-    :invalid(fault) => not are_valid_widths(grid, page, widths) and fault.widths == widths
+    :invalid(fault) => not are_valid_widths(grid, page_width, widths) and fault.widths == widths
   }
 }
 
 pub fn Report.make(
   grid: Grid,
-  page: PageWidth,
+  page_width: PageWidth,
   effort: Int = search.usual_effort,
   shortest: Bool = false,
   paging: Paging? = none,
 ) -> Report {
   require if paging is some(rules) { rules.headings < grid.rows }
-  claim if succeeds { is_table(grid, page, paging, result.chosen) }
+  claim if succeeds { is_table(grid, page_width, paging, result.chosen) }
   claim if succeeds { result.is_paged == (paging is not none) }
 
   // The baseline is the old module's one answer for this table and page.
@@ -114,8 +114,8 @@ pub fn Report.make(
   claim if succeeds {
     any OldModule.share_widths(rows, asked) returned widths {
       is_old_table(grid, rows)
-        and asked == page
-        and is_baseline(grid, page, paging, widths, result.baseline)
+        and asked == page_width
+        and is_baseline(grid, page_width, paging, widths, result.baseline)
     }
   }
 
@@ -134,17 +134,17 @@ pub fn Report.make(
 
   claim if fails NoRoom(_) { paging is not none }
   claim if fails TooWide(_) {
-    every other: List<Int> { not is_valid(grid, page, other) }
+    every other: List<Int> { not is_valid(grid, page_width, other) }
   }
 
-  leftmost = Layout.leftmost(grid, page)
+  leftmost = Layout.leftmost(grid, page_width)
   wrappers = wrapping.load(grid)
-  baseline = judge(wrappers, grid, page, paging, old_layout.shared_widths(grid, page))
-  model = Model.learn(wrappers, grid, page, paging)
+  baseline = judge(wrappers, grid, page_width, paging, old_layout.shared_widths(grid, page_width))
+  model = Model.learn(wrappers, grid, page_width, paging)
 
   old_edges = if baseline is :valid(drawn) { some(drawn.layout.edges) } else { none }
   Found { edges, is_sure } = choosing.choose(model, leftmost.edges, old_edges, effort, shortest)
-  layout = Layout.checked(grid, page, edges) else panic("a search only visits valid layouts")
+  layout = Layout.checked(grid, page_width, edges) else panic("a search only visits valid layouts")
 
   // The model only guides the search. What decides is the pages and lines that were drawn.
   proposed = draw(grid, layout, paging, wrapping.wrap_cells(wrappers, grid, layout))
@@ -161,17 +161,17 @@ pub fn Report.make(
 fn judge(
   wrappers: Wrappers,
   grid: Grid,
-  page: PageWidth,
+  page_width: PageWidth,
   paging: Paging?,
   widths: [Int],
 ) -> Baseline {
   // A valid old layout is never passed off as an invalid one.
-  claim if succeeds { is_baseline(grid, page, paging, widths, result) }
+  claim if succeeds { is_baseline(grid, page_width, paging, widths, result) }
 
   edges = edges_of(widths)
-  proof widths_and_edges_agree(grid, page, edges, widths)
-  layout = Layout.checked(grid, page, edges)
-    else return :invalid(old_layout.explain_invalid(grid, page, paging, widths))
+  proof widths_and_edges_agree(grid, page_width, edges, widths)
+  layout = Layout.checked(grid, page_width, edges)
+    else return :invalid(old_layout.explain_invalid(grid, page_width, paging, widths))
 
   wrapped = wrapping.wrap_cells(wrappers, grid, layout)
   drawn = draw(grid, layout, paging, wrapped)
@@ -182,12 +182,13 @@ fn judge(
 
 // Returns none if the headings leave no room.
 fn draw(grid: Grid, layout: Layout, paging: Paging?, wrapped: [List<Line>]) -> Drawn? {
-  proved require is_valid(grid, layout.page, layout.edges), is_wrapped(grid, layout.edges, wrapped)
+  proved require is_valid(grid, layout.page_width, layout.edges),
+    is_wrapped(grid, layout.edges, wrapped)
   claim (result is not none) == leaves_room(paging, heights_of(grid, wrapped))
   claim if result is some(drawn) {
     drawn.layout == layout
       and drawn.wrapped == wrapped
-      and is_table(grid, layout.page, paging, drawn)
+      and is_table(grid, layout.page_width, paging, drawn)
   }
 
   heights = drawing.row_heights(grid, wrapped)

@@ -6,8 +6,8 @@ import ./samples {
   short_pages, unmarked, wide_rows,
 }
 
-fn summary(source: Str, page: PageWidth, paging: Paging? = none) -> Text {
-  Report.make(Grid.read(source), page, paging: paging).summary()
+fn summary(source: Str, page_width: PageWidth, paging: Paging? = none) -> Text {
+  Report.make(Grid.read(source), page_width, paging: paging).summary()
 }
 
 test "both heights are shown" {
@@ -130,11 +130,11 @@ fn rank(rows: [List<Placed>], widths: [Int], shortest: Bool, paging: Paging?) ->
 
 // Lists the valid widths that take no more pages or lines than the old module's, if those are
 // valid.
-fn allowed_widths(sample: Sample, page: Int, paging: Paging?) -> List<List<Int>> {
+fn allowed_widths(sample: Sample, page_width: Int, paging: Paging?) -> List<List<Int>> {
   rows = trimmed(sample.rows())
-  valid = sample.valid_widths(page)
+  valid = sample.valid_widths(page_width)
     .filter(widths => paging is none or plain_height(rows, widths, paging) is not none)
-  old_widths = plain_old_widths(sample, page)
+  old_widths = plain_old_widths(sample, page_width)
   if not valid.has(old_widths) { return valid }
 
   most = plain_height(rows, old_widths, paging) else panic("they're valid")
@@ -145,7 +145,7 @@ fn allowed_widths(sample: Sample, page: Int, paging: Paging?) -> List<List<Int>>
   })
 }
 
-fn plain_old_widths(sample: Sample, page: Int) -> List<Int> {
+fn plain_old_widths(sample: Sample, page_width: Int) -> List<Int> {
   var longest = List.filled(sample.columns, 1)
   for cell in sample.rows().flat_map(row => row.filter(cell => cell.end == cell.first + 1)) {
     for line in cell.text().split('\n') {
@@ -153,7 +153,7 @@ fn plain_old_widths(sample: Sample, page: Int) -> List<Int> {
     }
   }
 
-  shared = page - 3 * sample.columns - 1
+  shared = page_width - 3 * sample.columns - 1
   var widths = longest.map(length => max(1, shared * length / longest.sum()))
   widest = longest.find_where(length => length == longest.max()) else panic("there's a column")
   widths[widest] += shared - widths.sum()
@@ -206,8 +206,14 @@ fn expect_cells(lines: [Text], rows: [List<Placed>], widths: [Int]) {
 }
 
 // Reads the printed pages back, and puts their rows together again as one table.
-fn expect_table(lines: [Text], rows: [List<Placed>], page: Int, widths: [Int], paging: Paging?) {
-  expect lines.all(line => unicode.display_width(line.trim_prefix("\u{c}")) == page)
+fn expect_table(
+  lines: [Text],
+  rows: [List<Placed>],
+  page_width: Int,
+  widths: [Int],
+  paging: Paging?,
+) {
+  expect lines.all(line => unicode.display_width(line.trim_prefix("\u{c}")) == page_width)
   expect plain_height(rows, widths, paging)?.lines == lines.size
   rules = paging else return expect_cells(lines, rows, widths)
 
@@ -218,16 +224,16 @@ fn expect_table(lines: [Text], rows: [List<Placed>], page: Int, widths: [Int], p
 
   top = pages[0].size - expected[0].size
   var joined = pages[0][1..top].map(line => "{line}"), latest = 0
-  for at, sheet in pages {
+  for at, page in pages {
     label = "Page {at + 1} of {pages.size}"
-    expect sheet[0] == (if label.size <= page { label } else { "" }).pad_start(page)
-    expect sheet.size <= rules.length
+    expect page[0] == (if label.size <= page_width { label } else { "" }).pad_start(page_width)
+    expect page.size <= rules.length
 
     // The rule under the headings also meets the borders of this page's first row.
-    expect sheet[1..top - 1] == pages[0][1..top - 1] and sheet[top - 1].starts_with("+")
-    expect sheet[top..].map(line => line.starts_with("+")) == expected[at].map(row => row is none)
+    expect page[1..top - 1] == pages[0][1..top - 1] and page[top - 1].starts_with("+")
+    expect page[top..].map(line => line.starts_with("+")) == expected[at].map(row => row is none)
 
-    for depth, line in sheet[top..] {
+    for depth, line in page[top..] {
       row = expected[at][depth] else continue
       if row != latest { joined.push("+") }
       joined.push(line)
@@ -246,11 +252,16 @@ fn expect_titles_counted(report: Report, rows: [List<Placed>], paging: Paging?) 
   expect after_heights == if count == 0 { [] } else { ["titles left behind: {count}"] }
 }
 
-fn expect_right_report(sample: Sample, page: PageWidth, shortest: Bool, paging: Paging? = none) {
-  fitting = sample.valid_widths(page)
-  allowed = allowed_widths(sample, page, paging)
+fn expect_right_report(
+  sample: Sample,
+  page_width: PageWidth,
+  shortest: Bool,
+  paging: Paging? = none,
+) {
+  fitting = sample.valid_widths(page_width)
+  allowed = allowed_widths(sample, page_width, paging)
   rows = trimmed(sample.rows())
-  report = Report.make(sample.grid(), page, shortest: shortest, paging: paging) catch e {
+  report = Report.make(sample.grid(), page_width, shortest: shortest, paging: paging) catch e {
     match e {
       TooWide(_) => expect fitting.is_empty()
       NoRoom(refusal) => expect refusal.is_sure and allowed.is_empty() and not fitting.is_empty()
@@ -262,7 +273,7 @@ fn expect_right_report(sample: Sample, page: PageWidth, shortest: Bool, paging: 
 
   widths = report.chosen.layout.widths()
   expect allowed.has(widths)
-  expect_table(report.chosen.lines, rows, page, widths, paging)
+  expect_table(report.chosen.lines, rows, page_width, widths, paging)
   expect allowed.map(other => rank(rows, other, shortest, paging)).min()
     == rank(rows, widths, shortest, paging)
 
@@ -270,7 +281,7 @@ fn expect_right_report(sample: Sample, page: PageWidth, shortest: Bool, paging: 
   [old_line, new_line, ..] = report.summary().lines() else panic("a summary has both heights")
   expect new_line == "new: {height_words(rows, widths, paging)}, widths {listed(widths)}"
 
-  old_widths = plain_old_widths(sample, page)
+  old_widths = plain_old_widths(sample, page_width)
   if allowed.has(old_widths) {
     expect old_line == "old: {height_words(rows, old_widths, paging)}, widths {listed(old_widths)}"
   } else if fitting.has(old_widths) {
@@ -295,68 +306,73 @@ type SmallPage = Int where 5 <= it <= 36
 
 test "a report keeps every rule, and no allowed layout is better" (
   sample: Sample,
-  page: SmallPage,
+  page_width: SmallPage,
   shortest: Bool,
 ) {
-  expect_right_report(sample, page, shortest)
+  expect_right_report(sample, page_width, shortest)
 }
 
 test "the same holds where the columns compete" {
-  (sample, page) = crowded(each(0..300))
-  expect_right_report(sample, page, shortest: each(false, true))
+  (sample, page_width) = crowded(each(0..300))
+  expect_right_report(sample, page_width, shortest: each(false, true))
 }
 
 test "the same holds with numbers of many forms, and with words kept whole" {
-  (sample, page) = crowded_with_numbers(each(0..150), whole_words: each(false, true))
-  expect_right_report(sample, page, shortest: each(false, true))
+  (sample, page_width) = crowded_with_numbers(each(0..150), whole_words: each(false, true))
+  expect_right_report(sample, page_width, shortest: each(false, true))
 }
 
 test "the same holds with wide spaces and very long words" {
-  (sample, page) = crowded_with_oddities(each(0..100))
-  expect_right_report(sample, page, shortest: false)
+  (sample, page_width) = crowded_with_oddities(each(0..100))
+  expect_right_report(sample, page_width, shortest: false)
 }
 
-test "the same holds on pages" (sample: Sample, page: SmallPage, shortest: Bool, seed: u16) {
-  expect_right_report(sample, page, shortest, short_pages(seed, sample.rows().size))
+test "the same holds on pages" (sample: Sample, page_width: SmallPage, shortest: Bool, seed: u16) {
+  expect_right_report(sample, page_width, shortest, short_pages(seed, sample.rows().size))
 }
 
 test "the same holds on pages where the columns compete" {
   seed = each(0..400)
-  (sample, page) = match seed % 4 {
+  (sample, page_width) = match seed % 4 {
     0 => crowded_with_numbers(seed, whole_words: seed % 8 == 0)
     1 => crowded_with_oddities(seed)
     else => crowded(seed)
   }
 
-  expect_right_report(sample, page, each(false, true), short_pages(seed, sample.rows().size))
+  expect_right_report(sample, page_width, each(false, true), short_pages(seed, sample.rows().size))
 }
 
 test "the same holds where titles are kept" (
   sample: Sample,
-  page: SmallPage,
+  page_width: SmallPage,
   shortest: Bool,
   seed: u16,
 ) {
   rows = sample.rows()
-  expect_right_report(sample, page, shortest, keeping_titles(short_pages(seed, rows.size), rows))
+  expect_right_report(
+    sample,
+    page_width,
+    shortest,
+    keeping_titles(short_pages(seed, rows.size), rows),
+  )
 }
 
 test "the same holds where many titles are kept, or can't be" {
-  (sample, page, paging) = sectioned(each(0..300))
-  expect_right_report(sample, page, each(false, true), keeping_titles(paging, sample.rows()))
+  (sample, page_width, paging) = sectioned(each(0..300))
+  expect_right_report(sample, page_width, each(false, true), keeping_titles(paging, sample.rows()))
 }
 
 test "a table with no titles is printed the same whether or not they're kept" {
   seed = each(0..100)
-  (sample, page) = crowded(seed)
+  (sample, page_width) = crowded(seed)
   grid = sample.grid()
   paging = short_pages(seed, grid.rows)
   kept = Paging { ..paging, titles: grid.titles(paging.headings) }
   if kept.titles.has(true) { return }
 
   effort = each(80, search.usual_effort)
-  report = Report.make(grid, page, effort, paging: paging) catch _ { return }
-  other = Report.make(grid, page, effort, paging: kept)
+  report = Report.make(grid, page_width, effort, paging: paging) catch _ { return }
+  other = Report.make(grid, page_width, effort, paging: kept)
   expect other.chosen.lines == report.chosen.lines and other.summary() == report.summary()
 }
 
@@ -365,8 +381,8 @@ test "most crowded tables fit their pages, but not all" {
   whole_words = each(false, true)
   var fitting = 0
   for seed in 0..150 {
-    (sample, page) = crowded_with_numbers(seed, whole_words)
-    _ = Layout.leftmost(sample.grid(), page) catch _ { continue }
+    (sample, page_width) = crowded_with_numbers(seed, whole_words)
+    _ = Layout.leftmost(sample.grid(), page_width) catch _ { continue }
     fitting += 1
   }
 
@@ -375,21 +391,21 @@ test "most crowded tables fit their pages, but not all" {
 
 test "wherever the search gives up, the table is right, and only the best goes without a doubt" {
   seed = each(0..130)
-  (sample, page) = if seed < 100 { crowded(seed) } else { crowded_with_oddities(seed) }
+  (sample, page_width) = if seed < 100 { crowded(seed) } else { crowded_with_oddities(seed) }
   shortest = each(false, true)
   expect_right_wherever_it_gives_up(
     sample,
-    page,
+    page_width,
     shortest,
     each(none, some(short_pages(seed, sample.rows().size))),
   )
 }
 
 test "that's so where titles are kept too" {
-  (sample, page, paging) = sectioned(each(0..100))
+  (sample, page_width, paging) = sectioned(each(0..100))
   expect_right_wherever_it_gives_up(
     sample,
-    page,
+    page_width,
     each(false, true),
     keeping_titles(paging, sample.rows()),
   )
@@ -397,24 +413,30 @@ test "that's so where titles are kept too" {
 
 fn expect_right_wherever_it_gives_up(
   sample: Sample,
-  page: PageWidth,
+  page_width: PageWidth,
   shortest: Bool,
   paging: Paging?,
 ) {
   rows = trimmed(sample.rows())
-  allowed = allowed_widths(sample, page, paging)
+  allowed = allowed_widths(sample, page_width, paging)
   best = allowed.map(widths => rank(rows, widths, shortest, paging)).min() else return
 
   for effort in [0, 20, 40, 80, 160] {
-    report = Report.make(sample.grid(), page, effort, shortest, paging) catch NoRoom(refusal) {
+    report = Report.make(
+      sample.grid(),
+      page_width,
+      effort,
+      shortest,
+      paging,
+    ) catch NoRoom(refusal) {
       expect refusal.reason().contains("gave up")
-        and not allowed.has(plain_old_widths(sample, page))
+        and not allowed.has(plain_old_widths(sample, page_width))
       continue
     }
 
     widths = report.chosen.layout.widths()
     expect allowed.has(widths)
-    expect_table(report.chosen.lines, rows, page, widths, paging)
+    expect_table(report.chosen.lines, rows, page_width, widths, paging)
     expect_titles_counted(report, rows, paging)
     if rank(rows, widths, shortest, paging) != best {
       expect report.summary().contains("the best found")
@@ -430,12 +452,12 @@ test "a table of many columns is drawn rightly on the least page that fits it, a
   paging = each(none, some(Paging { length: 12, headings: 0 }))
   grid = grid_of(rows)
   var least: PageWidth = 1
-  while (Layout.leftmost(grid, least).page catch _ { 0 }) != least { least += 1 }
+  while (Layout.leftmost(grid, least).page_width catch _ { 0 }) != least { least += 1 }
 
-  for page in [least, least + 1, least + 7, least + 30] {
-    report = Report.make(grid, page, effort: 20_000, shortest: shortest, paging: paging)
+  for page_width in [least, least + 1, least + 7, least + 30] {
+    report = Report.make(grid, page_width, effort: 20_000, shortest: shortest, paging: paging)
     widths = report.chosen.layout.widths()
     expect rows.all(row => row.all(cell => cell.least_room() <= cell.room(widths)))
-    expect_table(report.chosen.lines, rows, page, widths, paging)
+    expect_table(report.chosen.lines, rows, page_width, widths, paging)
   }
 }

@@ -103,8 +103,8 @@ type Entries = List<Entry> where 1 <= it.size <= 16
 pub data Sample { columns: Columns, entries: Entries, whole_words: Bool }
 pub data Placed { first: Int, end: Int, marked: Text }
 
-// Returns a wordy table and a page that it barely fits. Generated samples are mostly too sparse for
-// their columns to compete.
+// Returns a wordy table and a page width that it barely fits. Generated samples are mostly too
+// sparse for their columns to compete.
 pub fn crowded(seed: Int) -> (Sample, PageWidth) {
   var rng = random.new(seed), entries = List<Entry>()
   columns = 3 + rng.below(2)
@@ -117,9 +117,10 @@ pub fn crowded(seed: Int) -> (Sample, PageWidth) {
   (Sample { columns, entries, whole_words: false }, 8 * columns + rng.below(14))
 }
 
-// Returns a crowded table with a number added to about half of its cells, and a page to suit it.
+// Returns a crowded table with a number added to about half of its cells, and a page width to suit
+// it.
 pub fn crowded_with_numbers(seed: Int, whole_words: Bool) -> (Sample, PageWidth) {
-  (wordy, page) = crowded(seed)
+  (wordy, page_width) = crowded(seed)
   var sample = Sample { ..wordy, whole_words }, rng = random.new(-1 - seed)
   sample.entries = sample.entries.map(entry => {
     number = Word.number(
@@ -133,13 +134,13 @@ pub fn crowded_with_numbers(seed: Int, whole_words: Bool) -> (Sample, PageWidth)
     Entry { ..entry, words }
   })
 
-  (sample, page + if whole_words { 10 } else { 4 })
+  (sample, page_width + if whole_words { 10 } else { 4 })
 }
 
-// Returns a crowded table with wide spaces or a very long word in some cells, and a page to suit
-// it.
+// Returns a crowded table with wide spaces or a very long word in some cells, and a page width to
+// suit it.
 pub fn crowded_with_oddities(seed: Int) -> (Sample, PageWidth) {
-  (wordy, page) = crowded(seed)
+  (wordy, page_width) = crowded(seed)
   var rng = random.new(-1 - seed)
   entries = wordy.entries.map(entry => {
     var words = copy entry.words
@@ -147,7 +148,7 @@ pub fn crowded_with_oddities(seed: Int) -> (Sample, PageWidth) {
     Entry { ..entry, words }
   })
 
-  (Sample { ..wordy, entries }, page + rng.below(8))
+  (Sample { ..wordy, entries }, page_width + rng.below(8))
 }
 
 pub fn unmarked(marked: Str) -> Text { marked.replace("~", "").replace("_", " ") }
@@ -220,9 +221,9 @@ pub fn Placed.room(self, widths: [Int]) -> Int {
 }
 
 // Lists every choice of widths that fills the page and has room for each number and character.
-pub fn Sample.valid_widths(self, page: Int) -> List<List<Int>> {
+pub fn Sample.valid_widths(self, page_width: Int) -> List<List<Int>> {
   needs = @rows().flat_map(row => row.map(cell => (cell, cell.least_room())))
-  ways_to_share(page - "| ".size - " | ".size * (@columns - 1) - " |".size, @columns)
+  ways_to_share(page_width - "| ".size - " | ".size * (@columns - 1) - " |".size, @columns)
     .filter(widths => needs.all(((cell, least)) => least <= cell.room(widths)))
 }
 
@@ -373,8 +374,8 @@ pub fn short_pages(seed: Int, rows: Int) -> Paging {
   Paging { length: 4 + 2 * headings + rng.below(6 + 3 * headings), headings }
 }
 
-// Returns a table with titles among its rows, a page that it's crowded on, and pages so short that
-// some titles only just fit with their rows, or don't. The titles aren't kept yet.
+// Returns a table with titles among its rows, a page width that it's crowded at, and pages so short
+// that some titles only just fit with their rows, or don't. The titles aren't kept yet.
 pub fn sectioned(seed: Int) -> (Sample, PageWidth, Paging) {
   var rng = random.new(seed), entries = List<Entry>()
   columns = if rng.below(3) == 0 { 3 } else { 2 }

@@ -9,13 +9,13 @@ pub const top_score = 20
 pub type Scores { pub readonly by_width: List<Int> }
 
 // The scores are only right for widths that fit the page, and have room for each piece.
-pub fn Scores.new(pieces: [Piece], page: Int) -> Scores {
+pub fn Scores.new(pieces: [Piece], page_width: Int) -> Scores {
   var by_width = List<Int>()
   for run in pieces.split_where(piece => piece.is_gap()) {
     words = run.chunks_by(piece => piece.is_wide_space())
     if not words.any(counts) { continue }
 
-    enough = min(width_of(run), page)
+    enough = min(width_of(run), page_width)
     by_width.grow_to(enough, top_score)
     for width in 0..enough {
       by_width[width] = min(by_width[width], score_run(words, width))

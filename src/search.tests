@@ -23,37 +23,39 @@ test "a search that gives up says so, and keeps the best that it has" {
   expect shorten(needs_two_givers(), stuck, effort: 10) == Found { edges: stuck, is_sure: false }
 }
 
-fn expect_shortest(sample: Sample, page: PageWidth, paging: Paging? = none) {
+fn expect_shortest(sample: Sample, page_width: PageWidth, paging: Paging? = none) {
   grid = sample.grid()
-  leftmost = Layout.leftmost(grid, page) catch _ { return }
-  model = Model.learn(wrapping.load(grid), grid, page, paging)
+  leftmost = Layout.leftmost(grid, page_width) catch _ { return }
+  model = Model.learn(wrapping.load(grid), grid, page_width, paging)
   found = shorten(model, leftmost.edges)
 
-  expect found.is_sure and Layout.checked(grid, page, found.edges) is not none
-  expect sample.valid_widths(page).map(widths => cost_of(model, edges_of(widths)).height).min()
+  expect found.is_sure and Layout.checked(grid, page_width, found.edges) is not none
+  expect sample.valid_widths(page_width)
+      .map(widths => cost_of(model, edges_of(widths)).height)
+      .min()
     == cost_of(model, found.edges).height
 }
 
 type SmallPage = Int where 5 <= it <= 40
 
-test "even from a bad start, no valid widths are shorter" (sample: Sample, page: SmallPage) {
-  expect_shortest(sample, page)
+test "even from a bad start, no valid widths are shorter" (sample: Sample, page_width: SmallPage) {
+  expect_shortest(sample, page_width)
 }
 
 test "the same holds where the columns compete" {
-  (sample, page) = crowded(each(0..300))
-  expect_shortest(sample, page)
+  (sample, page_width) = crowded(each(0..300))
+  expect_shortest(sample, page_width)
 }
 
 test "the same holds on pages" {
   seed = each(0..300)
-  (sample, page) = crowded(seed)
-  expect_shortest(sample, page, short_pages(seed, sample.rows().size))
+  (sample, page_width) = crowded(seed)
+  expect_shortest(sample, page_width, short_pages(seed, sample.rows().size))
 }
 
 test "the same holds where titles are kept" {
-  (sample, page, paging) = sectioned(each(0..1000))
-  expect_shortest(sample, page, keeping_titles(paging, sample.rows()))
+  (sample, page_width, paging) = sectioned(each(0..1000))
+  expect_shortest(sample, page_width, keeping_titles(paging, sample.rows()))
 }
 
 test "a narrower column is found if its taller row leaves a title behind, and so saves a page" {
@@ -78,10 +80,10 @@ test "a search only looks within the limit" {
 }
 
 test "given a least score, it finds the shortest layout that has it, if any does" {
-  (sample, page) = crowded_with_oddities(each(0..100))
+  (sample, page_width) = crowded_with_oddities(each(0..100))
   grid = sample.grid()
-  model = Model.learn(wrapping.load(grid), grid, page)
-  valid = sample.valid_widths(page).map(widths => edges_of(widths))
+  model = Model.learn(wrapping.load(grid), grid, page_width)
+  valid = sample.valid_widths(page_width).map(widths => edges_of(widths))
 
   for score in [2, 3, 4, 5, 9, 20] {
     shortest = valid
@@ -90,7 +92,7 @@ test "given a least score, it finds the shortest layout that has it, if any does
       .min()
 
     strict = model.with_least_score(score)
-    found = leftmost_edges(strict, page - 1).map(start => shorten(strict, start).edges)
+    found = leftmost_edges(strict, page_width - 1).map(start => shorten(strict, start).edges)
     if found is some(edges) and model.score(edges) >= score {
       expect valid.has(edges) and shortest == cost_of(model, edges).height
     } else {

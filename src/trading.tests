@@ -4,8 +4,8 @@ import ./paging { Paging }
 import ./samples { Sample, crowded, grid_of, short_pages, wide_rows }
 import ./wrapping
 
-fn model_of(grid: Grid, page: PageWidth, paging: Paging? = none) -> Model {
-  Model.learn(wrapping.load(grid), grid, page, paging)
+fn model_of(grid: Grid, page_width: PageWidth, paging: Paging? = none) -> Model {
+  Model.learn(wrapping.load(grid), grid, page_width, paging)
 }
 
 test "a wordy column takes width that its neighbor doesn't use" {
@@ -33,19 +33,19 @@ test "spare width is spread evenly" {
   expect spread(model_of(grid, 29), Layout.leftmost(grid, 29).edges) == edges_of([5, 8, 6])
 }
 
-fn expect_no_better_trade(sample: Sample, page: PageWidth, paging: Paging? = none) {
+fn expect_no_better_trade(sample: Sample, page_width: PageWidth, paging: Paging? = none) {
   grid = sample.grid()
-  leftmost = Layout.leftmost(grid, page) catch _ { return }
-  model = model_of(grid, page, paging)
+  leftmost = Layout.leftmost(grid, page_width) catch _ { return }
+  model = model_of(grid, page_width, paging)
   start = spread(model, leftmost.edges)
-  expect Layout.checked(grid, page, start) is not none
+  expect Layout.checked(grid, page_width, start) is not none
 
   edges = trade(model, start)
   cost = cost_of(model, edges)
   expect cost <= cost_of(model, start)
 
-  widths = (Layout.checked(grid, page, edges) else panic("trading broke a rule")).widths()
-  for other in sample.valid_widths(page) {
+  widths = (Layout.checked(grid, page_width, edges) else panic("trading broke a rule")).widths()
+  for other in sample.valid_widths(page_width) {
     var changed = 0
     for column, width in other {
       if width != widths[column] { changed += 1 }
@@ -59,30 +59,30 @@ type SmallPage = Int where 5 <= it <= 36
 
 test "trading ends at valid widths that no trade between two columns beats" (
   sample: Sample,
-  page: SmallPage,
+  page_width: SmallPage,
 ) {
-  expect_no_better_trade(sample, page)
+  expect_no_better_trade(sample, page_width)
 }
 
 test "the same holds where the columns compete" {
-  (sample, page) = crowded(each(0..300))
-  expect_no_better_trade(sample, page)
+  (sample, page_width) = crowded(each(0..300))
+  expect_no_better_trade(sample, page_width)
 }
 
 test "the same holds on pages" {
   seed = each(0..300)
-  (sample, page) = crowded(seed)
-  expect_no_better_trade(sample, page, short_pages(seed, sample.rows().size))
+  (sample, page_width) = crowded(seed)
+  expect_no_better_trade(sample, page_width, short_pages(seed, sample.rows().size))
 }
 
 test "the same holds among many columns, where a row has tall cells that a trade leaves alone" {
   grid = grid_of(wide_rows(each(0..200)))
-  page = 9 * grid.columns
-  leftmost = Layout.leftmost(grid, page) catch _ { return }
-  model = model_of(grid, page)
+  page_width = 9 * grid.columns
+  leftmost = Layout.leftmost(grid, page_width) catch _ { return }
+  model = model_of(grid, page_width)
   edges = trade(model, spread(model, leftmost.edges))
   cost = cost_of(model, edges)
-  widths = (Layout.checked(grid, page, edges) else panic("trading broke a rule")).widths()
+  widths = (Layout.checked(grid, page_width, edges) else panic("trading broke a rule")).widths()
 
   for from, spare in widths {
     for to in 0..widths.size {
@@ -90,7 +90,7 @@ test "the same holds among many columns, where a row has tall cells that a trade
         var traded = copy widths
         traded[from] -= amount
         traded[to] += amount
-        other = Layout.checked(grid, page, edges_of(traded)) else continue
+        other = Layout.checked(grid, page_width, edges_of(traded)) else continue
         expect cost <= cost_of(model, other.edges)
       }
     }

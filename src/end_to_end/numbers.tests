@@ -12,10 +12,10 @@ test "numbers with ideographic spaces between them can go on separate lines" wit
 
 test "an amount isn't parted from its minus sign or its ten thousands to save a line"
     with scenarios {
-  (amount, page) = each(("-HK$1,200", 24), ("3万5000", 22))
+  (amount, page_width) = each(("-HK$1,200", 24), ("3万5000", 22))
   input = "[[\"{amount}\", \"aaa bbb ccc ddd eee fff\"]]"
   with_tool(() => {
-    expect run_command("-w {page}", input: input).stdout.contains(" {amount} |")
+    expect run_command("-w {page_width}", input: input).stdout.contains(" {amount} |")
   })
 }
 
@@ -92,7 +92,7 @@ test "a currency may have four letters, in any script, and any no-break space" w
 
 test "a table is refused rather than part a number from its sign, currency or exponent"
     with scenarios {
-  (number, page, needed) = each(
+  (number, page_width, needed) = each(
     ("-U.S.$1,250.00", 16, 18),
     ("1.250,00\u{a0}EUR", 15, 16),
     ("1.250,00\u{a0}DKK-", 13, 17),
@@ -102,7 +102,7 @@ test "a table is refused rather than part a number from its sign, currency or ex
   )
 
   with_tool(() => {
-    ran = run_command("--width {page}", input: "[[\"{number}\"]]")
+    ran = run_command("--width {page_width}", input: "[[\"{number}\"]]")
     expect ran.exit_code == 1 and ran.stdout == ""
     expect ran.stderr.contains("needs a width of {needed}: {needed - 4} for \"{number}\"")
   })
