@@ -1,6 +1,6 @@
 // Draws wrapped cells inside their borders.
 import ./grid { Cell, Grid }
-import ./layout { Layout, room }
+import ./layout { Layout, cell_width }
 import ./paging { Page, Part }
 import ./picture {
   Plan, box, boxes, heights_of, number_picture, pages_picture, part_picture, parts_picture, picture,
@@ -106,7 +106,7 @@ fn tallest(wrapped: [List<Line>]) -> Int {
 fn padded(layout: Layout, cell: Cell, lines: [Line], depth: Int) -> Text {
   claim result.bytes == box(layout.edges, cell, lines, depth).text
 
-  width = room(layout.edges, cell)
+  width = cell_width(layout.edges, cell)
   line = lines.get(depth) else return " ".repeat(width)
   padding = " ".repeat(width - line.width)
   if cell.content.is_number { padding + line.text } else { line.text + padding }

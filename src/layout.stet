@@ -1,6 +1,6 @@
 // Which column widths are allowed, and whether a table can fit a page at all.
 //
-// Widths are worked on as *edges*, the positions of the vertical borders, so that a cell's room is
+// Widths are worked on as *edges*, the positions of the vertical borders, so that a cell's width is
 // one subtraction however many columns it spans. "| ab | c |" has the edges 0, 5 and 9.
 import ./grid { Cell, Grid }
 
@@ -13,7 +13,7 @@ pub const gutter = 3
 pub const least_step = gutter + 1
 
 // The width that a cell's text may take. A spanning cell gets the gutters that it covers.
-pub fn room(edges: [Int], cell: Cell) -> Int { edges[cell.end] - edges[cell.first] - gutter }
+pub fn cell_width(edges: [Int], cell: Cell) -> Int { edges[cell.end] - edges[cell.first] - gutter }
 
 // Every column has some width, and every number and character fits on a line of its cell.
 pub spec fn splits_nothing(grid: Grid, edges: [Int]) -> Bool {
@@ -86,7 +86,7 @@ pub fn Layout.checked(grid: Grid, page_width: PageWidth, edges: [Int]) -> Layout
     if edges[column + 1] < edges[column] + least_step { return none }
   }
 
-  if grid.cells.any(cell => room(edges, cell) < cell.content.narrowest) { return none }
+  if grid.cells.any(cell => cell_width(edges, cell) < cell.content.narrowest) { return none }
   Layout { page_width, edges }
 }
 
@@ -193,7 +193,9 @@ fn explain_width(grid: Grid, edges: [Int]) -> Text {
   var causes = List<Text>(), end = grid.columns, rest = edges[grid.columns] + 1
   while end > 0 {
     tight = grid.cells.first_where(cell => {
-      cell.end == end and cell.content.narrowest > 1 and room(edges, cell) == cell.content.narrowest
+      cell.end == end
+        and cell.content.narrowest > 1
+        and cell_width(edges, cell) == cell.content.narrowest
     })
 
     if tight is some(cell) {

@@ -69,10 +69,10 @@ fn expect_right_reason(sample: Sample, reason: Str) {
   var needed = 4 * sample.columns + 1, widths_named = List<Int>(), columns_named = Set<Int>()
   for row, cells in sample.rows() {
     for cell in cells {
-      width = cell.least_room()
+      width = cell.least_width()
       if not cell.widest_names(row).any(name => reason.contains(" {width} for {name}")) { continue }
 
-      needed += width - cell.room(List.filled(sample.columns, 1))
+      needed += width - cell.width(List.filled(sample.columns, 1))
       widths_named.push(width)
       for column in cell.first..cell.end {
         expect not columns_named.has(column)

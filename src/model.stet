@@ -22,7 +22,7 @@ pub data Shape {
 }
 
 pub fn Shape.narrowest(self) -> Int { @steps[0].width }
-pub fn Shape.room(self, edges: [Int]) -> Int { edges[@end] - edges[@first] - gutter }
+pub fn Shape.width(self, edges: [Int]) -> Int { edges[@end] - edges[@first] - gutter }
 
 // Where the cell's right edge has to be to give it this width.
 pub fn Shape.end_at(self, edges: [Int], width: Int) -> Int { edges[@first] + gutter + width }
@@ -31,7 +31,7 @@ pub fn Shape.lines_at(self, width: Int) -> Int {
   @steps[@steps.partition_point(step => step.width <= width) - 1].lines
 }
 
-pub fn Shape.is_barred(self, edges: [Int]) -> Bool { @barred.has(@room(edges)) }
+pub fn Shape.is_barred(self, edges: [Int]) -> Bool { @barred.has(@width(edges)) }
 
 fn Shape.with_least_score(self, score: Int) -> Shape {
   var least = @narrowest(), barred = List<Int>()
@@ -81,7 +81,7 @@ pub fn Model.allows(self, height: Height) -> Bool { height != endless and height
 
 // A layout scores what its worst cell does.
 pub fn Model.score(self, edges: [Int]) -> Int {
-  @shapes.map(shape => shape.scores.at(shape.room(edges))).min() else panic("a table has cells")
+  @shapes.map(shape => shape.scores.at(shape.width(edges))).min() else panic("a table has cells")
 }
 
 // Lists the higher scores that a layout might have, in rising order.

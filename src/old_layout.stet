@@ -1,6 +1,6 @@
 // The widths that the old module would choose, and whether they can be used.
 import ./grid { Cell, Grid, covers }
-import ./layout { PageWidth, edges_of, room }
+import ./layout { PageWidth, edges_of, cell_width }
 import ./old_module { OldModule }
 import ./paging { Height, Paging, measure }
 import ./picture { in_row }
@@ -67,12 +67,12 @@ pub fn explain_invalid(
     return Invalid { widths, height: none, reason: "it leaves column {column + 1} no width" }
   }
 
-  cramped = grid.cells.first_where(cell => room(edges, cell) < cell.content.narrowest)
+  cramped = grid.cells.first_where(cell => cell_width(edges, cell) < cell.content.narrowest)
     else panic("a layout has no other way to be invalid")
 
   line_counts = OldModule.count_plain_lines(
     grid.cells.map(cell => cell.given),
-    grid.cells.map(cell => room(edges, cell)),
+    grid.cells.map(cell => cell_width(edges, cell)),
   )
 
   var row_heights = List.filled(grid.rows, 0)

@@ -16,12 +16,12 @@ pub spec fn beside(left: Ink, right: Ink) -> Ink {
   Ink { text: left.text + right.text, width: left.width + right.width }
 }
 
-// One line of a cell, or a blank below its last, with spaces to fill the cell's room.
+// One line of a cell, or a blank below its last, with spaces to fill the cell's width.
 pub spec fn box(edges: [Int], cell: Cell, lines: [Line], depth: Int) -> Ink {
-  room = (edges.get(cell.end) else 0) - (edges.get(cell.first) else 0) - 3
-  line = lines.get(depth) else return ascii(repeated_byte(' ', max(room, 0)))
+  width = (edges.get(cell.end) else 0) - (edges.get(cell.first) else 0) - 3
+  line = lines.get(depth) else return ascii(repeated_byte(' ', max(width, 0)))
   written = Ink { text: line.text.bytes, width: line.width }
-  padding = ascii(repeated_byte(' ', max(room - line.width, 0)))
+  padding = ascii(repeated_byte(' ', max(width - line.width, 0)))
   if cell.content.is_number { beside(padding, written) } else { beside(written, padding) }
 }
 

@@ -121,14 +121,14 @@ pub fn Report.make(
 
   // Its height isn't made up: its cells' lines are the wrapper's own, at the old widths.
   claim if succeeds and result.baseline is :valid(drawn) {
-    any OldModule.lines(_, rooms) returned answers {
-      is_answer(grid, drawn.layout.edges, drawn.wrapped, rooms, answers)
+    any OldModule.lines(_, cell_widths) returned answers {
+      is_answer(grid, drawn.layout.edges, drawn.wrapped, cell_widths, answers)
     }
   }
 
   claim if succeeds and result.baseline is :crowded(crowded) {
-    any OldModule.lines(_, rooms) returned answers {
-      is_answer(grid, crowded.layout.edges, crowded.wrapped, rooms, answers)
+    any OldModule.lines(_, cell_widths) returned answers {
+      is_answer(grid, crowded.layout.edges, crowded.wrapped, cell_widths, answers)
     }
   }
 

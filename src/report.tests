@@ -103,7 +103,7 @@ test "many headings that only just fit are given their widths, and with less it'
 
 fn row_heights(rows: [List<Placed>], widths: [Int]) -> List<Int> {
   rows.map(
-    row => row.map(cell => Int(plain_wrap(cell.marked, cell.room(widths)).size)).max() else 0
+    row => row.map(cell => Int(plain_wrap(cell.marked, cell.width(widths)).size)).max() else 0
   )
 }
 
@@ -118,7 +118,7 @@ fn height_words(rows: [List<Placed>], widths: [Int], paging: Paging?) -> Text {
 }
 
 fn table_score(rows: [List<Placed>], widths: [Int]) -> Int {
-  scores = rows.flat_map(row => row.map(cell => plain_score(cell.marked, cell.room(widths))))
+  scores = rows.flat_map(row => row.map(cell => plain_score(cell.marked, cell.width(widths))))
   scores.min() else panic("a table has cells")
 }
 
@@ -173,12 +173,12 @@ fn as_characters(rows: [List<Placed>]) -> List<List<Placed>> {
   }))
 }
 
-// Names the widest parts of the cells that these widths leave too little room.
+// Names the widest parts of the cells that these widths leave too narrow.
 fn split_names(rows: [List<Placed>], widths: [Int]) -> List<Text> {
   var names = List<Text>()
   for row, cells in rows {
     for cell in cells {
-      if cell.room(widths) < cell.least_room() { names.append(cell.widest_names(row)) }
+      if cell.width(widths) < cell.least_width() { names.append(cell.widest_names(row)) }
     }
   }
 
@@ -194,12 +194,12 @@ fn expect_cells(lines: [Text], rows: [List<Placed>], widths: [Int]) {
 
   for at, row in rows {
     for position, cell in row {
-      expected = plain_wrap(cell.marked, cell.room(widths)).map(line => unmarked(line))
+      expected = plain_wrap(cell.marked, cell.width(widths)).map(line => unmarked(line))
       expect printed[at].size >= expected.size
       for depth, line in printed[at] {
         boxed = line.split('|').list()[position + 1]
         expect boxed.trim() == (expected.get(depth) else "")
-        expect unicode.display_width(boxed) == cell.room(widths) + 2
+        expect unicode.display_width(boxed) == cell.width(widths) + 2
       }
     }
   }
@@ -457,7 +457,7 @@ test "a table of many columns is drawn rightly on the least page that fits it, a
   for page_width in [least, least + 1, least + 7, least + 30] {
     report = Report.make(grid, page_width, effort: 20_000, shortest: shortest, paging: paging)
     widths = report.chosen.layout.widths()
-    expect rows.all(row => row.all(cell => cell.least_room() <= cell.room(widths)))
+    expect rows.all(row => row.all(cell => cell.least_width() <= cell.width(widths)))
     expect_table(report.chosen.lines, rows, page_width, widths, paging)
   }
 }

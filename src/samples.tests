@@ -157,14 +157,14 @@ pub fn Placed.text(self) -> Text { unmarked(@marked) }
 fn Placed.parts(self) -> List<Str> { @marked.split_in(ascii_set(" \n~")) }
 
 // The width of the cell's widest part that mustn't be cut.
-pub fn Placed.least_room(self) -> Int {
+pub fn Placed.least_width(self) -> Int {
   @parts().map(part => unicode.display_width(part)).max() else 0
 }
 
 // The ways in which a reason may name such a part.
 pub fn Placed.widest_names(self, row: Int) -> List<Text> {
   @parts()
-    .filter(part => unicode.display_width(part) == @least_room())
+    .filter(part => unicode.display_width(part) == @least_width())
     .map(part => "\"{unmarked(part)}\" (row {row + 1}, column {@first + 1})")
 }
 
@@ -216,15 +216,16 @@ pub fn wide_rows(seed: Int) -> List<List<Placed>> {
   })
 }
 
-pub fn Placed.room(self, widths: [Int]) -> Int {
+pub fn Placed.width(self, widths: [Int]) -> Int {
   widths[@first..@end].sum() + " | ".size * (@end - @first - 1)
 }
 
-// Lists every choice of widths that fills the page and has room for each number and character.
+// Lists every choice of widths that fills the page and is wide enough for each number and
+// character.
 pub fn Sample.valid_widths(self, page_width: Int) -> List<List<Int>> {
-  needs = @rows().flat_map(row => row.map(cell => (cell, cell.least_room())))
+  needs = @rows().flat_map(row => row.map(cell => (cell, cell.least_width())))
   ways_to_share(page_width - "| ".size - " | ".size * (@columns - 1) - " |".size, @columns)
-    .filter(widths => needs.all(((cell, least)) => least <= cell.room(widths)))
+    .filter(widths => needs.all(((cell, least)) => least <= cell.width(widths)))
 }
 
 fn ways_to_share(total: Int, columns: Int) -> List<List<Int>> {
@@ -240,20 +241,20 @@ fn ways_to_share(total: Int, columns: Int) -> List<List<Int>> {
 }
 
 // Returns the lines of a cell, in which a space inside a number is still marked.
-pub fn plain_wrap(marked: Str, room: Int) -> List<Text> {
+pub fn plain_wrap(marked: Str, width: Int) -> List<Text> {
   var lines = List<Text>()
   for paragraph in marked.split('\n') {
     var line = ""
     for word in paragraph.words() {
       longer = "{line} {word.replace("~", "")}"
-      if line != "" and unicode.display_width(longer) <= room {
+      if line != "" and unicode.display_width(longer) <= width {
         line = longer
         continue
       }
 
       if line != "" { lines.push(replace(edit line, "")) }
       for part in word.split('~') {
-        if unicode.display_width(line + part) > room { lines.push(replace(edit line, "")) }
+        if unicode.display_width(line + part) > width { lines.push(replace(edit line, "")) }
         line += part
       }
     }
@@ -269,8 +270,8 @@ fn plain_words(text: Str) -> List<Text> {
 }
 
 // Reads the wrapped lines back, to see which words didn't come out in one part.
-pub fn plain_score(marked: Str, room: Int) -> Int {
-  var parts = plain_words(plain_wrap(marked, room).join(" ")).reversed(), cut = List<Int>()
+pub fn plain_score(marked: Str, width: Int) -> Int {
+  var parts = plain_words(plain_wrap(marked, width).join(" ")).reversed(), cut = List<Int>()
   for word in plain_words(marked) {
     var so_far = ""
     while so_far != word {

@@ -8,7 +8,7 @@ pub const top_score = 20
 // A cell's score at each width from 0. It has the top score at the widths past those.
 pub type Scores { pub readonly by_width: List<Int> }
 
-// The scores are only right for widths that fit the page, and have room for each piece.
+// The scores are only right for widths that fit the page, and are enough for each piece.
 pub fn Scores.new(pieces: [Piece], page_width: Int) -> Scores {
   var by_width = List<Int>()
   for run in pieces.split_where(piece => piece.is_gap()) {

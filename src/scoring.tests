@@ -24,7 +24,7 @@ fn expect_plain_scores(sample: Sample) {
   cells = sample.grid().cells
   for at, placed in sample.rows().flat_map(row => row) {
     cell = Scores(cells[at].content.pieces, 31)
-    for width in max(placed.least_room(), 1)..=30 {
+    for width in max(placed.least_width(), 1)..=30 {
       expect cell.at(width) == plain_score(placed.marked, width)
     }
   }

@@ -125,7 +125,7 @@ fn rightmost_edges(model: Model, ending: [List<Shape>], last: Int) -> List<Int> 
   edges
 }
 
-// Gives every cell the most room that it could get within these ranges.
+// Gives every cell the most width that it could get within these ranges.
 fn least_row_heights(model: Model, lows: [Int], highs: [Int]) -> List<Int> {
   var row_heights = List.filled(model.rows, 0)
   for shape in model.shapes {

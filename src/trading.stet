@@ -27,11 +27,11 @@ type Tally {
 
 fn Tally.new(model: Model) -> Tally { Tally { row_heights: List.filled(model.rows, 0) } }
 
-fn Tally.add(edit self, shape: Shape, room: Int) {
-  lines = shape.lines_at(room)
+fn Tally.add(edit self, shape: Shape, width: Int) {
+  lines = shape.lines_at(width)
   @row_heights[shape.row] = max(@row_heights[shape.row], lines)
-  if shape.barred.has(room) { @barred_cells += 1 }
-  if room < shape.longest_word { @cells_with_cut_words += 1 }
+  if shape.barred.has(width) { @barred_cells += 1 }
+  if width < shape.longest_word { @cells_with_cut_words += 1 }
   @cell_lines += lines
 }
 
@@ -49,7 +49,7 @@ fn Tally.cost(self, model: Model) -> Cost {
 
 pub fn cost_of(model: Model, edges: [Int]) -> Cost {
   var tally = Tally(model)
-  for shape in model.shapes { tally.add(shape, shape.room(edges)) }
+  for shape in model.shapes { tally.add(shape, shape.width(edges)) }
   tally.cost(model)
 }
 
@@ -58,7 +58,9 @@ pub fn spread(model: Model, leftmost: [Int]) -> List<Int> {
   last = model.columns
   var spare = leftmost[last] - leftmost[last - 1] - least_step
   for shape in model.shapes {
-    if shape.end == last { spare = min(spare, shape.room(leftmost) - shape.narrowest()) }
+    if shape.end == last {
+      spare = min(spare, shape.width(leftmost) - shape.narrowest())
+    }
   }
 
   var edges = copy leftmost
@@ -97,7 +99,7 @@ pub fn trade(model: Model, take edges: List<Int>) -> List<Int> {
 fn tallest_cells(model: Model, edges: [Int]) -> List<Size> {
   var rows = List.filled(model.rows, List<(Int, Size)>())
   for at, shape in model.shapes {
-    rows[shape.row].push((shape.lines_at(shape.room(edges)), at))
+    rows[shape.row].push((shape.lines_at(shape.width(edges)), at))
   }
 
   rows.flat_map(row => row.sorted().last_items(3).map(((_, at)) => at))
@@ -122,22 +124,22 @@ fn useful_amounts(model: Model, edges: [Int], pair: Pair, covering: [List<Size>]
     shape = model.shapes[at]
     if pair.effect(shape) == 0 { continue }
 
-    room = shape.room(edges)
-    spare = min(spare, room - shape.narrowest())
-    for width in shape.barred { amounts.add(room - (width - 1)) }
+    width = shape.width(edges)
+    spare = min(spare, width - shape.narrowest())
+    for barred in shape.barred { amounts.add(width - (barred - 1)) }
   }
 
   for at in covering[pair.to] {
     shape = model.shapes[at]
     if pair.effect(shape) == 0 { continue }
 
-    room = shape.room(edges)
-    if room < shape.longest_word <= room + spare { amounts.add(shape.longest_word - room) }
+    width = shape.width(edges)
+    if width < shape.longest_word <= width + spare { amounts.add(shape.longest_word - width) }
     for step in shape.steps {
-      if room < step.width <= room + spare { amounts.add(step.width - room) }
+      if width < step.width <= width + spare { amounts.add(step.width - width) }
     }
 
-    for width in shape.barred { amounts.add(width + 1 - room) }
+    for barred in shape.barred { amounts.add(barred + 1 - width) }
   }
 
   amounts.keys().filter(amount => 0 < amount <= spare).sorted()
@@ -158,7 +160,7 @@ fn best_amount(
   var unaffected = Tally(model)
   for at in tallest {
     shape = model.shapes[at]
-    if pair.effect(shape) == 0 { unaffected.add(shape, shape.room(edges)) }
+    if pair.effect(shape) == 0 { unaffected.add(shape, shape.width(edges)) }
   }
 
   affected =
@@ -167,7 +169,7 @@ fn best_amount(
     var tally = copy unaffected
     for at in affected {
       shape = model.shapes[at]
-      tally.add(shape, shape.room(edges) + pair.effect(shape) * amount)
+      tally.add(shape, shape.width(edges) + pair.effect(shape) * amount)
     }
 
     tally.cost(model)

@@ -18,12 +18,12 @@ test "a long word is cut around its number" {
 
 test "a wide character counts as two" { expect wrapped("日本語 ab", 5) == ["日本", "語 ab"] }
 
-test "a character with no width takes no room" {
+test "a character with no width takes none of a line" {
   expect wrapped("a\u{200b}b c", 4) == ["a\u{200b}b c"]
 }
 
-fn accepts(text: Str, lines: [Text], room: Int) -> Bool {
-  checked_lines(Content(text).pieces, lines, room) is not none
+fn accepts(text: Str, lines: [Text], max_width: Int) -> Bool {
+  checked_lines(Content(text).pieces, lines, max_width) is not none
 }
 
 test "lines that split a number, change the text or overflow are rejected" {

@@ -112,7 +112,7 @@ def titles_left_behind(length, *options):
     return heights
 
 
-# This table has room for all its words.
+# This table is wide enough for all its words.
 long = [make_row(number) for number in range(3000)]
 assert "best found" not in check_report(long)
 assert "best found" not in check_report(long, "--shortest")
@@ -141,7 +141,7 @@ assert fit(needed - 1).returncode == 1 and fit(needed).returncode == 0
 wide = [[prose(20) for _ in range(10)] for _ in range(30)]
 assert check_report(wide, "--shortest").endswith("(the best found, as there were too many to try)")
 
-# They have no room for all their words, but each can keep those of up to 9 letters.
+# They're too narrow for all their words, but each can keep those of up to 9 letters.
 crowded = fit(PAGE)
 assert crowded.returncode == 0, crowded.stderr
 assert crowded.stdout.count("quarterly") == json.dumps(wide).count("quarterly"), crowded.stderr
