@@ -2,20 +2,20 @@
 // since a heading stays tall until all of its cells have been widened. But once each heading has a
 // share of the page's lines, each cell has a least width, and it's quick to see whether those fit.
 import ./layout { least_step }
-import ./model { Model, Shape }
+import ./forecast { Forecast, Shape }
 import ./paging { Paging }
 import ./search { shapes_by_end }
 
 pub type Outcome = found(List<Int>) | impossible | gave_up
 
 // `last` is the last edge. The edges that are found may give a cell a barred width.
-pub fn make_room(model: Model, paging: Paging, last: Int, effort: Int) -> Outcome {
-  ending = shapes_by_end(model)
+pub fn make_room(forecast: Forecast, paging: Paging, last: Int, effort: Int) -> Outcome {
+  ending = shapes_by_end(forecast)
 
   // These are the lines that the first headings may take beyond one each.
   var shares = List<Int>(), effort_left = effort
   loop {
-    effort_left -= model.shapes.size + model.columns
+    effort_left -= forecast.shapes.size + forecast.columns
     if effort_left < 0 { return :gave_up }
 
     // Each later heading is offered all that's left, which is exact once there's only one of them.

@@ -7,25 +7,25 @@ import ./wrapping
 
 test "a spare line goes to the heading that needs it" {
   grid = Grid.read(`[["aa bb cc dd", ""], ["", 1234567], ["", ""]]`)
-  model = Model.learn(wrapping.load(grid), grid, 19)
+  forecast = Forecast.learn(wrapping.load(grid), grid, 19)
   paging = Paging { length: 9, headings: 2 }
-  expect make_room(model, paging, 18, usual_effort) == :found(edges_of([5, 7]))
-  expect make_room(model, Paging { ..paging, length: 8 }, 18, usual_effort) == :impossible
-  expect make_room(model, paging, 18, 10) == :gave_up
+  expect make_room(forecast, paging, 18, usual_effort) == :found(edges_of([5, 7]))
+  expect make_room(forecast, Paging { ..paging, length: 8 }, 18, usual_effort) == :impossible
+  expect make_room(forecast, paging, 18, 10) == :gave_up
 }
 
 test "room is found exactly when some valid widths leave it" {
   (sample, page_width) = crowded(each(0..150))
   grid = sample.grid()
-  var model = Model.learn(wrapping.load(grid), grid, page_width)
+  var forecast = Forecast.learn(wrapping.load(grid), grid, page_width)
   valid = sample.valid_widths(page_width).map(widths => edges_of(widths))
 
   for headings in 0..grid.rows {
     for length in 4..20 {
       paging = Paging { length, headings }
-      model.paging = paging
-      roomy = valid.filter(edges => model.allows(cost_of(model, edges).height))
-      outcome = make_room(model, paging, page_width - 1, usual_effort)
+      forecast.paging = paging
+      roomy = valid.filter(edges => forecast.allows(cost_of(forecast, edges).height))
+      outcome = make_room(forecast, paging, page_width - 1, usual_effort)
       if outcome is :found(edges) {
         expect roomy.has(edges)
       } else {

@@ -6,7 +6,7 @@ import ./layout {
   Layout, PageWidth, TooWide, are_valid_widths, edges_of, has_widths, is_valid,
   widths_and_edges_agree,
 }
-import ./model { Model }
+import ./forecast { Forecast }
 import ./old_layout { is_old_table }
 import ./old_module { OldModule, Wrappers }
 import ./paging {
@@ -25,9 +25,9 @@ pub data Drawn {
   wrapped: ProofOnly<List<List<Line>>>,
 }
 
-// An old layout is `crowded` if its only fault is that its headings leave no room.
-pub data Crowded { layout: Layout, wrapped: ProofOnly<List<List<Line>>> }
-pub type Baseline = valid(Drawn) | crowded(Crowded) | invalid(old_layout.Invalid)
+// An old layout whose only fault is that its headings leave no room.
+pub data TallHeadings { layout: Layout, wrapped: ProofOnly<List<List<Line>>> }
+pub type Baseline = valid(Drawn) | tall_headings(TallHeadings) | invalid(old_layout.Invalid)
 
 pub type Report {
   pub readonly chosen: Drawn,
@@ -90,10 +90,10 @@ pub spec fn is_baseline(
     :valid(drawn) => are_valid_widths(grid, page_width, widths)
       and is_table(grid, page_width, paging, drawn)
       and has_widths(drawn.layout.edges, widths)
-    :crowded(crowded) => are_valid_widths(grid, page_width, widths)
-      and is_wrapped(grid, crowded.layout.edges, crowded.wrapped)
-      and not leaves_room(paging, heights_of(grid, crowded.wrapped))
-      and has_widths(crowded.layout.edges, widths)
+    :tall_headings(tall) => are_valid_widths(grid, page_width, widths)
+      and is_wrapped(grid, tall.layout.edges, tall.wrapped)
+      and not leaves_room(paging, heights_of(grid, tall.wrapped))
+      and has_widths(tall.layout.edges, widths)
     :invalid(fault) => not are_valid_widths(grid, page_width, widths) and fault.widths == widths
   }
 }
@@ -126,9 +126,9 @@ pub fn Report.make(
     }
   }
 
-  claim if succeeds and result.baseline is :crowded(crowded) {
+  claim if succeeds and result.baseline is :tall_headings(tall) {
     any OldModule.lines(_, cell_widths) returned answers {
-      is_answer(grid, crowded.layout.edges, crowded.wrapped, cell_widths, answers)
+      is_answer(grid, tall.layout.edges, tall.wrapped, cell_widths, answers)
     }
   }
 
@@ -140,13 +140,13 @@ pub fn Report.make(
   leftmost = Layout.leftmost(grid, page_width)
   wrappers = wrapping.load(grid)
   baseline = judge(wrappers, grid, page_width, paging, old_layout.shared_widths(grid, page_width))
-  model = Model.learn(wrappers, grid, page_width, paging)
+  forecast = Forecast.learn(wrappers, grid, page_width, paging)
 
   old_edges = if baseline is :valid(drawn) { some(drawn.layout.edges) } else { none }
-  Found { edges, is_sure } = choosing.choose(model, leftmost.edges, old_edges, effort, shortest)
+  Found { edges, is_sure } = choosing.choose(forecast, leftmost.edges, old_edges, effort, shortest)
   layout = Layout.checked(grid, page_width, edges) else panic("a search only visits valid layouts")
 
-  // The model only guides the search. What decides is the pages and lines that were drawn.
+  // The forecast only guides the search. What decides is the pages and lines that were drawn.
   proposed = draw(grid, layout, paging, wrapping.wrap_cells(wrappers, grid, layout))
   is_paged = paging is not none
   if baseline is :valid(drawn) {
@@ -175,7 +175,7 @@ fn judge(
 
   wrapped = wrapping.wrap_cells(wrappers, grid, layout)
   drawn = draw(grid, layout, paging, wrapped)
-    else return :crowded(Crowded { layout, wrapped: proof_only(wrapped) })
+    else return :tall_headings(TallHeadings { layout, wrapped: proof_only(wrapped) })
 
   :valid(drawn)
 }
@@ -220,23 +220,24 @@ spec fn counted(drawn: Drawn, is_paged: Bool) -> Text {
 pub fn Report.summary(self) -> Text {
   claim if @baseline is :valid(drawn) { result.starts_with("old: {counted(drawn, @is_paged)},") }
   claim if @chosen.titles_left_behind == 0 {
-    result.ends_with("\n{@new_line()}")
+    result.ends_with("\n{@chosen_summary()}")
   } else {
-    result.ends_with("\n{@new_line()}\ntitles left behind: {@chosen.titles_left_behind}")
+    result.ends_with("\n{@chosen_summary()}\ntitles left behind: {@chosen.titles_left_behind}")
   }
 
   before = match @baseline {
     :valid(drawn) => @describe(drawn.height(), drawn.layout.widths())
-    :crowded(crowded) => "{@describe(none, crowded.layout.widths())}, but not valid: its headings leave no room for a row"
+    :tall_headings(tall) =>
+      "{@describe(none, tall.layout.widths())}, but not valid: its headings leave no room for a row"
     :invalid(fault) => "{@describe(fault.height, fault.widths)}, but not valid: {fault.reason}"
   }
 
   count = @chosen.titles_left_behind
   warning = if count == 0 { "" } else { "\ntitles left behind: {count}" }
-  "old: {before}\n{@new_line()}{warning}"
+  "old: {before}\n{@chosen_summary()}{warning}"
 }
 
-fn Report.new_line(self) -> Text {
+fn Report.chosen_summary(self) -> Text {
   claim result.starts_with("new: {counted(@chosen, @is_paged)},")
 
   doubt = if @is_sure { "" } else { " (the best found, as there were too many to try)" }

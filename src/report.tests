@@ -47,7 +47,7 @@ test "old widths that miss the page aren't used" {
     .contains("but not valid: it doesn't add up to the page\nnew: 3")
 }
 
-test "if the model is wrong, a valid old layout that's shorter still wins" {
+test "if the forecast is wrong, a valid old layout that's shorter still wins" {
   // The first cell is said to take one line at any width, so its column is traded away.
   OldModule.count_lines.answer_next(1)
   OldModule.count_lines.answer_next(1)
@@ -80,7 +80,7 @@ test "an old layout whose headings leave no room has no height" {
   ]
 }
 
-test "if the model is wrong, a valid old layout is printed rather than be refused" {
+test "if the forecast is wrong, a valid old layout is printed rather than be refused" {
   // The first heading is said to take one line at any width, so its column is traded away.
   OldModule.count_lines.answer_next(1)
   OldModule.count_lines.answer_next(1)
@@ -278,14 +278,15 @@ fn expect_right_report(
     == rank(rows, widths, shortest, paging)
 
   expect_titles_counted(report, rows, paging)
-  [old_line, new_line, ..] = report.summary().lines() else panic("a summary has both heights")
-  expect new_line == "new: {height_words(rows, widths, paging)}, widths {listed(widths)}"
+  [old_summary, new_summary, ..] = report.summary().lines() else panic("a summary has both heights")
+  expect new_summary == "new: {height_words(rows, widths, paging)}, widths {listed(widths)}"
 
   old_widths = plain_old_widths(sample, page_width)
   if allowed.has(old_widths) {
-    expect old_line == "old: {height_words(rows, old_widths, paging)}, widths {listed(old_widths)}"
+    expect old_summary
+      == "old: {height_words(rows, old_widths, paging)}, widths {listed(old_widths)}"
   } else if fitting.has(old_widths) {
-    expect old_line
+    expect old_summary
       == "old: no height, widths {listed(old_widths)}, but not valid: its headings leave no room for a row"
   } else {
     is_drawable = old_widths.all(width => width >= 1)
@@ -295,9 +296,9 @@ fn expect_right_report(
       "no height"
     }
 
-    expect old_line.starts_with("old: {height}, widths {listed(old_widths)}, but not valid: ")
+    expect old_summary.starts_with("old: {height}, widths {listed(old_widths)}, but not valid: ")
     if is_drawable {
-      expect split_names(rows, old_widths).any(name => old_line.ends_with("it splits {name}"))
+      expect split_names(rows, old_widths).any(name => old_summary.ends_with("it splits {name}"))
     }
   }
 }

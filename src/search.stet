@@ -2,7 +2,7 @@
 // a saving that needs width from several at once. This is a branch-and-bound search, which places
 // the edges from left to right.
 import ./layout { gutter, least_step }
-import ./model { Model, Shape }
+import ./forecast { Forecast, Shape }
 import ./paging { Height, endless, least_measure, measure }
 
 // The number of layouts grows exponentially with the columns, so a search gives up after looking at
@@ -16,19 +16,19 @@ pub data Found { edges: List<Int>, is_sure: Bool }
 // shorter too, unless the given ones weren't allowed or had a barred width. With `tries_all`,
 // every edge is tried everywhere.
 pub fn shorten(
-  model: Model,
+  forecast: Forecast,
   take best: List<Int>,
   effort: Int = usual_effort,
   tries_all: Bool = false,
 ) -> Found {
-  ending = shapes_by_end(model)
-  rightmost = rightmost_edges(model, ending, best[model.columns])
+  ending = shapes_by_end(forecast)
+  rightmost = rightmost_edges(forecast, ending, best[forecast.columns])
   var best_height = endless, effort_left = effort
-  if not has_barred(model.shapes, best) { best_height = allowed_height(model, best) }
+  if not has_barred(forecast.shapes, best) { best_height = allowed_height(forecast, best) }
 
   // More width can be worse for a cell that has barred widths, so its edges are tried everywhere.
-  var is_awkward = List.filled(model.columns + 1, tries_all)
-  for shape in model.shapes {
+  var is_awkward = List.filled(forecast.columns + 1, tries_all)
+  for shape in forecast.shapes {
     if not shape.barred.is_empty() {
       is_awkward[shape.first] = true
       is_awkward[shape.end] = true
@@ -40,27 +40,27 @@ pub fn shorten(
   var least_bound = endless
   var to_try: List<(Int, Int)> = [(0, 0)]
   while to_try.pop() is some((placed, position)) {
-    effort_left -= model.shapes.size + model.columns
+    effort_left -= forecast.shapes.size + forecast.columns
     if effort_left < 0 { return Found { edges: best, is_sure: false } }
 
     lows[placed] = position
     highs[placed] = position
     if is_awkward[placed] and has_barred(ending[placed], lows) { continue }
 
-    for edge in placed + 1..=model.columns {
+    for edge in placed + 1..=forecast.columns {
       lows[edge] = least_position(ending[edge], lows, edge)
       highs[edge] = rightmost[edge]
     }
 
-    height = least_height(model, lows, highs)
+    height = least_height(forecast, lows, highs)
     if height >= best_height { continue }
 
     next = placed + 1
-    if next == model.columns {
+    if next == forecast.columns {
       if has_barred(ending[next], highs) { continue }
 
       least_bound = min(least_bound, height)
-      reached = allowed_height(model, highs)
+      reached = allowed_height(forecast, highs)
       if reached < best_height {
         best = highs
         best_height = reached
@@ -77,7 +77,7 @@ pub fn shorten(
   // The positions that were skipped only make rows taller. Where titles are kept that can save a
   // page, but only if some layout here was taller than its bound.
   if least_bound < best_height and not tries_all {
-    return shorten(model, best, effort_left, tries_all: true)
+    return shorten(forecast, best, effort_left, tries_all: true)
   }
 
   Found { edges: best, is_sure: true }
@@ -86,13 +86,13 @@ pub fn shorten(
 fn has_barred(shapes: [Shape], edges: [Int]) -> Bool { shapes.any(shape => shape.is_barred(edges)) }
 
 // Puts each edge but the last as far left as it can go, or returns none if the page is too narrow.
-pub fn leftmost_edges(model: Model, last: Int) -> List<Int>? {
-  ending = shapes_by_end(model)
+pub fn leftmost_edges(forecast: Forecast, last: Int) -> List<Int>? {
+  ending = shapes_by_end(forecast)
   var edges: List<Int> = [0]
-  for edge in 1..=model.columns { edges.push(least_position(ending[edge], edges, edge)) }
-  if edges[model.columns] > last { return none }
+  for edge in 1..=forecast.columns { edges.push(least_position(ending[edge], edges, edge)) }
+  if edges[forecast.columns] > last { return none }
 
-  edges[model.columns] = last
+  edges[forecast.columns] = last
   edges
 }
 
@@ -106,16 +106,16 @@ fn least_position(ending: [Shape], edges: [Int], edge: Int) -> Int {
   position
 }
 
-pub fn shapes_by_end(model: Model) -> List<List<Shape>> {
-  var ending = List.filled(model.columns + 1, List<Shape>())
-  for shape in model.shapes { ending[shape.end].push(shape) }
+pub fn shapes_by_end(forecast: Forecast) -> List<List<Shape>> {
+  var ending = List.filled(forecast.columns + 1, List<Shape>())
+  for shape in forecast.shapes { ending[shape.end].push(shape) }
   ending
 }
 
 // Puts each edge as far right as the cells after it allow.
-fn rightmost_edges(model: Model, ending: [List<Shape>], last: Int) -> List<Int> {
-  var edges = List.filled(model.columns + 1, last)
-  for end in reverse 1..model.columns + 1 {
+fn rightmost_edges(forecast: Forecast, ending: [List<Shape>], last: Int) -> List<Int> {
+  var edges = List.filled(forecast.columns + 1, last)
+  for end in reverse 1..forecast.columns + 1 {
     edges[end - 1] = min(edges[end - 1], edges[end] - least_step)
     for shape in ending[end] {
       edges[shape.first] = min(edges[shape.first], edges[end] - gutter - shape.narrowest())
@@ -126,9 +126,9 @@ fn rightmost_edges(model: Model, ending: [List<Shape>], last: Int) -> List<Int> 
 }
 
 // Gives every cell the most width that it could get within these ranges.
-fn least_row_heights(model: Model, lows: [Int], highs: [Int]) -> List<Int> {
-  var row_heights = List.filled(model.rows, 0)
-  for shape in model.shapes {
+fn least_row_heights(forecast: Forecast, lows: [Int], highs: [Int]) -> List<Int> {
+  var row_heights = List.filled(forecast.rows, 0)
+  for shape in forecast.shapes {
     lines = shape.lines_at(highs[shape.end] - lows[shape.first] - gutter)
     row_heights[shape.row] = max(row_heights[shape.row], lines)
   }
@@ -137,15 +137,15 @@ fn least_row_heights(model: Model, lows: [Int], highs: [Int]) -> List<Int> {
 }
 
 // No layout within these ranges is shorter. The height is endless if even it wouldn't be allowed.
-fn least_height(model: Model, lows: [Int], highs: [Int]) -> Height {
-  height = least_measure(model.paging, least_row_heights(model, lows, highs)) else endless
-  if model.allows(height) { height } else { endless }
+fn least_height(forecast: Forecast, lows: [Int], highs: [Int]) -> Height {
+  height = least_measure(forecast.paging, least_row_heights(forecast, lows, highs)) else endless
+  if forecast.allows(height) { height } else { endless }
 }
 
 // A layout's own height, or endless if it isn't allowed.
-fn allowed_height(model: Model, edges: [Int]) -> Height {
-  height = measure(model.paging, least_row_heights(model, edges, edges)) else endless
-  if model.allows(height) { height } else { endless }
+fn allowed_height(forecast: Forecast, edges: [Int]) -> Height {
+  height = measure(forecast.paging, least_row_heights(forecast, edges, edges)) else endless
+  if forecast.allows(height) { height } else { endless }
 }
 
 // An edge need only be tried at `low`, and where a cell that ends at it loses a line. From anywhere

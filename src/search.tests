@@ -6,16 +6,16 @@ import ./trading { cost_of, trade }
 import ./wrapping
 
 // The last cell loses a line only if both of the others give up their one spare character.
-fn needs_two_givers() -> Model {
+fn needs_two_givers() -> Forecast {
   grid = Grid.read(`[[12, 34, "1234 5678"]]`)
-  Model.learn(wrapping.load(grid), grid, 23)
+  Forecast.learn(wrapping.load(grid), grid, 23)
 }
 
 test "a saving that no trade reaches is found" {
-  model = needs_two_givers()
+  forecast = needs_two_givers()
   stuck = edges_of([3, 3, 7])
-  expect trade(model, stuck) == stuck
-  expect shorten(model, stuck) == Found { edges: edges_of([2, 2, 9]), is_sure: true }
+  expect trade(forecast, stuck) == stuck
+  expect shorten(forecast, stuck) == Found { edges: edges_of([2, 2, 9]), is_sure: true }
 }
 
 test "a search that gives up says so, and keeps the best that it has" {
@@ -26,14 +26,14 @@ test "a search that gives up says so, and keeps the best that it has" {
 fn expect_shortest(sample: Sample, page_width: PageWidth, paging: Paging? = none) {
   grid = sample.grid()
   leftmost = Layout.leftmost(grid, page_width) catch _ { return }
-  model = Model.learn(wrapping.load(grid), grid, page_width, paging)
-  found = shorten(model, leftmost.edges)
+  forecast = Forecast.learn(wrapping.load(grid), grid, page_width, paging)
+  found = shorten(forecast, leftmost.edges)
 
   expect found.is_sure and Layout.checked(grid, page_width, found.edges) is not none
   expect sample.valid_widths(page_width)
-      .map(widths => cost_of(model, edges_of(widths)).height)
+      .map(widths => cost_of(forecast, edges_of(widths)).height)
       .min()
-    == cost_of(model, found.edges).height
+    == cost_of(forecast, found.edges).height
 }
 
 type SmallPage = Int where 5 <= it <= 40
@@ -62,39 +62,39 @@ test "a narrower column is found if its taller row leaves a title behind, and so
   grid =
     Grid.read(`[["a\nb", ""], [{"text": "A\nB", "span": 2}], ["", "c\nd\ne\nff gg"], ["h", ""]]`)
   paging = Paging { length: 10, headings: 0, titles: [false, true, false, false] }
-  model = Model.learn(wrapping.load(grid), grid, 13, paging)
-  expect cost_of(model, edges_of([1, 5])).height.pages == 3
+  forecast = Forecast.learn(wrapping.load(grid), grid, 13, paging)
+  expect cost_of(forecast, edges_of([1, 5])).height.pages == 3
 
-  found = shorten(model, edges_of([1, 5]))
-  expect found.is_sure and cost_of(model, found.edges).height.pages == 2
+  found = shorten(forecast, edges_of([1, 5]))
+  expect found.is_sure and cost_of(forecast, found.edges).height.pages == 2
 }
 
 test "a search only looks within the limit" {
   stuck = edges_of([3, 3, 7])
-  var model = needs_two_givers()
-  model.limit = Height { pages: 1, lines: 2 }
-  expect shorten(model, stuck) == Found { edges: stuck, is_sure: true }
+  var forecast = needs_two_givers()
+  forecast.limit = Height { pages: 1, lines: 2 }
+  expect shorten(forecast, stuck) == Found { edges: stuck, is_sure: true }
 
-  model.limit = Height { pages: 1, lines: 3 }
-  expect shorten(model, stuck).edges == edges_of([2, 2, 9])
+  forecast.limit = Height { pages: 1, lines: 3 }
+  expect shorten(forecast, stuck).edges == edges_of([2, 2, 9])
 }
 
 test "given a least score, it finds the shortest layout that has it, if any does" {
   (sample, page_width) = crowded_with_oddities(each(0..100))
   grid = sample.grid()
-  model = Model.learn(wrapping.load(grid), grid, page_width)
+  forecast = Forecast.learn(wrapping.load(grid), grid, page_width)
   valid = sample.valid_widths(page_width).map(widths => edges_of(widths))
 
   for score in [2, 3, 4, 5, 9, 20] {
     shortest = valid
-      .filter(edges => model.score(edges) >= score)
-      .map(edges => cost_of(model, edges).height)
+      .filter(edges => forecast.score(edges) >= score)
+      .map(edges => cost_of(forecast, edges).height)
       .min()
 
-    strict = model.with_least_score(score)
+    strict = forecast.with_least_score(score)
     found = leftmost_edges(strict, page_width - 1).map(start => shorten(strict, start).edges)
-    if found is some(edges) and model.score(edges) >= score {
-      expect valid.has(edges) and shortest == cost_of(model, edges).height
+    if found is some(edges) and forecast.score(edges) >= score {
+      expect valid.has(edges) and shortest == cost_of(forecast, edges).height
     } else {
       expect shortest is none
     }

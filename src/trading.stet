@@ -1,6 +1,6 @@
 // Shortens a table by moving width from one column to another, for as long as any trade helps.
 import ./layout { least_step }
-import ./model { Model, Shape }
+import ./forecast { Forecast, Shape }
 import ./paging { Height, endless, measure }
 
 // A layout can't be used while a cell has a barred width, or while it has more lines than the
@@ -25,7 +25,7 @@ type Tally {
   cell_lines: Int = 0,
 }
 
-fn Tally.new(model: Model) -> Tally { Tally { row_heights: List.filled(model.rows, 0) } }
+fn Tally.new(forecast: Forecast) -> Tally { Tally { row_heights: List.filled(forecast.rows, 0) } }
 
 fn Tally.add(edit self, shape: Shape, width: Int) {
   lines = shape.lines_at(width)
@@ -36,28 +36,28 @@ fn Tally.add(edit self, shape: Shape, width: Int) {
 }
 
 // If the headings leave no room, no number of pages would be enough.
-fn Tally.cost(self, model: Model) -> Cost {
-  height = measure(model.paging, @row_heights) else endless
+fn Tally.cost(self, forecast: Forecast) -> Cost {
+  height = measure(forecast.paging, @row_heights) else endless
   Cost {
     barred_cells: @barred_cells,
-    excess_lines: max(height.lines - model.limit.lines, 0),
+    excess_lines: max(height.lines - forecast.limit.lines, 0),
     height,
     cells_with_cut_words: @cells_with_cut_words,
     cell_lines: @cell_lines,
   }
 }
 
-pub fn cost_of(model: Model, edges: [Int]) -> Cost {
-  var tally = Tally(model)
-  for shape in model.shapes { tally.add(shape, shape.width(edges)) }
-  tally.cost(model)
+pub fn cost_of(forecast: Forecast, edges: [Int]) -> Cost {
+  var tally = Tally(forecast)
+  for shape in forecast.shapes { tally.add(shape, shape.width(edges)) }
+  tally.cost(forecast)
 }
 
 // Shares the spare width of the leftmost layout evenly, as a place to start trading from.
-pub fn spread(model: Model, leftmost: [Int]) -> List<Int> {
-  last = model.columns
+pub fn spread(forecast: Forecast, leftmost: [Int]) -> List<Int> {
+  last = forecast.columns
   var spare = leftmost[last] - leftmost[last - 1] - least_step
-  for shape in model.shapes {
+  for shape in forecast.shapes {
     if shape.end == last {
       spare = min(spare, shape.width(leftmost) - shape.narrowest())
     }
@@ -69,23 +69,23 @@ pub fn spread(model: Model, leftmost: [Int]) -> List<Int> {
 }
 
 // Given valid edges, returns valid ones that cost no more, and that no single trade improves.
-pub fn trade(model: Model, take edges: List<Int>) -> List<Int> {
-  var covering = List.filled(model.columns, List<Size>())
-  for at, shape in model.shapes {
+pub fn trade(forecast: Forecast, take edges: List<Int>) -> List<Int> {
+  var covering = List.filled(forecast.columns, List<Size>())
+  for at, shape in forecast.shapes {
     for column in shape.first..shape.end { covering[column].push(at) }
   }
 
-  var tallest = tallest_cells(model, edges)
+  var tallest = tallest_cells(forecast, edges)
   loop {
     var has_traded = false
-    for from in 0..model.columns {
-      for to in 0..model.columns {
+    for from in 0..forecast.columns {
+      for to in 0..forecast.columns {
         if from == to { continue }
-        amount = best_amount(model, edges, Pair { from, to }, covering, tallest) else continue
+        amount = best_amount(forecast, edges, Pair { from, to }, covering, tallest) else continue
 
         for edge in from + 1..=to { edges[edge] -= amount }
         for edge in to + 1..=from { edges[edge] += amount }
-        tallest = tallest_cells(model, edges)
+        tallest = tallest_cells(forecast, edges)
         has_traded = true
       }
     }
@@ -96,9 +96,9 @@ pub fn trade(model: Model, take edges: List<Int>) -> List<Int> {
 
 // Lists the three tallest cells of each row. A trade affects at most two cells of a row, so the
 // tallest of those that it leaves alone is always among these.
-fn tallest_cells(model: Model, edges: [Int]) -> List<Size> {
-  var rows = List.filled(model.rows, List<(Int, Size)>())
-  for at, shape in model.shapes {
+fn tallest_cells(forecast: Forecast, edges: [Int]) -> List<Size> {
+  var rows = List.filled(forecast.rows, List<(Int, Size)>())
+  for at, shape in forecast.shapes {
     rows[shape.row].push((shape.lines_at(shape.width(edges)), at))
   }
 
@@ -118,10 +118,15 @@ fn Pair.effect(self, shape: Shape) -> Int {
 
 // Lists the amounts that can be spared, and that just save some cell a line, a cut word or a barred
 // width. Any other amount takes more from one column and does no more for the other.
-fn useful_amounts(model: Model, edges: [Int], pair: Pair, covering: [List<Size>]) -> List<Int> {
+fn useful_amounts(
+  forecast: Forecast,
+  edges: [Int],
+  pair: Pair,
+  covering: [List<Size>],
+) -> List<Int> {
   var spare = edges[pair.from + 1] - edges[pair.from] - least_step, amounts = Set<Int>()
   for at in covering[pair.from] {
-    shape = model.shapes[at]
+    shape = forecast.shapes[at]
     if pair.effect(shape) == 0 { continue }
 
     width = shape.width(edges)
@@ -130,7 +135,7 @@ fn useful_amounts(model: Model, edges: [Int], pair: Pair, covering: [List<Size>]
   }
 
   for at in covering[pair.to] {
-    shape = model.shapes[at]
+    shape = forecast.shapes[at]
     if pair.effect(shape) == 0 { continue }
 
     width = shape.width(edges)
@@ -147,32 +152,32 @@ fn useful_amounts(model: Model, edges: [Int], pair: Pair, covering: [List<Size>]
 
 // Returns none if no amount is better than leaving the columns alone.
 fn best_amount(
-  model: Model,
+  forecast: Forecast,
   edges: [Int],
   pair: Pair,
   covering: [List<Size>],
   tallest: [Size],
 ) -> Int? {
-  amounts = useful_amounts(model, edges, pair, covering)
+  amounts = useful_amounts(forecast, edges, pair, covering)
   if amounts.is_empty() { return none }
 
   // The cells that this leaves out would add the same to every amount's cost.
-  var unaffected = Tally(model)
+  var unaffected = Tally(forecast)
   for at in tallest {
-    shape = model.shapes[at]
+    shape = forecast.shapes[at]
     if pair.effect(shape) == 0 { unaffected.add(shape, shape.width(edges)) }
   }
 
   affected =
-    (covering[pair.from] + covering[pair.to]).filter(at => pair.effect(model.shapes[at]) != 0)
+    (covering[pair.from] + covering[pair.to]).filter(at => pair.effect(forecast.shapes[at]) != 0)
   best = try ([0] + amounts).min_by(amount => {
     var tally = copy unaffected
     for at in affected {
-      shape = model.shapes[at]
+      shape = forecast.shapes[at]
       tally.add(shape, shape.width(edges) + pair.effect(shape) * amount)
     }
 
-    tally.cost(model)
+    tally.cost(forecast)
   })
 
   if best > 0 { best } else { none }

@@ -4,45 +4,45 @@ import ./paging { Paging }
 import ./samples { Sample, crowded, grid_of, short_pages, wide_rows }
 import ./wrapping
 
-fn model_of(grid: Grid, page_width: PageWidth, paging: Paging? = none) -> Model {
-  Model.learn(wrapping.load(grid), grid, page_width, paging)
+fn forecast_of(grid: Grid, page_width: PageWidth, paging: Paging? = none) -> Forecast {
+  Forecast.learn(wrapping.load(grid), grid, page_width, paging)
 }
 
 test "a wordy column takes width that its neighbor doesn't use" {
-  model = model_of(Grid.read(`[["Ann", "paid the rent in full"]]`), 31)
-  expect trade(model, edges_of([12, 12])) == edges_of([3, 21])
+  forecast = forecast_of(Grid.read(`[["Ann", "paid the rent in full"]]`), 31)
+  expect trade(forecast, edges_of([12, 12])) == edges_of([3, 21])
 }
 
 test "a spanning cell takes width from outside its span" {
-  model = model_of(Grid.read(`[[1, 2, 3], [4, {"text": "paid in full", "span": 2}]]`), 20)
-  expect trade(model, edges_of([8, 1, 1])) == edges_of([1, 8, 1])
+  forecast = forecast_of(Grid.read(`[[1, 2, 3], [4, {"text": "paid in full", "span": 2}]]`), 20)
+  expect trade(forecast, edges_of([8, 1, 1])) == edges_of([1, 8, 1])
 }
 
 test "of two layouts of one height, the one that cuts no word wins" {
-  model = model_of(Grid.read(`[["Annabel", "a\nb\nc"]]`), 19)
-  expect trade(model, edges_of([3, 9])) == edges_of([7, 5])
+  forecast = forecast_of(Grid.read(`[["Annabel", "a\nb\nc"]]`), 19)
+  expect trade(forecast, edges_of([3, 9])) == edges_of([7, 5])
 }
 
 test "a trade gets a cell out of a barred width" {
-  model = model_of(Grid.read(`[["abc\u3000defg", "a b c d e"]]`), 20).with_least_score(4)
-  expect trade(model, edges_of([7, 6])) == edges_of([5, 8])
+  forecast = forecast_of(Grid.read(`[["abc\u3000defg", "a b c d e"]]`), 20).with_least_score(4)
+  expect trade(forecast, edges_of([7, 6])) == edges_of([5, 8])
 }
 
 test "spare width is spread evenly" {
   grid = Grid.read(`[["a", 1250, 75]]`)
-  expect spread(model_of(grid, 29), Layout.leftmost(grid, 29).edges) == edges_of([5, 8, 6])
+  expect spread(forecast_of(grid, 29), Layout.leftmost(grid, 29).edges) == edges_of([5, 8, 6])
 }
 
 fn expect_no_better_trade(sample: Sample, page_width: PageWidth, paging: Paging? = none) {
   grid = sample.grid()
   leftmost = Layout.leftmost(grid, page_width) catch _ { return }
-  model = model_of(grid, page_width, paging)
-  start = spread(model, leftmost.edges)
+  forecast = forecast_of(grid, page_width, paging)
+  start = spread(forecast, leftmost.edges)
   expect Layout.checked(grid, page_width, start) is not none
 
-  edges = trade(model, start)
-  cost = cost_of(model, edges)
-  expect cost <= cost_of(model, start)
+  edges = trade(forecast, start)
+  cost = cost_of(forecast, edges)
+  expect cost <= cost_of(forecast, start)
 
   widths = (Layout.checked(grid, page_width, edges) else panic("trading broke a rule")).widths()
   for other in sample.valid_widths(page_width) {
@@ -51,7 +51,7 @@ fn expect_no_better_trade(sample: Sample, page_width: PageWidth, paging: Paging?
       if width != widths[column] { changed += 1 }
     }
 
-    if changed == 2 { expect cost <= cost_of(model, edges_of(other)) }
+    if changed == 2 { expect cost <= cost_of(forecast, edges_of(other)) }
   }
 }
 
@@ -79,9 +79,9 @@ test "the same holds among many columns, where a row has tall cells that a trade
   grid = grid_of(wide_rows(each(0..200)))
   page_width = 9 * grid.columns
   leftmost = Layout.leftmost(grid, page_width) catch _ { return }
-  model = model_of(grid, page_width)
-  edges = trade(model, spread(model, leftmost.edges))
-  cost = cost_of(model, edges)
+  forecast = forecast_of(grid, page_width)
+  edges = trade(forecast, spread(forecast, leftmost.edges))
+  cost = cost_of(forecast, edges)
   widths = (Layout.checked(grid, page_width, edges) else panic("trading broke a rule")).widths()
 
   for from, spare in widths {
@@ -91,7 +91,7 @@ test "the same holds among many columns, where a row has tall cells that a trade
         traded[from] -= amount
         traded[to] += amount
         other = Layout.checked(grid, page_width, edges_of(traded)) else continue
-        expect cost <= cost_of(model, other.edges)
+        expect cost <= cost_of(forecast, other.edges)
       }
     }
   }

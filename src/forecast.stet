@@ -44,8 +44,9 @@ fn Shape.with_least_score(self, score: Int) -> Shape {
   Shape { ..self, steps: [first_step] + @steps.filter(step => step.width > least), barred }
 }
 
-// A layout is only allowed if its headings leave room, and its height is within `limit`.
-pub data Model {
+// The shapes of a table's cells, from which any layout's height and score can be worked out. A
+// layout is only allowed if its headings leave room, and its height is within `limit`.
+pub data Forecast {
   rows: Size,
   columns: Size,
   shapes: List<Shape>,
@@ -53,12 +54,12 @@ pub data Model {
   limit: Height = endless,
 }
 
-pub fn Model.learn(
+pub fn Forecast.learn(
   wrappers: Wrappers,
   grid: Grid,
   page_width: PageWidth,
   paging: Paging? = none,
-) -> Model {
+) -> Forecast {
   var shapes = List<Shape>()
   for at, cell in grid.cells {
     narrowest = max(cell.content.narrowest, 1)
@@ -74,28 +75,30 @@ pub fn Model.learn(
     })
   }
 
-  Model { rows: grid.rows, columns: grid.columns, shapes, paging }
+  Forecast { rows: grid.rows, columns: grid.columns, shapes, paging }
 }
 
-pub fn Model.allows(self, height: Height) -> Bool { height != endless and height.is_within(@limit) }
+pub fn Forecast.allows(self, height: Height) -> Bool {
+  height != endless and height.is_within(@limit)
+}
 
 // A layout scores what its worst cell does.
-pub fn Model.score(self, edges: [Int]) -> Int {
+pub fn Forecast.score(self, edges: [Int]) -> Int {
   @shapes.map(shape => shape.scores.at(shape.width(edges))).min() else panic("a table has cells")
 }
 
 // Lists the higher scores that a layout might have, in rising order.
-pub fn Model.scores_above(self, score: Int) -> List<Int> {
+pub fn Forecast.scores_above(self, score: Int) -> List<Int> {
   var found = Set.of([top_score])
   for shape in @shapes { found.extend(shape.scores.by_width) }
   found.keys().filter(other => other > score).sorted()
 }
 
-// Returns the model in which a cell can only have the widths that score this much or more.
-pub fn Model.with_least_score(self, score: Int) -> Model {
+// Returns the forecast in which a cell can only have the widths that score this much or more.
+pub fn Forecast.with_least_score(self, score: Int) -> Forecast {
   require score <= top_score
 
-  Model {
+  Forecast {
     rows: @rows,
     columns: @columns,
     shapes: @shapes.map(shape => shape.with_least_score(score)),
