@@ -1,6 +1,7 @@
 import ./grid { Grid }
 import ./layout { edges_of }
 import ./samples { crowded }
+import ./slow_model { valid_widths }
 import ./search { usual_effort }
 import ./trading { cost_of }
 import ./wrapping
@@ -18,7 +19,7 @@ test "room is found exactly when some valid widths leave it" {
   (sample, page_width) = crowded(each(0..150))
   grid = sample.grid()
   var forecast = Forecast.learn(wrapping.load(grid), grid, page_width)
-  valid = sample.valid_widths(page_width).map(widths => edges_of(widths))
+  valid = valid_widths(sample.rows(), page_width).map(widths => edges_of(widths))
 
   for headings in 0..grid.rows {
     for length in 4..20 {

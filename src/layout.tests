@@ -1,4 +1,5 @@
 import ./samples { Sample, crowded_with_numbers }
+import ./slow_model { valid_widths }
 
 fn refusal(source: Str, page_width: PageWidth) -> Text {
   _ = Layout.leftmost(Grid.read(source), page_width) catch TooWide(e) { return e.reason }
@@ -44,7 +45,7 @@ test "a table is refused exactly when trying all widths finds none" (
   sample: Sample,
   page_width: SmallPage,
 ) {
-  valid = sample.valid_widths(page_width)
+  valid = valid_widths(sample.rows(), page_width)
   layout = Layout.leftmost(sample.grid(), page_width) catch _ {
     expect valid.is_empty()
     return
@@ -61,7 +62,7 @@ test "what a refusal names is really there, and adds up to the least width that 
     return
   }
 
-  expect not sample.valid_widths(bare).is_empty()
+  expect not valid_widths(sample.rows(), bare).is_empty()
 }
 
 fn expect_right_reason(sample: Sample, reason: Str) {
@@ -84,5 +85,6 @@ fn expect_right_reason(sample: Sample, reason: Str) {
   expect reason.count("(row ") == widths_named.size
   expect reason.starts_with("it needs a width of {needed}: ")
   expect reason.ends_with(" {needed - widths_named.sum()} for the borders and any other columns")
-  expect sample.valid_widths(needed - 1).is_empty() and not sample.valid_widths(needed).is_empty()
+  expect valid_widths(sample.rows(), needed - 1).is_empty()
+    and not valid_widths(sample.rows(), needed).is_empty()
 }

@@ -1,5 +1,5 @@
 import random
-import ./samples { plain_measure, plain_pages, plain_titles_left_behind }
+import ./slow_model { plain_measure, plain_pages, plain_titles_left_behind }
 
 // Shows each page's parts as "row:first-end".
 fn filled(heights: [Int], length: PageLength, headings: Size, titles: [Int] = []) -> Text {

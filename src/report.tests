@@ -1,9 +1,13 @@
 import unicode
 import ./old_module { OldModule }
 import ./samples {
-  Placed, Sample, crowded, crowded_with_numbers, crowded_with_oddities, grid_of, keeping_titles,
-  sectioned, plain_measure, plain_pages, plain_score, plain_titles_left_behind, plain_wrap,
-  short_pages, unmarked, wide_rows,
+  Sample, crowded, crowded_with_numbers, crowded_with_oddities, grid_of, sectioned, short_pages,
+  wide_rows,
+}
+import ./slow_model {
+  Placed, allowed_widths, as_characters, keeping_titles, plain_height, plain_old_widths,
+  plain_pages, plain_titles_left_behind, plain_wrap, rank, row_heights, split_names, trimmed,
+  unmarked, valid_widths,
 }
 
 fn summary(source: Str, page_width: PageWidth, paging: Paging? = none) -> Text {
@@ -99,90 +103,12 @@ test "many headings that only just fit are given their widths, and with less it'
   expect Report.make(grid, 200, effort: 20_000, paging: paging) fails NoRoom { is_sure: true }
 }
 
-// The rest checks whole reports against a slow model, which shares no code with the command.
-
-fn row_heights(rows: [List<Placed>], widths: [Int]) -> List<Int> {
-  rows.map(
-    row => row.map(cell => Int(plain_wrap(cell.marked, cell.width(widths)).size)).max() else 0
-  )
-}
-
-fn plain_height(rows: [List<Placed>], widths: [Int], paging: Paging?) -> Height? {
-  plain_measure(paging, row_heights(rows, widths))
-}
+// The rest checks whole reports against the slow model.
 
 fn height_words(rows: [List<Placed>], widths: [Int], paging: Paging?) -> Text {
   height = plain_height(rows, widths, paging) else return "no height"
   if paging is none { return "{height.lines} lines" }
   "{height.lines} lines on {height.pages} page{if height.pages == 1 { "" } else { "s" }}"
-}
-
-fn table_score(rows: [List<Placed>], widths: [Int]) -> Int {
-  scores = rows.flat_map(row => row.map(cell => plain_score(cell.marked, cell.width(widths))))
-  scores.min() else panic("a table has cells")
-}
-
-// The best layout has the least rank.
-fn rank(rows: [List<Placed>], widths: [Int], shortest: Bool, paging: Paging?) -> (Int, Int, Int) {
-  height = plain_height(rows, widths, paging) else panic("only valid widths are ranked")
-  (if shortest { 0 } else { -table_score(rows, widths) }, height.pages, height.lines)
-}
-
-// Lists the valid widths that take no more pages or lines than the old module's, if those are
-// valid.
-fn allowed_widths(sample: Sample, page_width: Int, paging: Paging?) -> List<List<Int>> {
-  rows = trimmed(sample.rows())
-  valid = sample.valid_widths(page_width)
-    .filter(widths => paging is none or plain_height(rows, widths, paging) is not none)
-  old_widths = plain_old_widths(sample, page_width)
-  if not valid.has(old_widths) { return valid }
-
-  most = plain_height(rows, old_widths, paging) else panic("they're valid")
-  valid.filter(widths => {
-    plain_height(rows, widths, paging) is some(height)
-      and height.pages <= most.pages
-      and height.lines <= most.lines
-  })
-}
-
-fn plain_old_widths(sample: Sample, page_width: Int) -> List<Int> {
-  var longest = List.filled(sample.columns, 1)
-  for cell in sample.rows().flat_map(row => row.filter(cell => cell.end == cell.first + 1)) {
-    for line in cell.text().split('\n') {
-      longest[cell.first] = max(longest[cell.first], line.char_count())
-    }
-  }
-
-  shared = page_width - 3 * sample.columns - 1
-  var widths = longest.map(length => max(1, shared * length / longest.sum()))
-  widest = longest.find_where(length => length == longest.max()) else panic("there's a column")
-  widths[widest] += shared - widths.sum()
-  widths
-}
-
-// The command drops the blanks at a cell's ends.
-fn trimmed(rows: [List<Placed>]) -> List<List<Placed>> {
-  rows.map(row => row.map(cell => Placed { ..cell, marked: cell.marked.trim() }))
-}
-
-// By itself, the old module counts every character as 1, and cuts between any two.
-fn as_characters(rows: [List<Placed>]) -> List<List<Placed>> {
-  rows.map(row => row.map(cell => {
-    parts = cell.text().char_list().map(c => if c is ' ' | '\n' { "{c}" } else { "x~" })
-    Placed { ..cell, marked: parts.join("") }
-  }))
-}
-
-// Names the widest parts of the cells that these widths leave too narrow.
-fn split_names(rows: [List<Placed>], widths: [Int]) -> List<Text> {
-  var names = List<Text>()
-  for row, cells in rows {
-    for cell in cells {
-      if cell.width(widths) < cell.least_width() { names.append(cell.widest_names(row)) }
-    }
-  }
-
-  names
 }
 
 fn listed(widths: [Int]) -> Text { widths.map(width => "{width}").join(" ") }
@@ -258,8 +184,8 @@ fn expect_right_report(
   shortest: Bool,
   paging: Paging? = none,
 ) {
-  fitting = sample.valid_widths(page_width)
-  allowed = allowed_widths(sample, page_width, paging)
+  fitting = valid_widths(sample.rows(), page_width)
+  allowed = allowed_widths(sample.rows(), page_width, paging)
   rows = trimmed(sample.rows())
   report = Report.make(sample.grid(), page_width, shortest: shortest, paging: paging) catch e {
     match e {
@@ -281,7 +207,7 @@ fn expect_right_report(
   [old_summary, new_summary, ..] = report.summary().lines() else panic("a summary has both heights")
   expect new_summary == "new: {height_words(rows, widths, paging)}, widths {listed(widths)}"
 
-  old_widths = plain_old_widths(sample, page_width)
+  old_widths = plain_old_widths(sample.rows(), page_width)
   if allowed.has(old_widths) {
     expect old_summary
       == "old: {height_words(rows, old_widths, paging)}, widths {listed(old_widths)}"
@@ -419,7 +345,7 @@ fn expect_right_wherever_it_gives_up(
   paging: Paging?,
 ) {
   rows = trimmed(sample.rows())
-  allowed = allowed_widths(sample, page_width, paging)
+  allowed = allowed_widths(sample.rows(), page_width, paging)
   best = allowed.map(widths => rank(rows, widths, shortest, paging)).min() else return
 
   for effort in [0, 20, 40, 80, 160] {
@@ -431,7 +357,7 @@ fn expect_right_wherever_it_gives_up(
       paging,
     ) catch NoRoom(refusal) {
       expect refusal.reason().contains("gave up")
-        and not allowed.has(plain_old_widths(sample, page_width))
+        and not allowed.has(plain_old_widths(sample.rows(), page_width))
       continue
     }
 

@@ -1,14 +1,12 @@
-// Small generated tables, and slow ways to wrap them and list their layouts, for the other modules'
-// tests.
+// Small generated tables and pages, for the other modules' tests.
 import json
 import random
-import unicode
 import ./grid { Grid }
 import ./layout { PageWidth }
-import ./paging { Height, Paging }
+import ./paging { Paging }
+import ./slow_model { Placed }
 
-// Text is *marked* by hand, with a ~ wherever a word may be cut, and a _ for a space that's inside
-// a number.
+// Text is marked for the slow model, as `Placed` describes.
 pub table Phrase | marked: Str {
   short          | "t~o"
   medium         | "p~a~p~e~r"
@@ -101,7 +99,6 @@ pub data Entry { words: List<Word>, is_joined_to_next: Bool }
 type Columns = Int where 1 <= it <= 4
 type Entries = List<Entry> where 1 <= it.size <= 16
 pub data Sample { columns: Columns, entries: Entries, whole_words: Bool }
-pub data Placed { first: Int, end: Int, marked: Text }
 
 // Returns a wordy table and a page width that it barely fits. Generated samples are mostly too
 // sparse for their columns to compete.
@@ -149,23 +146,6 @@ pub fn crowded_with_oddities(seed: Int) -> (Sample, PageWidth) {
   })
 
   (Sample { ..wordy, entries }, page_width + rng.below(8))
-}
-
-pub fn unmarked(marked: Str) -> Text { marked.replace("~", "").replace("_", " ") }
-pub fn Placed.text(self) -> Text { unmarked(@marked) }
-
-fn Placed.parts(self) -> List<Str> { @marked.split_in(ascii_set(" \n~")) }
-
-// The width of the cell's widest part that mustn't be cut.
-pub fn Placed.least_width(self) -> Int {
-  @parts().map(part => unicode.display_width(part)).max() else 0
-}
-
-// The ways in which a reason may name such a part.
-pub fn Placed.widest_names(self, row: Int) -> List<Text> {
-  @parts()
-    .filter(part => unicode.display_width(part) == @least_width())
-    .map(part => "\"{unmarked(part)}\" (row {row + 1}, column {@first + 1})")
 }
 
 // Deals the entries into rows. The last one spans whatever is left of its row.
@@ -216,158 +196,6 @@ pub fn wide_rows(seed: Int) -> List<List<Placed>> {
   })
 }
 
-pub fn Placed.width(self, widths: [Int]) -> Int {
-  widths[@first..@end].sum() + " | ".size * (@end - @first - 1)
-}
-
-// Lists every choice of widths that fills the page and is wide enough for each number and
-// character.
-pub fn Sample.valid_widths(self, page_width: Int) -> List<List<Int>> {
-  needs = @rows().flat_map(row => row.map(cell => (cell, cell.least_width())))
-  ways_to_share(page_width - "| ".size - " | ".size * (@columns - 1) - " |".size, @columns)
-    .filter(widths => needs.all(((cell, least)) => least <= cell.width(widths)))
-}
-
-fn ways_to_share(total: Int, columns: Int) -> List<List<Int>> {
-  if total < columns { return [] }
-  if columns == 1 { return [[total]] }
-
-  var ways = List<List<Int>>()
-  for width in 1..total {
-    for rest in ways_to_share(total - width, columns - 1) { ways.push([width] + rest) }
-  }
-
-  ways
-}
-
-// Returns the lines of a cell, in which a space inside a number is still marked.
-pub fn plain_wrap(marked: Str, width: Int) -> List<Text> {
-  var lines = List<Text>()
-  for paragraph in marked.split('\n') {
-    var line = ""
-    for word in paragraph.words() {
-      longer = "{line} {word.replace("~", "")}"
-      if line != "" and unicode.display_width(longer) <= width {
-        line = longer
-        continue
-      }
-
-      if line != "" { lines.push(replace(edit line, "")) }
-      for part in word.split('~') {
-        if unicode.display_width(line + part) > width { lines.push(replace(edit line, "")) }
-        line += part
-      }
-    }
-
-    lines.push(line)
-  }
-
-  lines
-}
-
-fn plain_words(text: Str) -> List<Text> {
-  text.replace("~", "").replace("\u{3000}", " ").words().map(word => "{word}")
-}
-
-// Reads the wrapped lines back, to see which words didn't come out in one part.
-pub fn plain_score(marked: Str, width: Int) -> Int {
-  var parts = plain_words(plain_wrap(marked, width).join(" ")).reversed(), cut = List<Int>()
-  for word in plain_words(marked) {
-    var so_far = ""
-    while so_far != word {
-      if so_far != "" { cut.push(unicode.display_width(word)) }
-      so_far += parts.pop() else panic("no text is lost")
-    }
-  }
-
-  var score = 0
-  while score < 20 and not cut.has(score + 1) { score += 1 }
-  score
-}
-
-// Follows the tickets' words a line at a time. A page lists the row of each line of text under its
-// headings, and has none for each rule. There are no pages if the headings leave no room.
-pub fn plain_pages(paging: Paging, heights: [Int]) -> List<List<Int?>>? {
-  top = 2 + heights[..paging.headings].sum(height => height + 1)
-  if top + 2 > paging.length { return none }
-
-  titles =
-    Set.of(List.filled_by(paging.titles.size, row => Int(row)).filter(row => paging.titles[row]))
-  printer = Printer { heights, titles, room: paging.length - top }
-  var pages: List<List<Int?>> = [[]]
-  for row in paging.headings..heights.size {
-    if titles.has(row)
-        and not printer.keeps(pages[pages.size - 1], row)
-        and printer.keeps([], row) {
-      pages.push([])
-    }
-
-    printer.print(edit pages, row)
-  }
-
-  pages
-}
-
-type Printer { heights: List<Int>, titles: Set<Int>, room: Int }
-
-fn Printer.is_too_tall(self, row: Int) -> Bool { @heights[row] + 1 > @room }
-
-// Adds a row to the pages, without looking at the rows after it.
-fn Printer.print(self, edit pages: List<List<Int?>>, row: Int) {
-  var page = pages.pop() else panic("there's a page")
-  is_under_titles =
-    @is_too_tall(row) and page.all(line => line is not some(above) or @titles.has(above))
-  if not page.is_empty()
-      and page.size + (if is_under_titles { 1 } else { @heights[row] }) + 1 > @room {
-    pages.push(replace(edit page, []))
-  }
-
-  for _ in 0..@heights[row] {
-    if page.size + 2 > @room {
-      page.push(none)
-      pages.push(replace(edit page, []))
-    }
-
-    page.push(row)
-  }
-
-  pages.push(page + [none])
-}
-
-// Tries a title on this page, to see whether its row would start there too.
-fn Printer.keeps(self, page: [Int?], title: Int) -> Bool {
-  var pages: List<List<Int?>> = [page], row = title
-  loop {
-    @print(edit pages, row)
-    if not @titles.has(row) or @is_too_tall(row) { return pages[0].has(some(row)) }
-    row += 1
-  }
-}
-
-// Counts the titles that end on an earlier page than the next row that isn't a title starts on.
-pub fn plain_titles_left_behind(paging: Paging, heights: [Int]) -> Int {
-  pages = plain_pages(paging, heights) else panic("the headings leave room")
-  var count = 0
-  for title, is_title in paging.titles {
-    if not is_title { continue }
-
-    var row = title + 1
-    while paging.titles[row] { row += 1 }
-    ends = pages.find_last_where(page => page.has(some(title))) else panic("it's printed")
-    starts = pages.find_where(page => page.has(some(row))) else panic("it's printed")
-    if ends < starts { count += 1 }
-  }
-
-  count
-}
-
-pub fn plain_measure(paging: Paging?, heights: [Int]) -> Height? {
-  rules = paging else return Height { pages: 1, lines: 1 + heights.sum(height => height + 1) }
-  pages = try plain_pages(rules, heights)
-  top = 2 + heights[..rules.headings].sum(height => height + 1)
-  Height { pages: pages.size, lines: pages.sum(page => top + page.size) }
-}
-
 // Returns pages that are short enough for rows to be divided, and often for headings to fill them.
 pub fn short_pages(seed: Int, rows: Int) -> Paging {
   var rng = random.new(1_000_000 + seed)
@@ -392,16 +220,4 @@ pub fn sectioned(seed: Int) -> (Sample, PageWidth, Paging) {
   headings = rng.below(2)
   paging = Paging { length: 6 + 3 * headings + rng.below(10), headings }
   (Sample { columns, entries, whole_words: false }, 11 * columns + rng.below(10), paging)
-}
-
-// Marks the titles, by the ticket's words.
-pub fn keeping_titles(paging: Paging, rows: [List<Placed>]) -> Paging {
-  titles = List.filled_by(rows.size, row => {
-    row >= paging.headings
-      and row != rows.size - 1
-      and rows[row].size == 1
-      and rows[row][0].end >= 2
-  })
-
-  Paging { ..paging, titles }
 }

@@ -1,5 +1,6 @@
 import ./content { Content }
-import ./samples { Sample, crowded_with_oddities, plain_score }
+import ./samples { Sample, crowded_with_oddities }
+import ./slow_model { plain_score }
 
 fn scores(text: Str, widths: [Int]) -> List<Int> {
   cell = Scores(Content(text).pieces, 80)

@@ -1,7 +1,8 @@
 import ./grid { Grid }
 import ./layout { Layout, PageWidth, edges_of }
 import ./paging { Paging }
-import ./samples { Sample, crowded, crowded_with_oddities, keeping_titles, sectioned, short_pages }
+import ./samples { Sample, crowded, crowded_with_oddities, sectioned, short_pages }
+import ./slow_model { keeping_titles, valid_widths }
 import ./trading { cost_of, trade }
 import ./wrapping
 
@@ -30,7 +31,7 @@ fn expect_shortest(sample: Sample, page_width: PageWidth, paging: Paging? = none
   found = shorten(forecast, leftmost.edges)
 
   expect found.is_sure and Layout.checked(grid, page_width, found.edges) is not none
-  expect sample.valid_widths(page_width)
+  expect valid_widths(sample.rows(), page_width)
       .map(widths => cost_of(forecast, edges_of(widths)).height)
       .min()
     == cost_of(forecast, found.edges).height
@@ -83,7 +84,7 @@ test "given a least score, it finds the shortest layout that has it, if any does
   (sample, page_width) = crowded_with_oddities(each(0..100))
   grid = sample.grid()
   forecast = Forecast.learn(wrapping.load(grid), grid, page_width)
-  valid = sample.valid_widths(page_width).map(widths => edges_of(widths))
+  valid = valid_widths(sample.rows(), page_width).map(widths => edges_of(widths))
 
   for score in [2, 3, 4, 5, 9, 20] {
     shortest = valid

@@ -2,6 +2,7 @@ import ./grid { Grid }
 import ./layout { Layout, PageWidth, edges_of }
 import ./paging { Paging }
 import ./samples { Sample, crowded, grid_of, short_pages, wide_rows }
+import ./slow_model { valid_widths }
 import ./wrapping
 
 fn forecast_of(grid: Grid, page_width: PageWidth, paging: Paging? = none) -> Forecast {
@@ -45,7 +46,7 @@ fn expect_no_better_trade(sample: Sample, page_width: PageWidth, paging: Paging?
   expect cost <= cost_of(forecast, start)
 
   widths = (Layout.checked(grid, page_width, edges) else panic("trading broke a rule")).widths()
-  for other in sample.valid_widths(page_width) {
+  for other in valid_widths(sample.rows(), page_width) {
     var changed = 0
     for column, width in other {
       if width != widths[column] { changed += 1 }
