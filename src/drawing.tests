@@ -1,7 +1,7 @@
 import json
 import unicode
 import ./paging { Paging, paginate }
-import ./samples { Sample }
+import ./samples { Sample, SmallPageWidth }
 
 fn drawn(grid: Grid, layout: Layout, paging: Paging? = none) -> List<Text> {
   wrapped = wrapping.wrap_cells(wrapping.load(grid), grid, layout)
@@ -62,9 +62,11 @@ test "a page's number is left out if it's too wide" {
   expect lines[32] == "\u{c}Page 9 of 10" and lines[36] == "\u{c}            "
 }
 
-type SmallPage = Int where 5 <= it <= 60
+// Only one layout is drawn, so these tests can afford wider pages than the others.
+const more_width = 20
 
-test "every line is as wide as the page" (sample: Sample, page_width: SmallPage) {
+test "every line is as wide as the page" (sample: Sample, small: SmallPageWidth) {
+  page_width = small + each(0, more_width)
   grid = sample.grid()
   layout = Layout.leftmost(grid, page_width) catch _ { return }
   expect drawn(grid, layout).all(line => unicode.display_width(line) == page_width)
@@ -91,8 +93,9 @@ table Odd        | text: Str {
 test "odd characters don't push a border out of line" (
   odd: List<Odd>,
   any_text: Text,
-  page_width: SmallPage,
+  small: SmallPageWidth,
 ) {
+  page_width = small + each(0, more_width)
   text = odd.map(character => character.text).join("") + each("", any_text)
   grid = Grid.read("[[{json.quote(text)}]]") catch _ { return }
   layout = Layout.leftmost(grid, page_width) catch _ { return }

@@ -1,16 +1,16 @@
-import ./samples { Sample }
+import ./samples { Sample, forecast_of }
 import ./wrapping
 
 test "a cell's steps are the widths at which it loses a line" {
   grid = Grid.read(`[["owes 1,250 in rent", "", "a\nb"]]`)
-  shapes = Forecast.learn(wrapping.load(grid), grid, 80).shapes
+  shapes = forecast_of(grid, 80).shapes
   expect shapes.map(shape => shape.steps.map(step => (step.width, step.lines)))
     == [[(5, 4), (7, 3), (10, 2), (18, 1)], [(1, 1)], [(1, 2)]]
 }
 
 test "a long cell's steps are learned right across a wide page" {
   grid = Grid.read("[[\"{"rent due ".repeat(30)}\"]]")
-  steps = Forecast.learn(wrapping.load(grid), grid, 300).shapes[0].steps
+  steps = forecast_of(grid, 300).shapes[0].steps
   expect steps.last_items(2) == [Step { width: 134, lines: 2 }, Step { width: 269, lines: 1 }]
 }
 
@@ -37,7 +37,7 @@ test "the steps agree with the wrapper at every width" (sample: Sample) {
 
 test "a least score takes away the widths that cut a word of that width or less" {
   grid = Grid.read(`[["Ann Kowalski", "abc\u3000defg"]]`)
-  shapes = Forecast.learn(wrapping.load(grid), grid, 80).with_least_score(4).shapes
+  shapes = forecast_of(grid, 80).with_least_score(4).shapes
   expect shapes.map(shape => shape.steps.map(step => (step.width, step.lines)))
     == [[(3, 4), (4, 3), (8, 2), (12, 1)], [(5, 2), (9, 1)]]
   expect shapes[0].barred.is_empty() and shapes[1].barred == [6, 7, 8]

@@ -1,14 +1,13 @@
 import ./grid { Grid }
 import ./layout { edges_of }
-import ./samples { crowded }
+import ./samples { crowded, forecast_of }
 import ./slow_model { valid_widths }
 import ./search { usual_effort }
 import ./trading { cost_of }
-import ./wrapping
 
 test "a spare line goes to the heading that needs it" {
   grid = Grid.read(`[["aa bb cc dd", ""], ["", 1234567], ["", ""]]`)
-  forecast = Forecast.learn(wrapping.load(grid), grid, 19)
+  forecast = forecast_of(grid, 19)
   paging = Paging { length: 9, headings: 2 }
   expect make_room(forecast, paging, 18, usual_effort) == :found(edges_of([5, 7]))
   expect make_room(forecast, Paging { ..paging, length: 8 }, 18, usual_effort) == :impossible
@@ -18,7 +17,7 @@ test "a spare line goes to the heading that needs it" {
 test "room is found exactly when some valid widths leave it" {
   (sample, page_width) = crowded(each(0..150))
   grid = sample.grid()
-  var forecast = Forecast.learn(wrapping.load(grid), grid, page_width)
+  var forecast = forecast_of(grid, page_width)
   valid = valid_widths(sample.rows(), page_width).map(widths => edges_of(widths))
 
   for headings in 0..grid.rows {

@@ -1,4 +1,4 @@
-import ./samples { Sample, crowded_with_numbers }
+import ./samples { Sample, SmallPageWidth, crowded_with_numbers }
 import ./slow_model { valid_widths }
 
 fn refusal(source: Str, page_width: PageWidth) -> Text {
@@ -39,12 +39,12 @@ test "edges that break any rule are rejected" {
   expect Layout.checked(grid, 12, edges) is none
 }
 
-type SmallPage = Int where 1 <= it <= 40
-
 test "a table is refused exactly when trying all widths finds none" (
   sample: Sample,
-  page_width: SmallPage,
+  small: SmallPageWidth,
 ) {
+  // This also tries pages that are too narrow for any table.
+  page_width = small - each(0, 4)
   valid = valid_widths(sample.rows(), page_width)
   layout = Layout.leftmost(sample.grid(), page_width) catch _ {
     expect valid.is_empty()

@@ -85,45 +85,44 @@ fn titles_to_try(bits: u16, headings: Size, rows: Size) -> List<List<Bool>> {
   [[], List.filled_by(rows, row => headings <= row < rows - 1 and ((bits >> row) & 1) == 1)]
 }
 
-test "pages are filled as the slow model fills them" (rows: RowHeights, bits: u16) {
-  heights = rows.map(height => Int(height))
+// Lists short pages with each number of headings, both with and without titles.
+fn pagings_to_try(bits: u16, rows: Size) -> List<Paging> {
+  var pagings = List<Paging>()
   for length in 4..20 {
-    for headings in 0..heights.size {
-      for titles in titles_to_try(bits, headings, heights.size) {
-        paging = Paging { length, headings, titles }
-        lines = paging.fill(heights).map(all => all.map(page => page.body.flat_map(part => {
-          List.filled(part.end - part.first, some(Int(part.row))) + [none]
-        })))
-
-        expect lines == plain_pages(paging, heights)
+    for headings in 0..rows {
+      for titles in titles_to_try(bits, headings, rows) {
+        pagings.push(Paging { length, headings, titles })
       }
     }
+  }
+
+  pagings
+}
+
+test "pages are filled as the slow model fills them" (rows: RowHeights, bits: u16) {
+  heights = rows.map(height => Int(height))
+  for paging in pagings_to_try(bits, heights.size) {
+    lines = paging.fill(heights).map(all => all.map(page => page.body.flat_map(part => {
+      List.filled(part.end - part.first, some(Int(part.row))) + [none]
+    })))
+
+    expect lines == plain_pages(paging, heights)
   }
 }
 
 test "pages and lines are counted as the slow model counts them" (rows: RowHeights, bits: u16) {
   heights = rows.map(height => Int(height))
-  for length in 4..20 {
-    for headings in 0..heights.size {
-      for titles in titles_to_try(bits, headings, heights.size) {
-        paging = Paging { length, headings, titles }
-        expect measure(paging, heights) == plain_measure(paging, heights)
-      }
-    }
+  for paging in pagings_to_try(bits, heights.size) {
+    expect measure(paging, heights) == plain_measure(paging, heights)
   }
 }
 
 test "titles left behind are counted as the slow model counts them" (rows: RowHeights, bits: u16) {
   heights = rows.map(height => Int(height))
-  for length in 4..20 {
-    for headings in 0..heights.size {
-      for titles in titles_to_try(bits, headings, heights.size) {
-        paging = Paging { length, headings, titles }
-        pages = paging.fill(heights) else continue
-        expect count_titles_left_behind(paging, heights, pages)
-          == plain_titles_left_behind(paging, heights)
-      }
-    }
+  for paging in pagings_to_try(bits, heights.size) {
+    pages = paging.fill(heights) else continue
+    expect count_titles_left_behind(paging, heights, pages)
+      == plain_titles_left_behind(paging, heights)
   }
 }
 

@@ -1,8 +1,8 @@
 import unicode
 import ./old_module { OldModule }
 import ./samples {
-  Sample, crowded, crowded_with_numbers, crowded_with_oddities, grid_of, sectioned, short_pages,
-  wide_rows,
+  Sample, SmallPageWidth, crowded, crowded_with_numbers, crowded_with_oddities, grid_of, sectioned,
+  short_pages, wide_rows,
 }
 import ./slow_model {
   Placed, allowed_widths, as_characters, keeping_titles, plain_height, plain_old_widths,
@@ -229,11 +229,9 @@ fn expect_right_report(
   }
 }
 
-type SmallPage = Int where 5 <= it <= 36
-
 test "a report keeps every rule, and no allowed layout is better" (
   sample: Sample,
-  page_width: SmallPage,
+  page_width: SmallPageWidth,
   shortest: Bool,
 ) {
   expect_right_report(sample, page_width, shortest)
@@ -254,7 +252,12 @@ test "the same holds with wide spaces and very long words" {
   expect_right_report(sample, page_width, shortest: false)
 }
 
-test "the same holds on pages" (sample: Sample, page_width: SmallPage, shortest: Bool, seed: u16) {
+test "the same holds on pages" (
+  sample: Sample,
+  page_width: SmallPageWidth,
+  shortest: Bool,
+  seed: u16,
+) {
   expect_right_report(sample, page_width, shortest, short_pages(seed, sample.rows().size))
 }
 
@@ -271,7 +274,7 @@ test "the same holds on pages where the columns compete" {
 
 test "the same holds where titles are kept" (
   sample: Sample,
-  page_width: SmallPage,
+  page_width: SmallPageWidth,
   shortest: Bool,
   seed: u16,
 ) {

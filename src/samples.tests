@@ -1,10 +1,12 @@
 // Small generated tables and pages, for the other modules' tests.
 import json
 import random
+import ./forecast { Forecast }
 import ./grid { Grid }
 import ./layout { PageWidth }
 import ./paging { Paging }
 import ./slow_model { Placed }
+import ./wrapping
 
 // Text is marked for the slow model, as `Placed` describes.
 pub table Phrase | marked: Str {
@@ -100,6 +102,9 @@ type Columns = Int where 1 <= it <= 4
 type Entries = List<Entry> where 1 <= it.size <= 16
 pub data Sample { columns: Columns, entries: Entries, whole_words: Bool }
 
+// These run from the narrowest page that fits a table, and are few enough to try every layout on.
+pub type SmallPageWidth = Int where 5 <= it <= 40
+
 // Returns a wordy table and a page width that it barely fits. Generated samples are mostly too
 // sparse for their columns to compete.
 pub fn crowded(seed: Int) -> (Sample, PageWidth) {
@@ -178,6 +183,11 @@ pub fn grid_of(rows: [List<Placed>], whole_words: Bool = false) -> Grid {
 }
 
 pub fn Sample.grid(self) -> Grid { grid_of(@rows(), @whole_words) }
+
+// Learns the forecast from the real wrapper.
+pub fn forecast_of(grid: Grid, page_width: PageWidth, paging: Paging? = none) -> Forecast {
+  Forecast.learn(wrapping.load(grid), grid, page_width, paging)
+}
 
 // Returns rows with too many columns to try all their layouts, and spans that overlap.
 pub fn wide_rows(seed: Int) -> List<List<Placed>> {

@@ -1,15 +1,16 @@
 import ./grid { Grid }
 import ./layout { Layout, PageWidth, edges_of }
 import ./paging { Paging }
-import ./samples { Sample, crowded, crowded_with_oddities, sectioned, short_pages }
+import ./samples {
+  Sample, SmallPageWidth, crowded, crowded_with_oddities, forecast_of, sectioned, short_pages,
+}
 import ./slow_model { keeping_titles, valid_widths }
 import ./trading { cost_of, trade }
-import ./wrapping
 
 // The last cell loses a line only if both of the others give up their one spare character.
 fn needs_two_givers() -> Forecast {
   grid = Grid.read(`[[12, 34, "1234 5678"]]`)
-  Forecast.learn(wrapping.load(grid), grid, 23)
+  forecast_of(grid, 23)
 }
 
 test "a saving that no trade reaches is found" {
@@ -27,7 +28,7 @@ test "a search that gives up says so, and keeps the best that it has" {
 fn expect_shortest(sample: Sample, page_width: PageWidth, paging: Paging? = none) {
   grid = sample.grid()
   leftmost = Layout.leftmost(grid, page_width) catch _ { return }
-  forecast = Forecast.learn(wrapping.load(grid), grid, page_width, paging)
+  forecast = forecast_of(grid, page_width, paging)
   found = shorten(forecast, leftmost.edges)
 
   expect found.is_sure and Layout.checked(grid, page_width, found.edges) is not none
@@ -37,9 +38,10 @@ fn expect_shortest(sample: Sample, page_width: PageWidth, paging: Paging? = none
     == cost_of(forecast, found.edges).height
 }
 
-type SmallPage = Int where 5 <= it <= 40
-
-test "even from a bad start, no valid widths are shorter" (sample: Sample, page_width: SmallPage) {
+test "even from a bad start, no valid widths are shorter" (
+  sample: Sample,
+  page_width: SmallPageWidth,
+) {
   expect_shortest(sample, page_width)
 }
 
@@ -63,7 +65,7 @@ test "a narrower column is found if its taller row leaves a title behind, and so
   grid =
     Grid.read(`[["a\nb", ""], [{"text": "A\nB", "span": 2}], ["", "c\nd\ne\nff gg"], ["h", ""]]`)
   paging = Paging { length: 10, headings: 0, titles: [false, true, false, false] }
-  forecast = Forecast.learn(wrapping.load(grid), grid, 13, paging)
+  forecast = forecast_of(grid, 13, paging)
   expect cost_of(forecast, edges_of([1, 5])).height.pages == 3
 
   found = shorten(forecast, edges_of([1, 5]))
@@ -83,7 +85,7 @@ test "a search only looks within the limit" {
 test "given a least score, it finds the shortest layout that has it, if any does" {
   (sample, page_width) = crowded_with_oddities(each(0..100))
   grid = sample.grid()
-  forecast = Forecast.learn(wrapping.load(grid), grid, page_width)
+  forecast = forecast_of(grid, page_width)
   valid = valid_widths(sample.rows(), page_width).map(widths => edges_of(widths))
 
   for score in [2, 3, 4, 5, 9, 20] {

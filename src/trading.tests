@@ -1,13 +1,8 @@
 import ./grid { Grid }
 import ./layout { Layout, PageWidth, edges_of }
 import ./paging { Paging }
-import ./samples { Sample, crowded, grid_of, short_pages, wide_rows }
+import ./samples { Sample, SmallPageWidth, crowded, forecast_of, grid_of, short_pages, wide_rows }
 import ./slow_model { valid_widths }
-import ./wrapping
-
-fn forecast_of(grid: Grid, page_width: PageWidth, paging: Paging? = none) -> Forecast {
-  Forecast.learn(wrapping.load(grid), grid, page_width, paging)
-}
 
 test "a wordy column takes width that its neighbor doesn't use" {
   forecast = forecast_of(Grid.read(`[["Ann", "paid the rent in full"]]`), 31)
@@ -56,11 +51,9 @@ fn expect_no_better_trade(sample: Sample, page_width: PageWidth, paging: Paging?
   }
 }
 
-type SmallPage = Int where 5 <= it <= 36
-
 test "trading ends at valid widths that no trade between two columns beats" (
   sample: Sample,
-  page_width: SmallPage,
+  page_width: SmallPageWidth,
 ) {
   expect_no_better_trade(sample, page_width)
 }
