@@ -103,7 +103,7 @@ test "odd characters don't push a border out of line" (
 }
 
 // The proofs add up the widths of pieces, and can't see whether a terminal joins two of them.
-test "nor does any run of three of them, however it's cut" {
+test "no run of three odd characters pushes a border out of line, however it's cut" {
   whole_words = each(false, true)
   first = each(Odd.all)
   rows = Odd.all.flat_map(second => Odd.all.map(third => {

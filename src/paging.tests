@@ -57,7 +57,7 @@ test "a title stays behind rather than have a row divided that fits a page by it
   expect filled([1, 4], 8, 0, titles: [0]) == "0:0-1 | 1:0-4"
 }
 
-test "so does one that would leave no room for a line of its row" {
+test "a title stays behind if it would leave no room for a line of its row" {
   expect filled([1, 2], 4, 0, titles: [0]) == "0:0-1 | 1:0-1 | 1:1-2"
 }
 
@@ -148,11 +148,7 @@ test "with titles, a taller row can save a page" {
   expect least_measure(paging, [2, 2, 4, 1])?.pages == 2
 }
 
-test "but no taller rows or headings beat the least measure" (
-  rows: RowHeights,
-  bits: u16,
-  seed: u16,
-) {
+test "no taller rows or headings beat the least measure" (rows: RowHeights, bits: u16, seed: u16) {
   heights = rows.map(height => Int(height))
   var rng = random.new(seed)
   for length in 4..40 {
@@ -170,7 +166,7 @@ test "but no taller rows or headings beat the least measure" (
   }
 }
 
-test "the same holds for all tables of a heading and four short rows" {
+test "no taller rows beat the least measure in any table of a heading and four short rows" {
   (bits, length) = (u16(each(0..8)) * 2, each(6..15))
   paging = Paging { length, headings: 1, titles: titles_to_try(bits, 1, 5)[1] }
 

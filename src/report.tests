@@ -237,22 +237,22 @@ test "a report keeps every rule, and no allowed layout is better" (
   expect_right_report(sample, page_width, shortest)
 }
 
-test "the same holds where the columns compete" {
+test "a report keeps every rule and can't be beaten where the columns compete" {
   (sample, page_width) = crowded(each(0..300))
   expect_right_report(sample, page_width, shortest: each(false, true))
 }
 
-test "the same holds with numbers of many forms, and with words kept whole" {
+test "a report keeps every rule and can't be beaten with numbers of many forms, and with words kept whole" {
   (sample, page_width) = crowded_with_numbers(each(0..150), whole_words: each(false, true))
   expect_right_report(sample, page_width, shortest: each(false, true))
 }
 
-test "the same holds with wide spaces and very long words" {
+test "a report keeps every rule and can't be beaten with wide spaces and very long words" {
   (sample, page_width) = crowded_with_oddities(each(0..100))
   expect_right_report(sample, page_width, shortest: false)
 }
 
-test "the same holds on pages" (
+test "a report keeps every rule and can't be beaten on pages" (
   sample: Sample,
   page_width: SmallPageWidth,
   shortest: Bool,
@@ -261,7 +261,7 @@ test "the same holds on pages" (
   expect_right_report(sample, page_width, shortest, short_pages(seed, sample.rows().size))
 }
 
-test "the same holds on pages where the columns compete" {
+test "a report keeps every rule and can't be beaten on pages where the columns compete" {
   seed = each(0..400)
   (sample, page_width) = match seed % 4 {
     0 => crowded_with_numbers(seed, whole_words: seed % 8 == 0)
@@ -272,7 +272,7 @@ test "the same holds on pages where the columns compete" {
   expect_right_report(sample, page_width, each(false, true), short_pages(seed, sample.rows().size))
 }
 
-test "the same holds where titles are kept" (
+test "a report keeps every rule and can't be beaten where titles are kept" (
   sample: Sample,
   page_width: SmallPageWidth,
   shortest: Bool,
@@ -287,7 +287,7 @@ test "the same holds where titles are kept" (
   )
 }
 
-test "the same holds where many titles are kept, or can't be" {
+test "a report keeps every rule and can't be beaten where many titles are kept, or can't be" {
   (sample, page_width, paging) = sectioned(each(0..300))
   expect_right_report(sample, page_width, each(false, true), keeping_titles(paging, sample.rows()))
 }
@@ -331,7 +331,7 @@ test "wherever the search gives up, the table is right, and only the best goes w
   )
 }
 
-test "that's so where titles are kept too" {
+test "wherever the search gives up with titles kept, the table is right, and any doubt is shown" {
   (sample, page_width, paging) = sectioned(each(0..100))
   expect_right_wherever_it_gives_up(
     sample,

@@ -35,6 +35,6 @@ test "the scores agree with the cuts in the wrapped lines" (sample: Sample) {
   expect_plain_scores(sample)
 }
 
-test "the same holds among wide spaces and very long words" {
+test "the scores agree with the cuts among wide spaces and very long words" {
   expect_plain_scores(crowded_with_oddities(each(0..50)).0)
 }

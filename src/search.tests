@@ -45,18 +45,18 @@ test "even from a bad start, no valid widths are shorter" (
   expect_shortest(sample, page_width)
 }
 
-test "the same holds where the columns compete" {
+test "no valid widths are shorter than the search's where the columns compete" {
   (sample, page_width) = crowded(each(0..300))
   expect_shortest(sample, page_width)
 }
 
-test "the same holds on pages" {
+test "no valid widths are shorter than the search's on pages" {
   seed = each(0..300)
   (sample, page_width) = crowded(seed)
   expect_shortest(sample, page_width, short_pages(seed, sample.rows().size))
 }
 
-test "the same holds where titles are kept" {
+test "no valid widths are shorter than the search's where titles are kept" {
   (sample, page_width, paging) = sectioned(each(0..1000))
   expect_shortest(sample, page_width, keeping_titles(paging, sample.rows()))
 }
@@ -82,7 +82,7 @@ test "a search only looks within the limit" {
   expect shorten(forecast, stuck).edges == edges_of([2, 2, 9])
 }
 
-test "given a least score, it finds the shortest layout that has it, if any does" {
+test "given a least score, the search finds the shortest layout that has it, if any does" {
   (sample, page_width) = crowded_with_oddities(each(0..100))
   grid = sample.grid()
   forecast = forecast_of(grid, page_width)

@@ -58,18 +58,18 @@ test "trading ends at valid widths that no trade between two columns beats" (
   expect_no_better_trade(sample, page_width)
 }
 
-test "the same holds where the columns compete" {
+test "trading leaves no better trade where the columns compete" {
   (sample, page_width) = crowded(each(0..300))
   expect_no_better_trade(sample, page_width)
 }
 
-test "the same holds on pages" {
+test "trading leaves no better trade on pages" {
   seed = each(0..300)
   (sample, page_width) = crowded(seed)
   expect_no_better_trade(sample, page_width, short_pages(seed, sample.rows().size))
 }
 
-test "the same holds among many columns, where a row has tall cells that a trade leaves alone" {
+test "trading leaves no better trade among many columns, where a trade leaves tall cells alone" {
   grid = grid_of(wide_rows(each(0..200)))
   page_width = 9 * grid.columns
   leftmost = Layout.leftmost(grid, page_width) catch _ { return }
