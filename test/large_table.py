@@ -6,7 +6,7 @@ import random
 import re
 import subprocess
 
-PAGE = 132
+PAGE_WIDTH = 132
 WORDS = "the pump was replaced before winter and a quarterly inspection is still unpaid".split()
 rng = random.Random(1)
 
@@ -22,18 +22,22 @@ def make_row(number):
     return [number, prose(2), prose(30), prose(8), amount]
 
 
-def fit(page, *options):
-    command = [os.environ["PROGRAM"], "table.json", "--width", str(page), *options]
+def fit(rows, page_width, *options):
+    with open("table.json", "w") as file:
+        json.dump(rows, file)
+
+    command = [os.environ["PROGRAM"], "table.json", "--width", str(page_width), *options]
     return subprocess.run(command, capture_output=True, text=True)
 
 
 def print_table(rows, *options):
-    with open("table.json", "w") as file:
-        json.dump(rows, file)
-
-    run = fit(PAGE, *options)
+    run = fit(rows, PAGE_WIDTH, *options)
     assert run.returncode == 0, run.stderr
     return run
+
+
+def print_pages(heading, rows, length, *options):
+    return print_table([heading, *rows], "--page-length", str(length), "--headings", "1", *options)
 
 
 def between_rules(table):
@@ -58,7 +62,7 @@ def check_report(rows, *options):
     """Checks what's printed for these rows, and returns the line that gives the new height."""
     run = print_table(rows, *options)
     lines = run.stdout.splitlines()
-    assert all(len(line) == PAGE for line in lines)
+    assert all(len(line) == PAGE_WIDTH for line in lines)
 
     old_height, new_height = map(int, re.findall(r"(\d+) lines", run.stderr))
     assert new_height == len(lines) < old_height, run.stderr
@@ -71,7 +75,7 @@ def check_report(rows, *options):
 
 def check_pages(heading, rows, length, *options):
     """Checks the pages that are printed for these rows, and returns how many rows were divided."""
-    run = print_table([heading, *rows], "--page-length", str(length), "--headings", "1", *options)
+    run = print_pages(heading, rows, length, *options)
     pages = run.stdout.split("\f")
     before, after = re.findall(r"(\d+) lines on (\d+) pages", run.stderr)
     assert int(after[0]) == run.stdout.count("\n") < int(before[0]), run.stderr
@@ -80,8 +84,8 @@ def check_pages(heading, rows, length, *options):
     parts = []
     for number, page in enumerate(pages, 1):
         lines = page.splitlines()
-        assert len(lines) <= length and all(len(line) == PAGE for line in lines), page
-        assert lines[0] == f"Page {number} of {len(pages)}".rjust(PAGE), page
+        assert len(lines) <= length and all(len(line) == PAGE_WIDTH for line in lines), page
+        assert lines[0] == f"Page {number} of {len(pages)}".rjust(PAGE_WIDTH), page
 
         top, *body = between_rules(page)
         assert holds(heading, top) and body, page
@@ -101,15 +105,14 @@ def check_pages(heading, rows, length, *options):
     return divided
 
 
-def titles_left_behind(length, *options):
-    """Lists the height of the row after each title that ends a page, in the latest table, and checks their count."""
-    run = fit(PAGE, "--page-length", str(length), "--headings", "1", *options)
+def rows_parted_from_titles(run):
+    """Lists the printed lines of each row whose title ends the page before it."""
     bodies = [between_rules(page)[1:] for page in run.stdout.split("\f")]
-    heights = [after[0].count("\n") for body, after in zip(bodies, bodies[1:]) if "Block" in body[-1]]
+    return [after[0].splitlines() for body, after in zip(bodies, bodies[1:]) if "Block" in body[-1]]
 
-    is_told = heights and "--keep-titles" in options
-    assert run.stderr.splitlines()[2:] == ([f"titles left behind: {len(heights)}"] if is_told else [])
-    return heights
+
+def after_heights(run):
+    return run.stderr.splitlines()[2:]
 
 
 # This table is wide enough for all its words.
@@ -125,25 +128,32 @@ assert check_pages(heading, long, 7) > 100
 # In sections, titles are left at the foot of a sheet unless they're kept.
 sections = [[{"text": f"Block {at}", "span": 5}] if at % 8 == 0 else row for at, row in enumerate(long)]
 assert check_pages(heading, sections, 60, "--keep-titles") == 0
-assert titles_left_behind(60) and not titles_left_behind(60, "--keep-titles")
+unkept = print_pages(heading, sections, 60)
+assert rows_parted_from_titles(unkept) and after_heights(unkept) == []
+kept = print_pages(heading, sections, 60, "--keep-titles")
+assert not rows_parted_from_titles(kept) and after_heights(kept) == []
 
 # A page of 8 has room for a row of 3 lines, but under a title only for a row of 1.
-assert check_pages(heading, sections[:500], 8, "--keep-titles") > 0
-assert set(titles_left_behind(8, "--keep-titles")) == {2, 3}
+short = sections[:500]
+assert check_pages(heading, short, 8, "--keep-titles") > 0
+kept = print_pages(heading, short, 8, "--keep-titles")
+parted = rows_parted_from_titles(kept)
+assert {len(lines) for lines in parted} == {2, 3}
+assert after_heights(kept) == [f"titles left behind: {len(parted)}"]
 
 # The width that a refusal asks for is the least that works.
-refusal = fit(30)
+table = [heading, *short]
+refusal = fit(table, 30)
 assert refusal.returncode == 1 and refusal.stdout == "", refusal
 needed = int(re.search(r"needs a width of (\d+)", refusal.stderr)[1])
-assert fit(needed - 1).returncode == 1 and fit(needed).returncode == 0
+assert fit(table, needed - 1).returncode == 1 and fit(table, needed).returncode == 0
 
 # Ten wordy columns have too many layouts for the search's usual effort.
 wide = [[prose(20) for _ in range(10)] for _ in range(30)]
 assert check_report(wide, "--shortest").endswith("(the best found, as there were too many to try)")
 
 # They're too narrow for all their words, but each can keep those of up to 9 letters.
-crowded = fit(PAGE)
-assert crowded.returncode == 0, crowded.stderr
+crowded = print_table(wide)
 assert crowded.stdout.count("quarterly") == json.dumps(wide).count("quarterly"), crowded.stderr
 
 # If the table can't be written, no height is shown for it.
