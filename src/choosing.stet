@@ -1,8 +1,8 @@
 // Chooses among the valid layouts that take no more pages or lines than a valid old one: by score,
 // then by pages, and then by lines. `old_edges` is none if the old layout isn't valid.
-import ./headings { make_room }
 import ./forecast { Forecast }
-import ./paging { endless }
+import ./headings { make_room }
+import ./measuring { endless }
 import ./search { Found, leftmost_edges }
 import ./trading { cost_of }
 

@@ -2,8 +2,9 @@
 // layout without wrapping any text.
 import ./grid { Cell, Grid }
 import ./layout { PageWidth, gutter }
+import ./measuring { Height, endless }
 import ./old_module { Wrappers }
-import ./paging { Height, Paging, endless }
+import ./paging { Paging }
 import ./scoring { Scores, top_score }
 
 // From this width on, until the next step, a cell takes this many lines.

@@ -1,8 +1,9 @@
 // The widths that the old module would choose, and whether they can be used.
 import ./grid { Cell, Grid, covers }
 import ./layout { PageWidth, edges_of, cell_width }
+import ./measuring { Height, measure }
 import ./old_module { OldModule }
-import ./paging { Height, Paging, measure }
+import ./paging { Paging }
 import ./picture { in_row }
 
 // `height` is none if the widths can't be drawn at all.

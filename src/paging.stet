@@ -255,9 +255,9 @@ pub spec fn titles_left_behind(paging: Paging?, heights: [Int], pages: [Page]) -
 }
 
 // One line of a row, and its rule.
-const least_room = 2
+pub const least_room = 2
 
-fn Paging.room(self, heights: [Int]) -> Int {
+pub fn Paging.room(self, heights: [Int]) -> Int {
   require @headings < heights.size
   claim result == room_under_headings(self, heights)
 
@@ -265,17 +265,17 @@ fn Paging.room(self, heights: [Int]) -> Int {
 }
 
 // What a row needs on the page where it starts, as `need_of` describes it.
-data Need { lines: Int, is_tall: Bool }
+pub data Need { lines: Int, is_tall: Bool }
 
 // The needs are those of all the rows, or there are none because no row is a title.
-spec fn are_needs(paging: Paging, heights: [Int], needs: [Need]) -> Bool {
+pub spec fn are_needs(paging: Paging, heights: [Int], needs: [Need]) -> Bool {
   needs.size == paging.titles.size
     and (needs.is_empty() or needs.size == heights.size)
     and every row, need in needs { need_of(paging, heights, row) == (need.lines, need.is_tall) }
 }
 
 // Lists what each row needs, or nothing if no titles are kept.
-fn Paging.needs(self, heights: [Int], room: Int) -> List<Need> {
+pub fn Paging.needs(self, heights: [Int], room: Int) -> List<Need> {
   require @titles.is_empty() or @titles.size == heights.size
   proved require room == room_under_headings(self, heights)
   claim are_needs(self, heights, result)
@@ -295,7 +295,7 @@ fn Paging.needs(self, heights: [Int], room: Int) -> List<Need> {
 
 // Whether a row starts on a page that has `left` of its `room`, and may have had only titles so
 // far.
-fn starts_here(height: Int, need: Need?, room: Int, left: Int, has_only_titles: Bool) -> Bool {
+pub fn starts_here(height: Int, need: Need?, room: Int, left: Int, has_only_titles: Bool) -> Bool {
   if need is some(kept) and kept.lines <= room {
     kept.lines <= left and (has_only_titles or not kept.is_tall)
   } else {
@@ -303,7 +303,7 @@ fn starts_here(height: Int, need: Need?, room: Int, left: Int, has_only_titles: 
   }
 }
 
-fn Paging.has_title_at(self, row: Size) -> Bool { not @titles.is_empty() and @titles[row] }
+pub fn Paging.has_title_at(self, row: Size) -> Bool { not @titles.is_empty() and @titles[row] }
 
 // The lines of text that the headings may take between them, beyond one each, and still leave room.
 pub fn Paging.spare_heading_lines(self) -> Int { @length - 2 - 2 * @headings - least_room }
@@ -413,97 +413,4 @@ pub fn count_titles_left_behind(paging: Paging?, heights: [Int], pages: [Page]) 
 fn Paging.closing_titles(self, body: [Part]) -> [Part] {
   other = body.find_last_where(part => not @has_title_at(part.row))
   body[(other else -1) + 1..]
-}
-
-// What a table takes to print. `lines` counts rules, page numbers and repeated headings too.
-pub data Height { pages: Int, lines: Int }
-
-// Fewer pages come before fewer lines.
-pub Height is Ordered
-
-pub const endless = Height { pages: Int.max_value(), lines: Int.max_value() }
-
-pub fn Height.is_within(self, limit: Height) -> Bool {
-  @pages <= limit.pages and @lines <= limit.lines
-}
-
-// Counts what `paginate`'s pages would take, without making them.
-pub fn measure(paging: Paging?, heights: [Int]) -> Height? {
-  claim (result is not none) == leaves_room(paging, heights)
-
-  rules = paging else return Height { pages: 1, lines: heights.sum() + heights.size + 1 }
-  room = rules.room(heights)
-  if room < least_room { return none }
-
-  needs = rules.needs(heights, room)
-  var pages = 0, body_lines = 0, left = 0, has_only_titles = false
-  for row in rules.headings..heights.size {
-    height = heights[row]
-    if not starts_here(height, needs.get(row), room, left, has_only_titles) {
-      pages += 1
-      left = room
-      has_only_titles = true
-    }
-
-    body_lines += height + 1
-    left -= height + 1
-    if left < 0 {
-      // Each further part of a divided row takes a page and a rule.
-      parts = (-left).ceil_div(room - 1)
-      pages += parts
-      body_lines += parts
-      left += parts * (room - 1)
-    }
-
-    has_only_titles = has_only_titles and rules.has_title_at(row)
-  }
-
-  Height { pages, lines: pages * (rules.length - room) + body_lines }
-}
-
-// No rows that are this tall or taller take fewer pages or lines, which the search relies on.
-//
-// Without titles that's just `measure`. With them, a taller row or heading can save a page, since a
-// title that no longer fits a page with its row stays behind, and fills what would have been blank.
-// So this leaves behind as many lines of titles as taller rows could. It's still `measure` as long
-// as each row and its titles take at most half of a page's room.
-pub fn least_measure(paging: Paging?, heights: [Int]) -> Height? {
-  rules = paging else return measure(paging, heights)
-  if rules.titles.is_empty() { return measure(paging, heights) }
-
-  room = rules.room(heights)
-  if room < least_room { return none }
-
-  var pages = 0, body_lines = 0, left = 0, title_lines = 0
-  for row in rules.headings..heights.size {
-    height = heights[row]
-    body_lines += height + 1
-    if rules.titles[row] {
-      title_lines += height + 1
-      continue
-    }
-
-    lines = title_lines + height + 1
-    if lines <= left {
-      left -= lines
-    } else if title_lines + least_room > room {
-      // Titles that fill a page by themselves are taken to leave nothing blank.
-      more = (lines - left).ceil_div(room)
-      pages += more
-      left += more * room - lines
-    } else {
-      // A title that fits here only stays if what comes after it needs more than this page has
-      // used.
-      need = if height < room { height + 1 } else { least_room }
-      carried = max(title_lines - left, room - left + 1 - need).clamp(0, title_lines)
-      parts = (carried + height).ceil_div(room - 1)
-      pages += parts
-      left = parts * (room - 1) - carried - height
-      if height >= room { body_lines += parts - 1 }
-    }
-
-    title_lines = 0
-  }
-
-  Height { pages, lines: pages * (rules.length - room) + body_lines }
 }

@@ -1,17 +1,17 @@
 // Chooses between the old layout and a new one, by the pages and lines that each really prints.
 import ./choosing
 import ./drawing
+import ./forecast { Forecast }
 import ./grid { Grid }
 import ./layout {
   Layout, PageWidth, TooWide, are_valid_widths, edges_of, has_widths, is_valid,
   widths_and_edges_agree,
 }
-import ./forecast { Forecast }
+import ./measuring { Height }
 import ./old_layout { is_old_table }
 import ./old_module { OldModule, Wrappers }
 import ./paging {
-  Height, Page, Paging, count_titles_left_behind, is_paginated, leaves_room, paginate,
-  titles_left_behind,
+  Page, Paging, count_titles_left_behind, is_paginated, leaves_room, paginate, titles_left_behind,
 }
 import ./picture { Plan, every_line_fills_the_page, heights_of, picture, shows }
 import ./search { Found }

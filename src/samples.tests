@@ -231,3 +231,25 @@ pub fn sectioned(seed: Int) -> (Sample, PageWidth, Paging) {
   paging = Paging { length: 6 + 3 * headings + rng.below(10), headings }
   (Sample { columns, entries, whole_words: false }, 11 * columns + rng.below(10), paging)
 }
+
+pub type RowHeight = Int where 1 <= it <= 12
+pub type RowHeights = List<RowHeight> where 1 <= it.size <= 12
+
+// Lists no titles, and then those of the rows whose bits are set.
+pub fn titles_to_try(bits: u16, headings: Size, rows: Size) -> List<List<Bool>> {
+  [[], List.filled_by(rows, row => headings <= row < rows - 1 and ((bits >> row) & 1) == 1)]
+}
+
+// Lists short pages with each number of headings, both with and without titles.
+pub fn pagings_to_try(bits: u16, rows: Size) -> List<Paging> {
+  var pagings = List<Paging>()
+  for length in 4..20 {
+    for headings in 0..rows {
+      for titles in titles_to_try(bits, headings, rows) {
+        pagings.push(Paging { length, headings, titles })
+      }
+    }
+  }
+
+  pagings
+}

@@ -1,9 +1,9 @@
 // Looks for a layout that's shorter than trading found. A trade involves two columns, so it misses
 // a saving that needs width from several at once. This is a branch-and-bound search, which places
 // the edges from left to right.
-import ./layout { gutter, least_step }
 import ./forecast { Forecast, Shape }
-import ./paging { Height, endless, least_measure, measure }
+import ./layout { gutter, least_step }
+import ./measuring { Height, endless, least_measure, measure }
 
 // The number of layouts grows exponentially with the columns, so a search gives up after looking at
 // this many cells, which takes about a second. It's a count so that every machine prints the same.

@@ -1,7 +1,8 @@
 // The slow model that the tests compare the command with. It follows README.md in the plainest way,
 // by trying every layout and printing a line at a time, and it calls none of the command's code.
 import unicode
-import ./paging { Height, Paging }
+import ./measuring { Height }
+import ./paging { Paging }
 
 // Cells and their lines.
 

@@ -1,7 +1,7 @@
 // Shortens a table by moving width from one column to another, for as long as any trade helps.
-import ./layout { least_step }
 import ./forecast { Forecast, Shape }
-import ./paging { Height, endless, measure }
+import ./layout { least_step }
+import ./measuring { Height, endless, measure }
 
 // A layout can't be used while a cell has a barred width, or while it has more lines than the
 // limit, even if they take fewer pages. After that, height comes first. The others break ties, and

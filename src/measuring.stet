@@ -1,0 +1,96 @@
+// Counts the pages and lines that rows of given heights would take. Trades and the search ask this
+// for every layout that they look at, so it makes no pages.
+import ./paging { Paging, least_room, leaves_room, starts_here }
+
+// What a table takes to print. `lines` counts rules, page numbers and repeated headings too.
+pub data Height { pages: Int, lines: Int }
+
+// Fewer pages come before fewer lines.
+pub Height is Ordered
+
+pub const endless = Height { pages: Int.max_value(), lines: Int.max_value() }
+
+pub fn Height.is_within(self, limit: Height) -> Bool {
+  @pages <= limit.pages and @lines <= limit.lines
+}
+
+// Counts what `paginate`'s pages would take, without making them.
+pub fn measure(paging: Paging?, heights: [Int]) -> Height? {
+  claim (result is not none) == leaves_room(paging, heights)
+
+  rules = paging else return Height { pages: 1, lines: heights.sum() + heights.size + 1 }
+  room = rules.room(heights)
+  if room < least_room { return none }
+
+  needs = rules.needs(heights, room)
+  var pages = 0, body_lines = 0, left = 0, has_only_titles = false
+  for row in rules.headings..heights.size {
+    height = heights[row]
+    if not starts_here(height, needs.get(row), room, left, has_only_titles) {
+      pages += 1
+      left = room
+      has_only_titles = true
+    }
+
+    body_lines += height + 1
+    left -= height + 1
+    if left < 0 {
+      // Each further part of a divided row takes a page and a rule.
+      parts = (-left).ceil_div(room - 1)
+      pages += parts
+      body_lines += parts
+      left += parts * (room - 1)
+    }
+
+    has_only_titles = has_only_titles and rules.has_title_at(row)
+  }
+
+  Height { pages, lines: pages * (rules.length - room) + body_lines }
+}
+
+// No rows that are this tall or taller take fewer pages or lines, which the search relies on.
+//
+// Without titles that's just `measure`. With them, a taller row or heading can save a page, since a
+// title that no longer fits a page with its row stays behind, and fills what would have been blank.
+// So this leaves behind as many lines of titles as taller rows could. It's still `measure` as long
+// as each row and its titles take at most half of a page's room.
+pub fn least_measure(paging: Paging?, heights: [Int]) -> Height? {
+  rules = paging else return measure(paging, heights)
+  if rules.titles.is_empty() { return measure(paging, heights) }
+
+  room = rules.room(heights)
+  if room < least_room { return none }
+
+  var pages = 0, body_lines = 0, left = 0, title_lines = 0
+  for row in rules.headings..heights.size {
+    height = heights[row]
+    body_lines += height + 1
+    if rules.titles[row] {
+      title_lines += height + 1
+      continue
+    }
+
+    lines = title_lines + height + 1
+    if lines <= left {
+      left -= lines
+    } else if title_lines + least_room > room {
+      // Titles that fill a page by themselves are taken to leave nothing blank.
+      more = (lines - left).ceil_div(room)
+      pages += more
+      left += more * room - lines
+    } else {
+      // A title that fits here only stays if what comes after it needs more than this page has
+      // used.
+      need = if height < room { height + 1 } else { least_room }
+      carried = max(title_lines - left, room - left + 1 - need).clamp(0, title_lines)
+      parts = (carried + height).ceil_div(room - 1)
+      pages += parts
+      left = parts * (room - 1) - carried - height
+      if height >= room { body_lines += parts - 1 }
+    }
+
+    title_lines = 0
+  }
+
+  Height { pages, lines: pages * (rules.length - room) + body_lines }
+}
