@@ -121,7 +121,7 @@ pub spec fn leaves_room(paging: Paging?, heights: [Int]) -> Bool {
   if paging is some(rules) { room_under_headings(rules, heights) >= 2 } else { true }
 }
 
-spec fn times_in(parts: [Part], row: Int, line: Int) -> Int {
+pub spec fn times_in(parts: [Part], row: Int, line: Int) -> Int {
   parts.count(part => part.row == row and part.first <= line < part.end)
 }
 
@@ -217,41 +217,6 @@ pub proof fn only_titles_end_a_page_early(paging: Paging, heights: [Int], pages:
     is_followed_to(paging, heights, next, 0, row)
     prove next[row - title].row == row
   }
-}
-
-// The position of the page that has this line of this row.
-spec fn page_of(pages: [Page], row: Int, line: Int) -> Int {
-  pages.find_where(page => times_in(page.body, row, line) > 0) else pages.size
-}
-
-// The first row from this one on that isn't a title.
-spec fn next_non_title(paging: Paging, heights: [Int], row: Int) -> Int {
-  claim row <= result and every above in row..result { is_title(paging, above) }
-  claim if row <= heights.size { result <= heights.size }
-  claim result >= heights.size or not is_title(paging, result)
-  decreases heights.size - row
-
-  if row < heights.size and is_title(paging, row) {
-    next_non_title(paging, heights, row + 1)
-  } else {
-    row
-  }
-}
-
-// A title is left behind if it ends on an earlier page than the one where its row starts.
-spec fn is_left_behind(paging: Paging, heights: [Int], pages: [Page], title: Int) -> Bool {
-  height = heights.get(title) else return false
-  is_title(paging, title)
-    and page_of(pages, title, height - 1)
-      < page_of(pages, next_non_title(paging, heights, title), 0)
-}
-
-spec fn left_behind_above(paging: Paging, heights: [Int], pages: [Page], end: Int) -> Int {
-  range_list(paging.headings, end).count(row => is_left_behind(paging, heights, pages, row))
-}
-
-pub spec fn titles_left_behind(paging: Paging?, heights: [Int], pages: [Page]) -> Int {
-  if paging is some(rules) { left_behind_above(rules, heights, pages, heights.size) } else { 0 }
 }
 
 // One line of a row, and its rule.
@@ -380,37 +345,4 @@ fn whole_rows(heights: [Int]) -> List<Part> {
   claim result.size == heights.size and are_whole_rows(heights, 0, result)
 
   List.filled_by(heights.size, row => Part { row, first: 0, end: heights[row] })
-}
-
-// Counts the titles that end on an earlier page than the one where their row starts. Those have
-// only titles below them on their page.
-pub fn count_titles_left_behind(paging: Paging?, heights: [Int], pages: [Page]) -> Int {
-  proved require is_paginated(paging, heights, pages)
-  claim result == titles_left_behind(paging, heights, pages)
-
-  rules = paging else return 0
-  var count = 0
-  for at, page in pages {
-    invariant count
-      == left_behind_above(rules, heights, pages, next_line(rules, heights, pages[..at]).0)
-
-    titles = rules.closing_titles(page.body)
-    proof left_behind_on_page(
-      rules,
-      heights,
-      pages,
-      at,
-      page.body.size - titles.size,
-      page.body.size,
-    )
-    count += titles.count(part => part.end == heights[part.row])
-  }
-
-  count
-}
-
-// The parts below the last one that isn't a title.
-fn Paging.closing_titles(self, body: [Part]) -> [Part] {
-  other = body.find_last_where(part => not @has_title_at(part.row))
-  body[(other else -1) + 1..]
 }

@@ -1,5 +1,5 @@
 import ./samples { RowHeights, pagings_to_try }
-import ./slow_model { plain_pages, plain_titles_left_behind }
+import ./slow_model { plain_pages }
 
 // Shows each page's parts as "row:first-end".
 fn filled(heights: [Int], length: PageLength, headings: Size, titles: [Int] = []) -> Text {
@@ -68,13 +68,6 @@ test "a title that's too tall for any page is divided, and its last part is stil
   expect filled([6, 6], 8, 0, titles: [0]) == "0:0-5 | 0:5-6 1:0-3 | 1:3-6"
 }
 
-test "a divided title counts as left behind by its last part, so a title above it is left behind" {
-  paging = Paging { length: 8, headings: 0, titles: [true, true, false] }
-  (heights, count) = each(([1, 6, 1], 1), ([1, 6, 2], 2), ([6, 1, 1], 0), ([1, 6, 6], 1))
-  pages = paging.fill(heights) else panic("there's room")
-  expect count_titles_left_behind(paging, heights, pages) == count
-}
-
 test "pages are filled as the slow model fills them" (rows: RowHeights, bits: u16) {
   heights = rows.map(height => Int(height))
   for paging in pagings_to_try(bits, heights.size) {
@@ -83,14 +76,5 @@ test "pages are filled as the slow model fills them" (rows: RowHeights, bits: u1
     })))
 
     expect lines == plain_pages(paging, heights)
-  }
-}
-
-test "titles left behind are counted as the slow model counts them" (rows: RowHeights, bits: u16) {
-  heights = rows.map(height => Int(height))
-  for paging in pagings_to_try(bits, heights.size) {
-    pages = paging.fill(heights) else continue
-    expect count_titles_left_behind(paging, heights, pages)
-      == plain_titles_left_behind(paging, heights)
   }
 }

@@ -7,12 +7,11 @@ import ./layout {
   Layout, PageWidth, TooWide, are_valid_widths, edges_of, has_widths, is_valid,
   widths_and_edges_agree,
 }
+import ./left_behind { count_titles_left_behind, titles_left_behind }
 import ./measuring { Height }
 import ./old_layout { is_old_table }
 import ./old_module { OldModule, Wrappers }
-import ./paging {
-  Page, Paging, count_titles_left_behind, is_paginated, leaves_room, paginate, titles_left_behind,
-}
+import ./paging { Page, Paging, is_paginated, leaves_room, paginate }
 import ./picture { Plan, every_line_fills_the_page, heights_of, picture, shows }
 import ./search { Found }
 import ./wrapping { Line, is_answer, is_wrapped }
