@@ -2,9 +2,8 @@
 // their row starts.
 part proofs/left_behind
 
-import ./paging {
-  Page, Paging, Part, in_body_so_far, is_filled, is_paginated, is_title, next_line, times_in,
-}
+import ./page_rules { in_body_so_far, is_filled, is_paginated, is_title, next_line, times_in }
+import ./paging { Page, Paging, Part }
 
 // A title that was left behind has only titles below it on its page.
 pub fn count_titles_left_behind(paging: Paging?, heights: [Int], pages: [Page]) -> Int {

@@ -8,7 +8,8 @@ import io
 import system
 import ./grid { BadTable, Grid, is_title_row }
 import ./layout { PageWidth, TooWide }
-import ./paging { PageLength, Paging, is_title }
+import ./page_rules { is_title }
+import ./paging { PageLength, Paging }
 import ./report { NoRoom, Report }
 import ./wrapping { BadWrapping }
 

@@ -1,6 +1,7 @@
 // Counts the pages and lines that rows of given heights would take. Trades and the search ask this
 // for every layout that they look at, so it makes no pages.
-import ./paging { Paging, least_room, leaves_room, starts_here }
+import ./page_rules { leaves_room }
+import ./paging { Paging, least_room, starts_here }
 
 // What a table takes to print. `lines` counts rules, page numbers and repeated headings too.
 pub data Height { pages: Int, lines: Int }

@@ -4,7 +4,8 @@ part proofs/picture
 
 import ./grid { Cell, Grid, covers }
 import ./layout { is_valid }
-import ./paging { Page, Paging, Part, is_filled, lines_of_first_rows, lines_taken }
+import ./page_rules { is_filled, lines_of_first_rows, lines_taken }
+import ./paging { Page, Paging, Part }
 import ./wrapping { Line, is_wrapped }
 
 // Some text, and the width that it takes on the page.

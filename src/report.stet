@@ -11,7 +11,8 @@ import ./left_behind { count_titles_left_behind, titles_left_behind }
 import ./measuring { Height }
 import ./old_layout { is_old_table }
 import ./old_module { OldModule, Wrappers }
-import ./paging { Page, Paging, is_paginated, leaves_room, paginate }
+import ./page_rules { is_paginated, leaves_room }
+import ./paging { Page, Paging, paginate }
 import ./picture { Plan, every_line_fills_the_page, heights_of, picture, shows }
 import ./search { Found }
 import ./wrapping { Line, is_answer, is_wrapped }

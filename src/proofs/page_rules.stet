@@ -1,5 +1,5 @@
-// The inductions behind the lemmas on pages.
-part of paging
+// The inductions behind the lemmas in page_rules.stet.
+part of page_rules
 
 proof fn paged_so_far(
   paging: Paging,
