@@ -54,7 +54,8 @@ fn paging_for(options: Options, grid: Grid) -> Paging? {
     }
   }
 
-  Paging { length, headings, titles: if options.keep_titles { grid.titles(headings) } else { [] } }
+  titles = if options.keep_titles { some(grid.titles(headings)) } else { none }
+  Paging { length, headings, titles }
 }
 
 // The rows that are kept with the next are just the table's titles, and only with --keep-titles.

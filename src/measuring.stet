@@ -27,7 +27,7 @@ pub fn measure(paging: Paging?, heights: [Int]) -> Height? {
   var pages = 0, body_lines = 0, left = 0, has_only_titles = false
   for row in rules.headings..heights.size {
     height = heights[row]
-    if not starts_here(height, needs.get(row), room, left, has_only_titles) {
+    if not starts_here(height, needs?.get(row), room, left, has_only_titles) {
       pages += 1
       left = room
       has_only_titles = true
@@ -57,7 +57,7 @@ pub fn measure(paging: Paging?, heights: [Int]) -> Height? {
 // as each row and its titles take at most half of a page's room.
 pub fn least_measure(paging: Paging?, heights: [Int]) -> Height? {
   rules = paging else return measure(paging, heights)
-  if rules.titles.is_empty() { return measure(paging, heights) }
+  titles = rules.titles else return measure(paging, heights)
 
   room = rules.room(heights)
   if room < least_room { return none }
@@ -66,7 +66,7 @@ pub fn least_measure(paging: Paging?, heights: [Int]) -> Height? {
   for row in rules.headings..heights.size {
     height = heights[row]
     body_lines += height + 1
-    if rules.titles[row] {
+    if titles[row] {
       title_lines += height + 1
       continue
     }

@@ -1,5 +1,5 @@
 import random
-import ./samples { RowHeights, pagings_to_try, titles_to_try }
+import ./samples { RowHeights, pagings_to_try, titles_from, titles_to_try }
 import ./slow_model { plain_measure }
 
 test "a page of any length can be measured" {
@@ -56,7 +56,7 @@ test "no taller rows or headings beat the least measure" (rows: RowHeights, bits
 
 test "no taller rows beat the least measure in any table of a heading and four short rows" {
   (bits, length) = (u16(each(0..8)) * 2, each(6..15))
-  paging = Paging { length, headings: 1, titles: titles_to_try(bits, 1, 5)[1] }
+  paging = Paging { length, headings: 1, titles: titles_from(bits, 1, 5) }
 
   // Each table is a number, whose digits give its heights. The taller ones are measured first.
   base = 6
@@ -83,7 +83,7 @@ test "the least measure is exact while each row and its titles take half a page 
   bits: u16,
 ) {
   heights = rows.map(height => 1 + height % 3)
-  titles = titles_to_try(bits, 0, heights.size)[1]
+  titles = titles_from(bits, 0, heights.size)
   var lines = 0, most = 0
   for row, height in heights {
     lines += height + 1

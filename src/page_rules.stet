@@ -4,7 +4,7 @@ part proofs/page_rules
 
 import ./paging { Page, Paging, Part }
 
-pub spec fn is_title(paging: Paging, row: Int) -> Bool { paging.titles.get(row) == true }
+pub spec fn is_title(paging: Paging, row: Int) -> Bool { paging.titles?.get(row) == true }
 
 // The parts are whole rows, one after another from this one.
 pub spec fn are_whole_rows(heights: [Int], from: Int, parts: [Part]) -> Bool {

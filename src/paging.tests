@@ -4,7 +4,7 @@ import ./slow_model { plain_pages }
 // Shows each page's parts as "row:first-end".
 fn filled(heights: [Int], length: PageLength, headings: Size, titles: [Int] = []) -> Text {
   marks = List.filled_by(heights.size, row => titles.has(row))
-  paging = Paging { length, headings, titles: if titles.is_empty() { [] } else { marks } }
+  paging = Paging { length, headings, titles: if titles.is_empty() { none } else { some(marks) } }
   pages = paging.fill(heights) else return "no room"
   pages
     .map(

@@ -297,12 +297,12 @@ test "a table with no titles is printed the same whether or not they're kept" {
   (sample, page_width) = crowded(seed)
   grid = sample.grid()
   paging = short_pages(seed, grid.rows)
-  kept = Paging { ..paging, titles: grid.titles(paging.headings) }
-  if kept.titles.has(true) { return }
+  titles = grid.titles(paging.headings)
+  if titles.has(true) { return }
 
   effort = each(80, search.usual_effort)
   report = Report.make(grid, page_width, effort, paging: paging) catch _ { return }
-  other = Report.make(grid, page_width, effort, paging: kept)
+  other = Report.make(grid, page_width, effort, paging: Paging { ..paging, titles })
   expect other.chosen.lines == report.chosen.lines and other.summary() == report.summary()
 }
 

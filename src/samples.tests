@@ -235,9 +235,14 @@ pub fn sectioned(seed: Int) -> (Sample, PageWidth, Paging) {
 pub type RowHeight = Int where 1 <= it <= 12
 pub type RowHeights = List<RowHeight> where 1 <= it.size <= 12
 
+// Makes a title of each row whose bit is set, if it can be one.
+pub fn titles_from(bits: u16, headings: Size, rows: Size) -> List<Bool> {
+  List.filled_by(rows, row => headings <= row < rows - 1 and ((bits >> row) & 1) == 1)
+}
+
 // Lists no titles, and then those of the rows whose bits are set.
-pub fn titles_to_try(bits: u16, headings: Size, rows: Size) -> List<List<Bool>> {
-  [[], List.filled_by(rows, row => headings <= row < rows - 1 and ((bits >> row) & 1) == 1)]
+pub fn titles_to_try(bits: u16, headings: Size, rows: Size) -> List<List<Bool>?> {
+  [none, titles_from(bits, headings, rows)]
 }
 
 // Lists short pages with each number of headings, both with and without titles.

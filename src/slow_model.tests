@@ -97,8 +97,7 @@ pub fn plain_pages(paging: Paging, heights: [Int]) -> List<List<Int?>>? {
   top = 2 + heights[..paging.headings].sum(height => height + 1)
   if top + 2 > paging.length { return none }
 
-  titles =
-    Set.of(List.filled_by(paging.titles.size, row => Int(row)).filter(row => paging.titles[row]))
+  titles = title_rows(paging)
   printer = Printer { heights, titles, room: paging.length - top }
   var pages: List<List<Int?>> = [[]]
   for row in paging.headings..heights.size {
@@ -112,6 +111,11 @@ pub fn plain_pages(paging: Paging, heights: [Int]) -> List<List<Int?>>? {
   }
 
   pages
+}
+
+fn title_rows(paging: Paging) -> Set<Int> {
+  marks = paging.titles else return Set()
+  Set.of(List.filled_by(marks.size, row => Int(row)).filter(row => marks[row]))
 }
 
 type Printer { heights: List<Int>, titles: Set<Int>, room: Int }
@@ -153,12 +157,11 @@ fn Printer.keeps(self, page: [Int?], title: Int) -> Bool {
 // Counts the titles that end on an earlier page than the next row that isn't a title starts on.
 pub fn plain_titles_left_behind(paging: Paging, heights: [Int]) -> Int {
   pages = plain_pages(paging, heights) else panic("the headings leave room")
+  titles = title_rows(paging)
   var count = 0
-  for title, is_title in paging.titles {
-    if not is_title { continue }
-
+  for title in titles {
     var row = title + 1
-    while paging.titles[row] { row += 1 }
+    while titles.has(row) { row += 1 }
     ends = pages.find_last_where(page => page.has(some(title))) else panic("it's printed")
     starts = pages.find_where(page => page.has(some(row))) else panic("it's printed")
     if ends < starts { count += 1 }
