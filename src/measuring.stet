@@ -62,6 +62,7 @@ pub fn least_measure(paging: Paging?, heights: [Int]) -> Height? {
   room = rules.room(heights)
   if room < least_room { return none }
 
+  // `title_lines` counts the titles that are waiting for their row, with their rules.
   var pages = 0, body_lines = 0, left = 0, title_lines = 0
   for row in rules.headings..heights.size {
     height = heights[row]
@@ -80,10 +81,8 @@ pub fn least_measure(paging: Paging?, heights: [Int]) -> Height? {
       pages += more
       left += more * room - lines
     } else {
-      // A title that fits here only stays if what comes after it needs more than this page has
-      // used.
-      need = if height < room { height + 1 } else { least_room }
-      carried = max(title_lines - left, room - left + 1 - need).clamp(0, title_lines)
+      // The row starts a new page, under the titles that can't be left on this one.
+      carried = least_carried(title_lines, height, room, left)
       parts = (carried + height).ceil_div(room - 1)
       pages += parts
       left = parts * (room - 1) - carried - height
@@ -94,4 +93,21 @@ pub fn least_measure(paging: Paging?, heights: [Int]) -> Height? {
   }
 
   Height { pages, lines: pages * (rules.length - room) + body_lines }
+}
+
+// A row and its titles don't fit in the `left` lines at the foot of a page. Returns how many of the
+// titles' lines go to the next page with the row, if as many as possible stay behind.
+fn least_carried(title_lines: Int, row_height: Int, room: Int, left: Int) -> Int {
+  // Whatever doesn't fit here has to go.
+  overflow = title_lines - left
+
+  // A title that does fit here stays only if it needs more than a page's room together with all
+  // that follows it. It takes at most `left` itself, so what follows has to need more than
+  // `room - left`. Where the row is too short for that, titles have to go with it to make up the
+  // difference. So with 4 lines left of a room of 10, at least 7 follow a title that stays, and a
+  // row that needs 5 takes 2 lines of titles along.
+  row_need = if row_height < room { row_height + 1 } else { least_room }
+  shortfall = room - left + 1 - row_need
+
+  max(overflow, shortfall).clamp(0, title_lines)
 }
