@@ -3,7 +3,8 @@
 import ./forecast { Forecast }
 import ./headings { make_room }
 import ./measuring { endless }
-import ./search { Found, leftmost_edges }
+import ./placing { leftmost_edges, shapes_by_end }
+import ./search { Found }
 import ./trading { cost_of }
 
 // With `shortest`, the score is ignored. If no layout is found whose headings leave room, the
@@ -33,7 +34,7 @@ fn raise_score(forecast: Forecast, take best: Found, old_edges: List<Int>?, effo
   while not targets.is_empty() {
     target = targets[if is_first { targets.size - 1 } else { targets.size / 2 }]
     strict = forecast.with_least_score(target)
-    leftmost = leftmost_edges(strict, last) else {
+    leftmost = leftmost_edges(shapes_by_end(strict), last, shape => shape.narrowest()) else {
       targets.retain(score => score < target)
       continue
     }

@@ -109,8 +109,10 @@ pub fn edges_of(widths: [Int]) -> List<Int> {
   edges
 }
 
-// Puts each edge as far left as the cells that end there allow.
-fn leftmost_edges(grid: Grid) -> List<Int> {
+// The edges of the narrowest table that splits nothing. A refusal rests on this, so it's proved,
+// and works from the cells' pieces. The search's edges, in placing.stet, rest on the wrapper's
+// answers.
+fn narrowest_edges(grid: Grid) -> List<Int> {
   claim splits_nothing(grid, result)
   claim every other: List<Int> {
     if splits_nothing(grid, other) { result[grid.columns] <= other[grid.columns] }
@@ -181,14 +183,14 @@ pub fn Layout.leftmost(grid: Grid, page_width: PageWidth) -> Layout {
     }
   }
 
-  var edges = leftmost_edges(grid)
+  var edges = narrowest_edges(grid)
   if edges[grid.columns] >= page_width { fail TooWide { reason: explain_width(grid, edges) } }
 
   edges[grid.columns] = page_width - 1
   Layout { page_width, edges }
 }
 
-// Walks back from the last of the leftmost edges, and names what holds each one where it is.
+// Walks back from the last of the narrowest edges, and names what holds each one where it is.
 fn explain_width(grid: Grid, edges: [Int]) -> Text {
   var causes = List<Text>(), end = grid.columns, rest = edges[grid.columns] + 1
   while end > 0 {

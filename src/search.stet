@@ -2,8 +2,9 @@
 // a saving that needs width from several at once. This is a branch-and-bound search, which places
 // the edges from left to right.
 import ./forecast { Forecast, Shape }
-import ./layout { gutter, least_step }
+import ./layout { gutter }
 import ./measuring { Height, endless, least_measure, measure }
+import ./placing { leftmost_position, rightmost_edges, shapes_by_end }
 
 // The number of layouts grows exponentially with the columns, so a search gives up after looking at
 // this many cells, which takes about a second. It's a count so that every machine prints the same.
@@ -22,7 +23,7 @@ pub fn shorten(
   tries_all: Bool = false,
 ) -> Found {
   ending = shapes_by_end(forecast)
-  rightmost = rightmost_edges(forecast, ending, best[forecast.columns])
+  rightmost = rightmost_edges(ending, best[forecast.columns])
   var best_height = endless, effort_left = effort
   if not has_barred(forecast.shapes, best) { best_height = allowed_height(forecast, best) }
 
@@ -48,7 +49,8 @@ pub fn shorten(
     if is_awkward[placed] and has_barred(ending[placed], lows) { continue }
 
     for edge in placed + 1..=forecast.columns {
-      lows[edge] = least_position(ending[edge], lows, edge)
+      lows[edge] = leftmost_position(ending, lows, edge, shape => shape.narrowest())
+        else panic("every cell has a least width")
       highs[edge] = rightmost[edge]
     }
 
@@ -84,46 +86,6 @@ pub fn shorten(
 }
 
 fn has_barred(shapes: [Shape], edges: [Int]) -> Bool { shapes.any(shape => shape.is_barred(edges)) }
-
-// Puts each edge but the last as far left as it can go, or returns none if the page is too narrow.
-pub fn leftmost_edges(forecast: Forecast, last: Int) -> List<Int>? {
-  ending = shapes_by_end(forecast)
-  var edges: List<Int> = [0]
-  for edge in 1..=forecast.columns { edges.push(least_position(ending[edge], edges, edge)) }
-  if edges[forecast.columns] > last { return none }
-
-  edges[forecast.columns] = last
-  edges
-}
-
-// The furthest left that an edge can be, given those before it and the cells that end at it.
-fn least_position(ending: [Shape], edges: [Int], edge: Int) -> Int {
-  var position = edges[edge - 1] + least_step
-  for shape in ending {
-    position = max(position, shape.end_at(edges, shape.narrowest()))
-  }
-
-  position
-}
-
-pub fn shapes_by_end(forecast: Forecast) -> List<List<Shape>> {
-  var ending = List.filled(forecast.columns + 1, List<Shape>())
-  for shape in forecast.shapes { ending[shape.end].push(shape) }
-  ending
-}
-
-// Puts each edge as far right as the cells after it allow.
-fn rightmost_edges(forecast: Forecast, ending: [List<Shape>], last: Int) -> List<Int> {
-  var edges = List.filled(forecast.columns + 1, last)
-  for end in reverse 1..forecast.columns + 1 {
-    edges[end - 1] = min(edges[end - 1], edges[end] - least_step)
-    for shape in ending[end] {
-      edges[shape.first] = min(edges[shape.first], edges[end] - gutter - shape.narrowest())
-    }
-  }
-
-  edges
-}
 
 // Gives every cell the most width that it could get within these ranges.
 fn least_row_heights(forecast: Forecast, lows: [Int], highs: [Int]) -> List<Int> {

@@ -1,6 +1,7 @@
 import ./grid { Grid }
 import ./layout { Layout, PageWidth, edges_of }
 import ./paging { Paging }
+import ./placing { leftmost_edges }
 import ./samples {
   Sample, SmallPageWidth, crowded, crowded_with_oddities, forecast_of, sectioned, short_pages,
 }
@@ -95,7 +96,8 @@ test "given a least score, the search finds the shortest layout that has it, if 
       .min()
 
     strict = forecast.with_least_score(score)
-    found = leftmost_edges(strict, page_width - 1).map(start => shorten(strict, start).edges)
+    found = leftmost_edges(shapes_by_end(strict), page_width - 1, shape => shape.narrowest())
+      .map(start => shorten(strict, start).edges)
     if found is some(edges) and forecast.score(edges) >= score {
       expect valid.has(edges) and shortest == cost_of(forecast, edges).height
     } else {
