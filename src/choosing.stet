@@ -2,7 +2,6 @@
 // then by pages, and then by lines. `old_edges` is none if the old layout isn't valid.
 import ./forecast { Forecast }
 import ./headings { make_room }
-import ./measuring { endless }
 import ./placing { leftmost_edges, shapes_by_end }
 import ./search { Found }
 import ./trading { cost_of }
@@ -16,10 +15,10 @@ pub fn choose(
   effort: Int,
   shortest: Bool,
 ) -> Found {
-  if old_edges is some(edges) { forecast.limit = cost_of(forecast, edges).height }
+  if old_edges is some(edges) { forecast.limit = forecast.height(edges) }
 
   found = shortest_allowed(forecast, leftmost, old_edges, effort)
-  if shortest or not forecast.allows(cost_of(forecast, found.edges).height) { return found }
+  if shortest or not forecast.allows(found.edges) { return found }
   raise_score(forecast, found, old_edges, effort)
 }
 
@@ -47,7 +46,7 @@ fn raise_score(forecast: Forecast, take best: Found, old_edges: List<Int>?, effo
 
     found = shortest_allowed(strict, leftmost, start, effort)
     reached = forecast.score(found.edges)
-    if reached >= target and forecast.allows(cost_of(forecast, found.edges).height) {
+    if reached >= target and forecast.allows(found.edges) {
       targets.retain(score => score > reached)
       best = found
     } else {
@@ -71,7 +70,7 @@ fn shortest_allowed(
   var starts: List<List<Int>> = [trading.spread(forecast, leftmost)]
   if old_edges is some(edges) { starts.push(edges) }
 
-  if forecast.paging is some(paging) and cost_of(forecast, starts[0]).height == endless {
+  if forecast.paging is some(paging) and forecast.height(starts[0]) is none {
     match make_room(forecast, paging, leftmost[forecast.columns], effort) {
       :found(edges) => starts.push(edges)
       :impossible => return Found { edges: leftmost, is_sure: true }

@@ -2,7 +2,7 @@
 // layout without wrapping any text.
 import ./grid { Cell, Grid }
 import ./layout { PageWidth, gutter }
-import ./measuring { Height, endless }
+import ./measuring { Height, measure }
 import ./old_module { Wrappers }
 import ./paging { Paging }
 import ./scoring { Scores, top_score }
@@ -46,13 +46,13 @@ fn Shape.with_least_score(self, score: Int) -> Shape {
 }
 
 // The shapes of a table's cells, from which any layout's height and score can be worked out. A
-// layout is only allowed if its headings leave room, and its height is within `limit`.
+// layout is only allowed if its headings leave room, and its height is within any `limit`.
 pub data Forecast {
   rows: Size,
   columns: Size,
   shapes: List<Shape>,
   paging: Paging?,
-  limit: Height = endless,
+  limit: Height? = none,
 }
 
 pub fn Forecast.learn(
@@ -79,8 +79,28 @@ pub fn Forecast.learn(
   Forecast { rows: grid.rows, columns: grid.columns, shapes, paging }
 }
 
-pub fn Forecast.allows(self, height: Height) -> Bool {
-  height != endless and height.is_within(@limit)
+// The rows' heights if each cell ran from its left edge in `lefts` to its right edge in `rights`.
+pub fn Forecast.row_heights(self, lefts: [Int], rights: [Int]) -> List<Int> {
+  var heights = List.filled(@rows, 0)
+  for shape in @shapes {
+    lines = shape.lines_at(rights[shape.end] - lefts[shape.first] - gutter)
+    heights[shape.row] = max(heights[shape.row], lines)
+  }
+
+  heights
+}
+
+// Returns none if the headings leave no room.
+pub fn Forecast.height(self, edges: [Int]) -> Height? {
+  measure(@paging, @row_heights(edges, edges))
+}
+
+pub fn Forecast.is_within_limit(self, height: Height) -> Bool {
+  @limit is not some(limit) or height.is_within(limit)
+}
+
+pub fn Forecast.allows(self, edges: [Int]) -> Bool {
+  @height(edges) is some(height) and @is_within_limit(height)
 }
 
 // A layout scores what its worst cell does.

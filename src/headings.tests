@@ -3,7 +3,6 @@ import ./layout { edges_of }
 import ./samples { crowded, forecast_of }
 import ./slow_model { valid_widths }
 import ./search { usual_effort }
-import ./trading { cost_of }
 
 test "a spare line goes to the heading that needs it" {
   grid = Grid.read(`[["aa bb cc dd", ""], ["", 1234567], ["", ""]]`)
@@ -24,7 +23,7 @@ test "room is found exactly when some valid widths leave it" {
     for length in 4..20 {
       paging = Paging { length, headings }
       forecast.paging = paging
-      roomy = valid.filter(edges => forecast.allows(cost_of(forecast, edges).height))
+      roomy = valid.filter(edges => forecast.allows(edges))
       outcome = make_room(forecast, paging, page_width - 1, usual_effort)
       if outcome is :found(edges) {
         expect roomy.has(edges)

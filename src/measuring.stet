@@ -9,8 +9,6 @@ pub data Height { pages: Int, lines: Int }
 // Fewer pages come before fewer lines.
 pub Height is Ordered
 
-pub const endless = Height { pages: Int.max_value(), lines: Int.max_value() }
-
 pub fn Height.is_within(self, limit: Height) -> Bool {
   @pages <= limit.pages and @lines <= limit.lines
 }

@@ -14,16 +14,19 @@ test "pages and lines are counted as the slow model counts them" (rows: RowHeigh
   }
 }
 
+// These tests count headings that leave no room as taller than any table.
+const no_room = Height { pages: Int.max_value(), lines: Int.max_value() }
+
 test "without titles, a taller row or heading never saves a page or a line" (rows: RowHeights) {
   heights = rows.map(height => Int(height))
   for length in 4..30 {
     for headings in 0..min(heights.size, 3) {
       paging = Paging { length, headings }
-      before = measure(paging, heights) else endless
+      before = measure(paging, heights) else no_room
       for row in 0..heights.size {
         var taller = copy heights
         taller[row] += 1
-        expect before.is_within(measure(paging, taller) else endless)
+        expect before.is_within(measure(paging, taller) else no_room)
       }
     }
   }
@@ -43,10 +46,10 @@ test "no taller rows or headings beat the least measure" (rows: RowHeights, bits
     for headings in 0..min(heights.size, 3) {
       for titles in titles_to_try(bits, headings, heights.size) {
         paging = Paging { length, headings, titles }
-        least = least_measure(paging, heights) else endless
+        least = least_measure(paging, heights) else no_room
         var taller = copy heights
         for _ in 0..12 {
-          expect least.is_within(measure(paging, taller) else endless)
+          expect least.is_within(measure(paging, taller) else no_room)
           taller[rng.below(taller.size)] += 1
         }
       }
@@ -60,10 +63,10 @@ test "no taller rows beat the least measure in any table of a heading and four s
 
   // Each table is a number, whose digits give its heights. The taller ones are measured first.
   base = 6
-  var best = List.filled(base.pow(5), endless)
+  var best = List.filled(base.pow(5), no_room)
   for number in reverse 0..best.size {
     heights = List.filled_by(5, row => 1 + number / base.pow(row) % base)
-    var reached = measure(paging, heights) else endless
+    var reached = measure(paging, heights) else no_room
     for row, height in heights {
       if height == base { continue }
       taller = best[number + base.pow(row)]
@@ -73,7 +76,7 @@ test "no taller rows beat the least measure in any table of a heading and four s
       }
     }
 
-    expect (least_measure(paging, heights) else endless).is_within(reached)
+    expect (least_measure(paging, heights) else no_room).is_within(reached)
     best[number] = reached
   }
 }

@@ -2,8 +2,7 @@
 // a saving that needs width from several at once. This is a branch-and-bound search, which places
 // the edges from left to right.
 import ./forecast { Forecast, Shape }
-import ./layout { gutter }
-import ./measuring { Height, endless, least_measure, measure }
+import ./measuring { Height, least_measure }
 import ./placing { leftmost_position, rightmost_edges, shapes_by_end }
 
 // The number of layouts grows exponentially with the columns, so a search gives up after looking at
@@ -24,8 +23,10 @@ pub fn shorten(
 ) -> Found {
   ending = shapes_by_end(forecast)
   rightmost = rightmost_edges(ending, best[forecast.columns])
-  var best_height = endless, effort_left = effort
-  if not has_barred(forecast.shapes, best) { best_height = allowed_height(forecast, best) }
+  var best_height: Height? = none, effort_left = effort
+  if forecast.allows(best) and not has_barred(forecast.shapes, best) {
+    best_height = forecast.height(best)
+  }
 
   // More width can be worse for a cell that has barred widths, so its edges are tried everywhere.
   var is_awkward = List.filled(forecast.columns + 1, tries_all)
@@ -38,7 +39,7 @@ pub fn shorten(
 
   // An edge that has been placed is the same in both lists. For the rest they give its range.
   var lows = copy best, highs = copy best
-  var least_bound = endless
+  var least_bound: Height? = none
   var to_try: List<(Int, Int)> = [(0, 0)]
   while to_try.pop() is some((placed, position)) {
     effort_left -= forecast.shapes.size + forecast.columns
@@ -54,16 +55,16 @@ pub fn shorten(
       highs[edge] = rightmost[edge]
     }
 
-    height = least_height(forecast, lows, highs)
-    if height >= best_height { continue }
+    // No layout within these ranges is shorter than one in which every cell has its most width.
+    bound = least_measure(forecast.paging, forecast.row_heights(lows, highs)) else continue
+    if not would_improve(forecast, bound, best_height) { continue }
 
     next = placed + 1
     if next == forecast.columns {
       if has_barred(ending[next], highs) { continue }
 
-      least_bound = min(least_bound, height)
-      reached = allowed_height(forecast, highs)
-      if reached < best_height {
+      least_bound = min(least_bound else bound, bound)
+      if forecast.height(highs) is some(reached) and would_improve(forecast, reached, best_height) {
         best = highs
         best_height = reached
       }
@@ -78,37 +79,19 @@ pub fn shorten(
 
   // The positions that were skipped only make rows taller. Where titles are kept that can save a
   // page, but only if some layout here was taller than its bound.
-  if least_bound < best_height and not tries_all {
+  if least_bound is some(bound) and would_improve(forecast, bound, best_height) and not tries_all {
     return shorten(forecast, best, effort_left, tries_all: true)
   }
 
   Found { edges: best, is_sure: true }
 }
 
+// `best` is none until an allowed layout has been found.
+fn would_improve(forecast: Forecast, height: Height, best: Height?) -> Bool {
+  forecast.is_within_limit(height) and (best is not some(so_far) or height < so_far)
+}
+
 fn has_barred(shapes: [Shape], edges: [Int]) -> Bool { shapes.any(shape => shape.is_barred(edges)) }
-
-// Gives every cell the most width that it could get within these ranges.
-fn least_row_heights(forecast: Forecast, lows: [Int], highs: [Int]) -> List<Int> {
-  var row_heights = List.filled(forecast.rows, 0)
-  for shape in forecast.shapes {
-    lines = shape.lines_at(highs[shape.end] - lows[shape.first] - gutter)
-    row_heights[shape.row] = max(row_heights[shape.row], lines)
-  }
-
-  row_heights
-}
-
-// No layout within these ranges is shorter. The height is endless if even it wouldn't be allowed.
-fn least_height(forecast: Forecast, lows: [Int], highs: [Int]) -> Height {
-  height = least_measure(forecast.paging, least_row_heights(forecast, lows, highs)) else endless
-  if forecast.allows(height) { height } else { endless }
-}
-
-// A layout's own height, or endless if it isn't allowed.
-fn allowed_height(forecast: Forecast, edges: [Int]) -> Height {
-  height = measure(forecast.paging, least_row_heights(forecast, edges, edges)) else endless
-  if forecast.allows(height) { height } else { endless }
-}
 
 // An edge need only be tried at `low`, and where a cell that ends at it loses a line. From anywhere
 // else it can move left, which costs those cells nothing and only widens the cells after it.

@@ -26,6 +26,12 @@ test "a search that gives up says so, and keeps the best that it has" {
   expect shorten(needs_two_givers(), stuck, effort: 10) == Found { edges: stuck, is_sure: false }
 }
 
+// This asks trading, which adds a height up in its own way, and not the code that the search uses.
+fn height_of(forecast: Forecast, edges: [Int]) -> Height? {
+  cost = cost_of(forecast, edges)
+  if cost.has_no_room { none } else { cost.height }
+}
+
 fn expect_shortest(sample: Sample, page_width: PageWidth, paging: Paging? = none) {
   grid = sample.grid()
   leftmost = Layout.leftmost(grid, page_width) catch _ { return }
@@ -34,9 +40,9 @@ fn expect_shortest(sample: Sample, page_width: PageWidth, paging: Paging? = none
 
   expect found.is_sure and Layout.checked(grid, page_width, found.edges) is not none
   expect valid_widths(sample.rows(), page_width)
-      .map(widths => cost_of(forecast, edges_of(widths)).height)
+      .filter_map(widths => height_of(forecast, edges_of(widths)))
       .min()
-    == cost_of(forecast, found.edges).height
+    == height_of(forecast, found.edges)
 }
 
 test "even from a bad start, no valid widths are shorter" (
@@ -67,10 +73,10 @@ test "a narrower column is found if its taller row leaves a title behind, and so
     Grid.read(`[["a\nb", ""], [{"text": "A\nB", "span": 2}], ["", "c\nd\ne\nff gg"], ["h", ""]]`)
   paging = Paging { length: 10, headings: 0, titles: [false, true, false, false] }
   forecast = forecast_of(grid, 13, paging)
-  expect cost_of(forecast, edges_of([1, 5])).height.pages == 3
+  expect height_of(forecast, edges_of([1, 5]))?.pages == 3
 
   found = shorten(forecast, edges_of([1, 5]))
-  expect found.is_sure and cost_of(forecast, found.edges).height.pages == 2
+  expect found.is_sure and height_of(forecast, found.edges)?.pages == 2
 }
 
 test "a search only looks within the limit" {
@@ -92,14 +98,14 @@ test "given a least score, the search finds the shortest layout that has it, if 
   for score in [2, 3, 4, 5, 9, 20] {
     shortest = valid
       .filter(edges => forecast.score(edges) >= score)
-      .map(edges => cost_of(forecast, edges).height)
+      .filter_map(edges => height_of(forecast, edges))
       .min()
 
     strict = forecast.with_least_score(score)
     found = leftmost_edges(shapes_by_end(strict), page_width - 1, shape => shape.narrowest())
       .map(start => shorten(strict, start).edges)
     if found is some(edges) and forecast.score(edges) >= score {
-      expect valid.has(edges) and shortest == cost_of(forecast, edges).height
+      expect valid.has(edges) and shortest == height_of(forecast, edges)
     } else {
       expect shortest is none
     }

@@ -1,14 +1,15 @@
 // Shortens a table by moving width from one column to another, for as long as any trade helps.
 import ./forecast { Forecast, Shape }
 import ./layout { least_step }
-import ./measuring { Height, endless, measure }
+import ./measuring { Height, measure }
 
-// A layout can't be used while a cell has a barred width, or while it has more lines than the
-// limit, even if they take fewer pages. After that, height comes first. The others break ties, and
-// lead a search across the layouts in which a row stays tall until several of its cells have been
-// widened.
+// A layout can't be used while a cell has a barred width, while its headings leave no room, or
+// while it has more lines than the limit, even if they take fewer pages. After that, height comes
+// first. The others break ties, and lead a search across the layouts in which a row stays tall
+// until several of its cells have been widened.
 pub data Cost {
   barred_cells: Int,
+  has_no_room: Bool,
   excess_lines: Int,
   height: Height,
   cells_with_cut_words: Int,
@@ -35,12 +36,18 @@ fn Tally.add(edit self, shape: Shape, width: Int) {
   @cell_lines += lines
 }
 
-// If the headings leave no room, no number of pages would be enough.
 fn Tally.cost(self, forecast: Forecast) -> Cost {
-  height = measure(forecast.paging, @row_heights) else endless
+  // Layouts that leave no room print nothing, so only their cells tell them apart.
+  measured = measure(forecast.paging, @row_heights)
+  height = measured else Height { pages: 0, lines: 0 }
   Cost {
     barred_cells: @barred_cells,
-    excess_lines: max(height.lines - forecast.limit.lines, 0),
+    has_no_room: measured is none,
+    excess_lines: if forecast.limit is some(limit) {
+      max(height.lines - limit.lines, 0)
+    } else {
+      0
+    },
     height,
     cells_with_cut_words: @cells_with_cut_words,
     cell_lines: @cell_lines,
